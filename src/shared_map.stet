@@ -1,0 +1,33 @@
+// A map from text that's cheap to copy, which is what makes a snapshot cheap. Its entries are
+// spread over buckets that the copies share, and a write copies only the bucket that it changes.
+import crc
+
+const bucket_count = 1024
+
+type Bucket<V> = Frozen<Map<Text, Frozen<V>>>
+
+pub type SharedMap<V: Owned> { buckets: Frozen<List<Bucket<V>>> }
+  claim @buckets.size == bucket_count
+
+fn bucket_of(key: Str) -> Size { Int(crc.crc32c(0, key)) % bucket_count }
+
+pub fn SharedMap.new() -> SharedMap<V> {
+  claim every key: Text { result.get(key) is none }
+
+  SharedMap { buckets: Frozen.of(List.filled(bucket_count, Frozen.of(Map<Text, Frozen<V>>()))) }
+}
+
+pub fn SharedMap.get(self, key: Str) -> read V? { (try @buckets[bucket_of(key)].get(key)).value }
+
+pub fn SharedMap.put(edit self, key: Str, take value: V) {
+  claim identical(@get(key), some(old value))
+  claim every other: Text {
+    other == key or identical(@get(other), (old self).get(other))
+  }
+
+  shared = Frozen.of(value)
+  @buckets.edit_value(buckets => buckets[bucket_of(key)].edit_value(bucket => bucket[key] = shared))
+}
+
+// Returns the keys in order.
+pub fn SharedMap.keys(self) -> List<Text> { @buckets.flat_map(bucket => bucket.keys()).sorted() }
