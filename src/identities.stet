@@ -1,0 +1,215 @@
+// Which identities exist, and which of them forward to another. An identity is never deleted: a
+// merge retires it by linking it to the survivor, and an undo removes that link. One that has no
+// link is a live donor.
+import ./shared_map { SharedMap }
+
+// A merge that still stands. `order` counts the merges that were made before it.
+pub data Link { into: Text, order: Size }
+
+type Identity { link: Link? = none, absorbed: List<Text> = [] }
+
+pub type Identities { by_id: SharedMap<Identity>, merge_count: Size }
+  // A link leads to an identity that exists, and any link onward from there is a later one. So no
+  // chain of links comes back to where it began.
+  claim every id: Text {
+    if link_in(@by_id, id) is some(link) {
+      @by_id.get(link.into) is not none
+        and link.order < @merge_count
+        and if link_in(@by_id, link.into) is some(onward) { link.order < onward.order }
+    }
+  }
+
+  // `absorbed` is the links, read backward.
+  claim every id: Text, other: Text {
+    absorbed_in(@by_id, id).has(other) == (link_in(@by_id, other) is some(link) and link.into == id)
+  }
+
+fn link_in(by_id: SharedMap<Identity>, id: Str) -> Link? { (try by_id.get(id)).link }
+
+fn absorbed_in(by_id: SharedMap<Identity>, id: Str) -> [Text] {
+  if by_id.get(id) is some(identity) { identity.absorbed } else { [] }
+}
+
+pub fn Identities.new() -> Identities {
+  claim every id: Text { not result.has(id) }
+
+  Identities { by_id: SharedMap.new(), merge_count: 0 }
+}
+
+pub fn Identities.has(self, id: Str) -> Bool { @by_id.get(id) is not none }
+
+pub fn Identities.link(self, id: Str) -> Link? { link_in(@by_id, id) }
+
+pub fn Identities.is_live(self, id: Str) -> Bool { @has(id) and @link(id) is none }
+
+// Returns the identities that were merged straight into this one, oldest first.
+pub fn Identities.absorbed(self, id: Str) -> [Text] { absorbed_in(@by_id, id) }
+
+pub fn Identities.live_donors(self) -> List<Text> { @by_id.keys().filter(id => @is_live(id)) }
+
+// No chain of links from `id` is longer than this.
+pub spec fn Identities.hops_left(self, id: Str) -> Int {
+  if @link(id) is some(link) { @merge_count - link.order } else { 0 }
+}
+
+// The donor at the end of the links from `id`.
+pub spec fn Identities.end_of(self, id: Text) -> Text {
+  decreases @hops_left(id)
+  claim result.size <= Size.max_items() and @link(result) is none
+  claim if @has(id) { @has(result) }
+
+  if @link(id) is some(link) { @end_of(link.into) } else { id }
+}
+
+// Whether the links from `id` reach `stop`, or it's `stop` itself.
+pub spec fn Identities.leads_to(self, id: Text, stop: Text) -> Bool {
+  decreases @hops_left(id)
+
+  id == stop or (@link(id) is some(link) and @leads_to(link.into, stop))
+}
+
+// Returns the live donor that `id` stands for.
+pub fn Identities.owner(self, id: Str) -> Text {
+  claim terminates
+  claim result == @end_of(id)
+  claim if @has(id) { @is_live(result) }
+
+  var at: Text = id
+  while @link(at) is some(link) {
+    invariant @end_of(at) == @end_of(id)
+    decreases @hops_left(at)
+
+    at = link.into
+  }
+
+  at
+}
+
+// Returns `id` and then each identity that it forwards through, ending with its live donor.
+pub fn Identities.route(self, id: Str) -> List<Text> {
+  claim every stop: Text { result.has(stop) == @leads_to(id, stop) }
+
+  var at: Text = id, stops = List<Text>()
+  while @link(at) is some(link) {
+    invariant every stop: Text {
+      @leads_to(id, stop) == (stops.has(stop) or @leads_to(at, stop))
+    }
+
+    stops.push(at)
+    at = link.into
+  }
+
+  stops.push(at)
+  stops
+}
+
+pub fn Identities.add(edit self, id: Str) {
+  require not @has(id)
+  claim every other: Text { @has(other) == (other == id or (old self).has(other)) }
+  claim every other: Text { @link(other) == (old self).link(other) }
+
+  @by_id.put(id, Identity {})
+}
+
+pub fn Identities.merge(edit self, duplicate: Str, survivor: Str) {
+  require @is_live(duplicate), @is_live(survivor), duplicate != survivor
+  claim @link(duplicate) is some(link) and link.into == survivor
+
+  // All that belonged to the duplicate now belongs to the survivor, and nothing else moves.
+  claim every id: Text {
+    @end_of(id) == if (old self).end_of(id) == duplicate { survivor } else { (old self).end_of(id) }
+  } by {
+    link_added(old self, self, duplicate, survivor, id)
+  }
+
+  claim every id: Text { id == duplicate or @link(id) == (old self).link(id) }
+  claim every id: Text { @has(id) == (old self).has(id) }
+
+  var retired = @identity(duplicate), kept = @identity(survivor)
+  retired.link = Link { into: survivor, order: @merge_count }
+  kept.absorbed.push(duplicate)
+  @by_id.put(duplicate, retired)
+  @by_id.put(survivor, kept)
+  @merge_count += 1
+}
+
+pub fn Identities.undo(edit self, duplicate: Str) {
+  require @link(duplicate) is not none
+  claim @is_live(duplicate)
+
+  // All that was forwarded through the duplicate stops there again, and nothing else moves.
+  claim every id: Text {
+    @end_of(id)
+      == if (old self).leads_to(id, duplicate) { duplicate } else { (old self).end_of(id) }
+  } by {
+    link_removed(old self, self, duplicate, id)
+  }
+
+  claim every id: Text { id == duplicate or @link(id) == (old self).link(id) }
+  claim every id: Text { @has(id) == (old self).has(id) }
+
+  link = @link(duplicate) else panic("the duplicate is merged")
+  var restored = @identity(duplicate), kept = @identity(link.into)
+  restored.link = none
+  kept.absorbed.retain(id => id != duplicate)
+  @by_id.put(duplicate, restored)
+  @by_id.put(link.into, kept)
+}
+
+fn Identities.identity(self, id: Str) -> Identity {
+  @by_id.get(id) else panic("the identity exists")
+}
+
+// Returns a live donor's own identity, and every one that forwards to it.
+pub fn Identities.members(self, donor: Str) -> Set<Text> {
+  require @is_live(donor)
+  claim every id: Text { result.has(id) == (@end_of(id) == donor) }
+
+  var found = Set<Text>(), waiting: List<Text> = [donor]
+  while not waiting.is_empty() {
+    invariant every id in waiting { @end_of(id) == donor }
+    invariant every id in found { @end_of(id) == donor }
+    invariant found.has(donor) or waiting.has(donor)
+    invariant every id: Text {
+      if @link(id) is some(link) and found.has(link.into) { found.has(id) or waiting.has(id) }
+    }
+
+    next = waiting.remove(waiting.size - 1)
+    _ = found.add(next)
+    waiting.extend(@absorbed(next))
+  }
+
+  prove every id: Text { found.has(id) or @end_of(id) != donor } by { @reaches_all(found, id) }
+  found
+}
+
+// A set that holds whatever links into it holds every identity whose donor it holds.
+proof fn Identities.reaches_all(self, found: Set<Text>, id: Text) {
+  require every other: Text {
+    if @link(other) is some(link) and found.has(link.into) { found.has(other) }
+  }
+
+  decreases @hops_left(id)
+  claim if found.has(@end_of(id)) { found.has(id) }
+
+  if @link(id) is some(link) { @reaches_all(found, link.into) }
+}
+
+proof fn link_added(before: Identities, after: Identities, from: Text, to: Text, id: Text) {
+  require before.link(from) is none, after.link(to) is none
+  require after.link(from) is some(added) and added.into == to
+  require every other: Text { other == from or after.link(other) == before.link(other) }
+  decreases before.hops_left(id)
+  claim after.end_of(id) == if before.end_of(id) == from { to } else { before.end_of(id) }
+
+  if before.link(id) is some(link) { link_added(before, after, from, to, link.into) }
+}
+
+proof fn link_removed(before: Identities, after: Identities, from: Text, id: Text) {
+  require after.link(from) is none
+  require every other: Text { other == from or after.link(other) == before.link(other) }
+  decreases before.hops_left(id)
+  claim after.end_of(id) == if before.leads_to(id, from) { from } else { before.end_of(id) }
+
+  if before.link(id) is some(link) { link_removed(before, after, from, link.into) }
+}
