@@ -104,7 +104,7 @@ pub fn Identities.route(self, id: Str) -> List<Text> {
 }
 
 pub fn Identities.add(edit self, id: Str) {
-  require not @has(id)
+  proved require not @has(id)
   claim every other: Text { @has(other) == (other == id or (old self).has(other)) }
   claim every other: Text { @link(other) == (old self).link(other) }
 
@@ -112,7 +112,7 @@ pub fn Identities.add(edit self, id: Str) {
 }
 
 pub fn Identities.merge(edit self, duplicate: Str, survivor: Str) {
-  require @is_live(duplicate), @is_live(survivor), duplicate != survivor
+  proved require @is_live(duplicate), @is_live(survivor), duplicate != survivor
   claim @link(duplicate) is some(link) and link.into == survivor
 
   // All that belonged to the duplicate now belongs to the survivor, and nothing else moves.
@@ -134,7 +134,7 @@ pub fn Identities.merge(edit self, duplicate: Str, survivor: Str) {
 }
 
 pub fn Identities.undo(edit self, duplicate: Str) {
-  require @link(duplicate) is not none
+  proved require @link(duplicate) is not none
   claim @is_live(duplicate)
 
   // All that was forwarded through the duplicate stops there again, and nothing else moves.

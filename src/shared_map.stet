@@ -6,7 +6,7 @@ const bucket_count = 1024
 
 type Bucket<V> = Frozen<Map<Text, Frozen<V>>>
 
-pub type SharedMap<V: Owned> { buckets: Frozen<List<Bucket<V>>> }
+pub type SharedMap<V: Copy + Owned> { buckets: Frozen<List<Bucket<V>>> }
   claim @buckets.size == bucket_count
 
 fn bucket_of(key: Str) -> Size { Int(crc.crc32c(0, key)) % bucket_count }
@@ -27,6 +27,19 @@ pub fn SharedMap.put(edit self, key: Str, take value: V) {
 
   shared = Frozen.of(value)
   @buckets.edit_value(buckets => buckets[bucket_of(key)].edit_value(bucket => bucket[key] = shared))
+}
+
+// Changes a key's value, which starts as `initial` if it had none. The value is only copied if
+// another map shares it.
+pub inline fn SharedMap.update(
+  edit self,
+  key: Str,
+  take initial: V,
+  change: nonblocking fn(edit V),
+) {
+  @buckets.edit_value(buckets => buckets[bucket_of(key)].edit_value(bucket => {
+    bucket.get_or_insert(key, Frozen.of(initial)).edit_value(change)
+  }))
 }
 
 // Returns the keys in order.

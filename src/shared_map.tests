@@ -18,3 +18,11 @@ test "keys that share a bucket stay apart" {
   for n in 0..3 * bucket_count { shared.put("{n}", n) }
   for n in 0..3 * bucket_count { expect shared.get("{n}") == n }
 }
+
+test "an update doesn't reach an earlier copy" {
+  var shared = SharedMap<List<Int>>.new()
+  shared.update("a", [], numbers => numbers.push(1))
+  earlier = copy shared
+  shared.update("a", [], numbers => numbers.push(2))
+  expect earlier.get("a")?.size == 1 and shared.get("a")?.size == 2
+}

@@ -1,0 +1,29 @@
+// Amounts of money, in one unnamed currency with two decimal places.
+
+pub type Money = Decimal(2)
+pub type Amount = Money where it > 0
+
+// A sum of amounts. It's wider than one amount, so no pledge is ever refused for lack of room.
+pub data Total { cents: i128 = 0 }
+
+pub fn Total.add(edit self, amount: Amount) { @cents += amount.units }
+
+pub Total is Shown {
+  fn text(self) -> Text { "{@cents / 100}.{Int(@cents % 100).zero_pad(2)}" }
+}
+
+// Reads an amount such as 25 or 12.50.
+pub fn parse_amount(text: Str) -> Amount? {
+  // `read` alone would take a slip such as 1e3 for a thousand.
+  if not text.bytes.all(byte => byte.is_digit() or byte == '.') { return none }
+  Amount.of(try Money.read(text))
+}
+
+expect parse_amount("25") == 25.00 and parse_amount("0.01") == 0.01
+expect parse_amount(each("", "0", "-5", "1.005", "1,000", "1e3", "92233720368547758.08")) is none
+
+test "a total can be larger than any amount" {
+  var total = Total {}
+  for _ in 0..3 { total.add(92233720368547758.07) }
+  expect "{total}" == "276701161105643274.21"
+}

@@ -1,0 +1,129 @@
+// The whole store at one version. A snapshot is a value that's cheap to copy, so each session
+// simply keeps its own.
+//
+// A pledge stays under the identity that it was entered under, for good. Its donor is found by
+// following that identity's links, so merges and undos never move or copy a pledge.
+import ./changes { Change, Event, Merge, Merged, Refusal, Version }
+import ./identities { Identities }
+import ./money { Amount }
+import ./shared_map { SharedMap }
+
+pub data Pledge { amount: Amount, version: Version }
+
+pub type Snapshot {
+  pub readonly version: Version,
+  pub readonly identities: Identities,
+  pledges: SharedMap<List<Pledge>>,
+}
+  claim every id: Text { @pledges.get(id) is none or @identities.has(id) }
+
+pub fn Snapshot.new() -> Snapshot {
+  Snapshot { version: 0, identities: Identities.new(), pledges: SharedMap.new() }
+}
+
+// Returns a copy to which the next version's changes can be applied.
+pub fn Snapshot.next(take self) -> Snapshot { Snapshot { ..self, version: @version + 1 } }
+
+// Returns the pledges that were entered under this identity, whoever holds them now.
+pub fn Snapshot.pledges_under(self, id: Str) -> [Pledge] {
+  if @pledges.get(id) is some(pledges) { pledges } else { [] }
+}
+
+// Returns a live donor's pledges, by the identity that each was entered under.
+pub fn Snapshot.holdings(self, donor: Str) -> Map<Text, List<Pledge>> {
+  require @identities.is_live(donor)
+  claim every id: Text { result.has(id) == (@identities.end_of(id) == donor) }
+  claim every id, pledges in result { pledges == @pledges_under(id) }
+
+  var holdings = Map<Text, List<Pledge>>()
+  for id in @identities.members(donor) { holdings[id] = copy @pledges_under(id) }
+  holdings
+}
+
+// Every pledge is among the holdings of one live donor, and of no other.
+pub proof fn one_live_donor(snapshot: Snapshot, id: Text, donor: Text) {
+  require not snapshot.pledges_under(id).is_empty(), snapshot.identities.is_live(donor)
+  claim snapshot.identities.is_live(snapshot.identities.owner(id))
+  claim snapshot.holdings(donor).has(id) == (donor == snapshot.identities.owner(id))
+}
+
+// Makes a change, following any merges of the identities that it names.
+pub fn Snapshot.apply(edit self, change: Change) -> Event {
+  claim if fails { identical(self, old self) }
+  claim @version == old @version
+
+  // A pledge to an identity that exists is never refused, and is recorded once.
+  claim if change is :pledge(id, amount) and (old self).identities.has(id) {
+    succeeds
+      and @pledges_under(id)
+        == (old self).pledges_under(id) + [Pledge { amount, version: @version }]
+  }
+
+  // Nothing else adds, removes or alters a pledge, so nothing else changes the total.
+  claim every id: Text {
+    (change is :pledge(pledger, _) and pledger == id)
+      or @pledges_under(id) == (old self).pledges_under(id)
+  }
+
+  // An undo gives the duplicate back all that it brought, and nothing else changes hands.
+  claim if change is :undo(duplicate) {
+    succeeds == ((old self).identities.link(duplicate) is not none)
+  }
+
+  claim every id: Text {
+    if succeeds and change is :undo(duplicate) {
+      spec before = (old self).identities
+      @identities.end_of(id)
+        == if before.leads_to(id, duplicate) { duplicate } else { before.end_of(id) }
+    }
+  }
+
+  match change {
+    :add(id) => @add(id)
+    :pledge(id, amount) => @pledge(id, amount)
+    :merge(merge) => @merge(merge)
+    :undo(duplicate) => @undo(duplicate)
+  }
+}
+
+// Returns the live donor that `id` stands for.
+pub fn Snapshot.owner(self, id: Str) -> Text {
+  if not @identities.has(id) { fail Refusal.unknown(id) }
+  @identities.owner(id)
+}
+
+// Fails unless `id` is a live donor.
+pub fn Snapshot.check_live(self, id: Str) {
+  owner = @owner(id)
+  if owner != id { fail Refusal.retired(id, owner) }
+}
+
+fn Snapshot.add(edit self, id: Str) -> Event {
+  if @identities.has(id) { fail Refusal.taken(id) }
+  @identities.add(id)
+  :added(id)
+}
+
+fn Snapshot.pledge(edit self, id: Str, amount: Amount) -> Event {
+  owner = @owner(id)
+  @pledges.update(id, [], pledges => pledges.push(Pledge { amount, version: @version }))
+  :pledged(id, amount, owner)
+}
+
+// Only the survivor is forwarded. Forwarding the duplicate would retire a donor nobody had named.
+fn Snapshot.merge(edit self, merge: Merge) -> Event {
+  Merge { duplicate, survivor } = merge
+  @check_live(duplicate)
+  owner = @owner(survivor)
+  if owner == duplicate { fail Refusal.same_donor(duplicate, survivor) }
+
+  @identities.merge(duplicate, owner)
+  :merged(Merged { duplicate, survivor, owner })
+}
+
+fn Snapshot.undo(edit self, duplicate: Str) -> Event {
+  if not @identities.has(duplicate) { fail Refusal.unknown(duplicate) }
+  link = @identities.link(duplicate) else fail Refusal.not_merged(duplicate)
+  @identities.undo(duplicate)
+  :separated(duplicate, link.into)
+}
