@@ -4,22 +4,33 @@ import ./money { Amount }
 // The number of commits so far. An empty store is at version 0.
 pub type Version = Size
 
+pub type Field = name | email | phone | address
+
 pub type Change =
   | add(id: Text)
+  | set(Edit)
   | pledge(id: Text, amount: Amount)
   | merge(Merge)
   | undo(duplicate: Text)
 
-pub data Merge { duplicate: Text, survivor: Text }
+// An empty `value` makes the detail blank.
+pub data Edit { id: Text, field: Field, value: Text }
+
+// `taken` names the details to use from the duplicate, and `kept` those to use from the survivor.
+pub data Merge { duplicate: Text, survivor: Text, taken: List<Field> = [], kept: List<Field> = [] }
 
 // What a change did. `owner` is the live donor that it reached, after any forwarding.
 pub type Event =
   | added(id: Text)
+  | edited(Edit, owner: Text)
   | pledged(id: Text, amount: Amount, owner: Text)
   | merged(Merged)
-  | separated(duplicate: Text, from: Text)
+  | separated(duplicate: Text, from: Text, restored: List<Edit>)
 
-pub data Merged { duplicate: Text, survivor: Text, owner: Text }
+pub data Merged { duplicate: Text, survivor: Text, owner: Text, choices: List<Choice> }
+
+// A detail that a merge settled, and whether it's the duplicate's value that was taken.
+pub data Choice { field: Field, value: Text, is_taken: Bool }
 
 pub type Refusal =
   | unknown(id: Text)

@@ -1,10 +1,12 @@
 // Which identities exist, and which of them forward to another. An identity is never deleted: a
 // merge retires it by linking it to the survivor, and an undo removes that link. One that has no
 // link is a live donor.
+import ./changes { Field, Version }
 import ./shared_map { SharedMap }
 
-// A merge that still stands. `order` counts the merges that were made before it.
-pub data Link { into: Text, order: Size }
+// A merge that still stands. `order` counts the merges that were made before it, and `chosen` is
+// the details that it settled.
+pub data Link { into: Text, order: Size, version: Version, chosen: List<Field> }
 
 type Identity { link: Link? = none, absorbed: List<Text> = [] }
 
@@ -111,7 +113,13 @@ pub fn Identities.add(edit self, id: Str) {
   @by_id.put(id, Identity {})
 }
 
-pub fn Identities.merge(edit self, duplicate: Str, survivor: Str) {
+pub fn Identities.merge(
+  edit self,
+  duplicate: Str,
+  survivor: Str,
+  version: Version,
+  take chosen: List<Field>,
+) {
   proved require @is_live(duplicate), @is_live(survivor), duplicate != survivor
   claim @link(duplicate) is some(link) and link.into == survivor
 
@@ -126,7 +134,7 @@ pub fn Identities.merge(edit self, duplicate: Str, survivor: Str) {
   claim every id: Text { @has(id) == (old self).has(id) }
 
   var retired = @identity(duplicate), kept = @identity(survivor)
-  retired.link = Link { into: survivor, order: @merge_count }
+  retired.link = Link { into: survivor, order: @merge_count, version, chosen }
   kept.absorbed.push(duplicate)
   @by_id.put(duplicate, retired)
   @by_id.put(survivor, kept)

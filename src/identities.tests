@@ -2,8 +2,8 @@
 fn chain() -> Identities {
   var identities = Identities.new()
   for id in ["a", "b", "c", "d"] { identities.add(id) }
-  identities.merge("a", "b")
-  identities.merge("b", "c")
+  identities.merge("a", "b", 1, [])
+  identities.merge("b", "c", 1, [])
   identities
 }
 
@@ -32,6 +32,6 @@ test "undoing the earlier merge leaves the later one" {
 test "a merge that was undone can be made the other way" {
   var identities = chain()
   identities.undo("b")
-  identities.merge("c", "b")
+  identities.merge("c", "b", 1, [])
   expect identities.owner(each("a", "b", "c")) == "b"
 }

@@ -3,7 +3,8 @@
 //
 // A pledge stays under the identity that it was entered under, for good. Its donor is found by
 // following that identity's links, so merges and undos never move or copy a pledge.
-import ./changes { Change, Event, Merge, Merged, Refusal, Version }
+import ./changes { Change, Choice, Edit, Event, Field, Merge, Merged, Refusal, Version }
+import ./details { Details, Entry }
 import ./identities { Identities }
 import ./money { Amount }
 import ./shared_map { SharedMap }
@@ -14,15 +15,31 @@ pub type Snapshot {
   pub readonly version: Version,
   pub readonly identities: Identities,
   pledges: SharedMap<List<Pledge>>,
+  details: SharedMap<Details>,
 }
   claim every id: Text { @pledges.get(id) is none or @identities.has(id) }
 
 pub fn Snapshot.new() -> Snapshot {
-  Snapshot { version: 0, identities: Identities.new(), pledges: SharedMap.new() }
+  Snapshot {
+    version: 0,
+    identities: Identities.new(),
+    pledges: SharedMap.new(),
+    details: SharedMap.new(),
+  }
 }
 
 // Returns a copy to which the next version's changes can be applied.
 pub fn Snapshot.next(take self) -> Snapshot { Snapshot { ..self, version: @version + 1 } }
+
+// Returns one of an identity's details, which is empty if it's blank.
+pub fn Snapshot.detail(self, id: Str, field: Field) -> Text {
+  @details.get(id)?.value(field) else ""
+}
+
+// Returns the last version in which that detail changed.
+pub fn Snapshot.detail_changed(self, id: Str, field: Field) -> Version {
+  @details.get(id)?.changed(field) else 0
+}
 
 // Returns the pledges that were entered under this identity, whoever holds them now.
 pub fn Snapshot.pledges_under(self, id: Str) -> [Pledge] {
@@ -80,6 +97,7 @@ pub fn Snapshot.apply(edit self, change: Change) -> Event {
 
   match change {
     :add(id) => @add(id)
+    :set(change_of_detail) => @set(change_of_detail)
     :pledge(id, amount) => @pledge(id, amount)
     :merge(merge) => @merge(merge)
     :undo(duplicate) => @undo(duplicate)
@@ -104,6 +122,18 @@ fn Snapshot.add(edit self, id: Str) -> Event {
   :added(id)
 }
 
+// A forwarded edit is written at each stop, so it's in the right place whichever merge is undone.
+fn Snapshot.set(edit self, wanted: Edit) -> Event {
+  owner = @owner(wanted.id)
+  entry = Entry { value: wanted.value, source: wanted.id }
+  for stop in @identities.route(wanted.id) { @write_detail(stop, wanted.field, entry) }
+  :edited(wanted, owner)
+}
+
+fn Snapshot.write_detail(edit self, id: Str, field: Field, entry: Entry) {
+  @details.update(id, Details.new(), details => details.write(id, field, entry, @version))
+}
+
 fn Snapshot.pledge(edit self, id: Str, amount: Amount) -> Event {
   owner = @owner(id)
   @pledges.update(id, [], pledges => pledges.push(Pledge { amount, version: @version }))
@@ -112,18 +142,57 @@ fn Snapshot.pledge(edit self, id: Str, amount: Amount) -> Event {
 
 // Only the survivor is forwarded. Forwarding the duplicate would retire a donor nobody had named.
 fn Snapshot.merge(edit self, merge: Merge) -> Event {
-  Merge { duplicate, survivor } = merge
+  Merge { duplicate, survivor, .. } = merge
   @check_live(duplicate)
   owner = @owner(survivor)
   if owner == duplicate { fail Refusal.same_donor(duplicate, survivor) }
 
-  @identities.merge(duplicate, owner)
-  :merged(Merged { duplicate, survivor, owner })
+  choices = Field.all.filter_map(field => @choice(merge, owner, field))
+  for choice in choices {
+    if not choice.is_taken { continue }
+    entry = @details.get(duplicate)?.entry(choice.field) else Entry { value: "", source: duplicate }
+    @write_detail(owner, choice.field, entry)
+  }
+
+  @identities.merge(duplicate, owner, @version, choices.map(choice => choice.field))
+  :merged(Merged { duplicate, survivor, owner, choices })
+}
+
+// Returns how a merge into `owner` settles a detail, or none if there's nothing to settle. Unless
+// the merge says otherwise, the survivor's value stays, and only a blank is filled in.
+fn Snapshot.choice(self, merge: Merge, owner: Str, field: Field) -> Choice? {
+  offered = @detail(merge.duplicate, field)
+  held = @detail(owner, field)
+  taken = Choice { field, value: offered, is_taken: true }
+  kept = Choice { field, value: held, is_taken: false }
+
+  if merge.taken.has(field) { return taken }
+  if merge.kept.has(field) { return kept }
+  if offered != held {
+    return if held.is_empty() { taken } else { kept }
+  }
+
+  // The records agree, but an earlier merge's choice still has to be protected.
+  if @identities.absorbed(merge.duplicate).any(id => @was_chosen(id, field)) { kept } else { none }
+}
+
+// Returns whether `duplicate` is merged, by a merge that chose this detail.
+pub fn Snapshot.was_chosen(self, duplicate: Str, field: Field) -> Bool {
+  @identities.link(duplicate) is some(link) and link.chosen.has(field)
 }
 
 fn Snapshot.undo(edit self, duplicate: Str) -> Event {
   if not @identities.has(duplicate) { fail Refusal.unknown(duplicate) }
   link = @identities.link(duplicate) else fail Refusal.not_merged(duplicate)
   @identities.undo(duplicate)
-  :separated(duplicate, link.into)
+
+  leaving = @identities.members(duplicate)
+  var restored = List<Edit>()
+  for id in @identities.route(link.into) {
+    var fields = List<Field>()
+    @details.update(id, Details.new(), details => fields = details.give_back(leaving, @version))
+    for field in fields { restored.push(Edit { id, field, value: @detail(id, field) }) }
+  }
+
+  :separated(duplicate, link.into, restored)
 }

@@ -41,3 +41,50 @@ expect after([:undo("a")]) fails Refusal.not_merged("a")
 expect after([merge("a", "a")]) fails Refusal.same_donor("a", "a")
 expect after([merge("a", "b"), merge("b", "a")]) fails Refusal.same_donor("b", "a")
 expect after([merge("a", "b"), merge("a", "c")]) fails Refusal.retired("a", "b")
+
+fn email(id: Str, value: Str) -> Change { :set(Edit { id, field: :email, value }) }
+
+fn merge_taking_email(duplicate: Str, survivor: Str) -> Change {
+  :merge(Merge { duplicate, survivor, taken: [:email] })
+}
+
+// Gives a, b and c the emails A, B and C, makes the changes, and returns their emails.
+fn emails_after(changes: [Change]) -> Text {
+  snapshot = after(copy [email("a", "A"), email("b", "B"), email("c", "C")][..] + changes)
+  ["a", "b", "c"].map(id => snapshot.detail(id, :email)).join(",")
+}
+
+test "a merge keeps the survivor's detail, unless it's blank or the other is named" {
+  expect emails_after([merge("a", "b")]) == "A,B,C"
+  expect emails_after([email("b", ""), merge("a", "b")]) == "A,A,C"
+  expect emails_after([merge_taking_email("a", "b")]) == "A,A,C"
+  expect emails_after([email("a", ""), merge_taking_email("a", "b")]) == ",,C"
+
+  keeping = Merge { duplicate: "a", survivor: "b", kept: [:email] }
+  expect emails_after([email("b", ""), :merge(keeping)]) == "A,,C"
+}
+
+test "an undo takes back the duplicate's details, however far they went" {
+  chain = [merge_taking_email("a", "b"), merge_taking_email("b", "c")]
+  expect emails_after([chain[0], chain[1], :undo("a")]) == "A,B,C"
+  expect emails_after([chain[0], chain[1], :undo("b")]) == "A,A,C"
+}
+
+test "merges into one survivor can be undone in the order they were made" {
+  both = [merge_taking_email("a", "c"), merge_taking_email("b", "c")]
+  expect emails_after([both[0], both[1], :undo("a")]) == "A,B,B"
+  expect emails_after([both[0], both[1], :undo("a"), :undo("b")]) == "A,B,C"
+}
+
+test "after an undo, an edit is with the identity that it was entered under" {
+  expect emails_after([merge("a", "b"), email("a", "new"), :undo("a")]) == "new,B,C"
+  expect emails_after([merge_taking_email("a", "b"), email("b", "new"), :undo("a")]) == "A,new,C"
+}
+
+test "a merge chooses only what it had to settle" {
+  expect not after([email("a", "x"), email("b", "x"), merge("a", "b")]).was_chosen("a", :email)
+  expect after([email("b", "x"), merge("a", "b")]).was_chosen("a", :email)
+
+  inherited = after([email("a", "x"), email("c", "x"), merge("a", "b"), merge("b", "c")])
+  expect inherited.was_chosen("b", :email) and not inherited.was_chosen("b", :phone)
+}
