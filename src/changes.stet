@@ -38,3 +38,7 @@ pub type Refusal =
   | retired(id: Text, owner: Text)
   | same_donor(duplicate: Text, survivor: Text)
   | not_merged(id: Text)
+  | merged_again(id: Text, version: Version)
+  | chosen(id: Text, field: Field, duplicate: Text, version: Version)
+  | changed(id: Text, field: Field, version: Version)
+  | spoiled

@@ -1,4 +1,4 @@
-fn merge(duplicate: Str, survivor: Str) -> Change { :merge(Merge { duplicate, survivor }) }
+import ./examples { email, merge, merge_taking_email }
 
 // Makes donors a, b and c, who have pledged 1, 2 and 4, and then makes the changes.
 fn after(changes: [Change]) -> Snapshot {
@@ -41,12 +41,6 @@ expect after([:undo("a")]) fails Refusal.not_merged("a")
 expect after([merge("a", "a")]) fails Refusal.same_donor("a", "a")
 expect after([merge("a", "b"), merge("b", "a")]) fails Refusal.same_donor("b", "a")
 expect after([merge("a", "b"), merge("a", "c")]) fails Refusal.retired("a", "b")
-
-fn email(id: Str, value: Str) -> Change { :set(Edit { id, field: :email, value }) }
-
-fn merge_taking_email(duplicate: Str, survivor: Str) -> Change {
-  :merge(Merge { duplicate, survivor, taken: [:email] })
-}
 
 // Gives a, b and c the emails A, B and C, makes the changes, and returns their emails.
 fn emails_after(changes: [Change]) -> Text {

@@ -1,0 +1,107 @@
+import ./changes { Merge }
+import ./examples { email, merge, merge_taking_email, phone }
+
+fn staged(latest: Snapshot, changes: [Change]) -> Session {
+  var session = Session.begin("test", latest)
+  for change in changes { session.stage(change) }
+  session
+}
+
+fn committed(latest: Snapshot, changes: [Change]) -> Snapshot {
+  staged(latest, changes).commit(latest).snapshot
+}
+
+// Version 1 has a, b and c, with different emails and no phones.
+fn start() -> Snapshot {
+  committed(Snapshot.new(), [
+    :add("a"),
+    :add("b"),
+    :add("c"),
+    email("a", "A"),
+    email("b", "B"),
+    email("c", "C"),
+  ])
+}
+
+// Two sessions begin together, and commit in this order.
+fn race(first: [Change], second: [Change], from: Snapshot = start()) -> Snapshot {
+  staged(from, second).commit(committed(from, first)).snapshot
+}
+
+test "a late pledge is forwarded, and goes back when the merge is undone" {
+  merged = race([merge("a", "b"), merge("b", "c")], [:pledge("a", 5)])
+  expect merged.holdings("c")["a"].size == 1
+  expect committed(merged, [:undo("a")]).holdings("a")["a"].size == 1
+}
+
+test "a late edit of a chosen detail is refused, under either identity" {
+  first = each(merge("a", "b"), merge_taking_email("a", "b"))
+  expect race([first], [email(each("a", "b"), "late")]) fails Refusal.chosen("b", :email, "a", 2)
+}
+
+test "a late edit of any other detail is forwarded" {
+  expect race([merge("a", "b")], [phone(each("a", "b"), "1")]).detail("b", :phone) == "1"
+}
+
+test "a detail can be edited once its merge has been seen, or undone" {
+  expect race([], [email("b", "new")], committed(start(), [merge("a", "b")])).version == 4
+  expect race([merge("a", "b"), :undo("a")], [email("b", "new")]).detail("b", :email) == "new"
+}
+
+test "of two edits of one detail, the first to commit wins" {
+  expect race([phone("a", "1")], [phone("a", "2")]) fails Refusal.changed("a", :phone, 2)
+  expect race([merge("a", "b"), phone("b", "1")], [phone("a", "2")]) fails Refusal.changed(
+    "b",
+    :phone,
+    2,
+  )
+  expect race([phone("a", "1")], [email("a", "2")]).detail("a", :phone) == "1"
+}
+
+test "merges that would close a loop are refused" {
+  expect race([merge("a", "b")], [merge("b", "a")]) fails Refusal.same_donor("b", "a")
+  expect race([merge("a", "b"), merge("b", "c")], [merge("c", "a")]) fails Refusal.same_donor(
+    "c",
+    "a",
+  )
+}
+
+test "a late merge follows its survivor, but doesn't overwrite what was chosen there" {
+  expect race([merge("b", "c")], [merge("a", "b")]).identities.owner("a") == "c"
+
+  naming = each(
+    merge_taking_email("a", "b"),
+    :merge(Merge { duplicate: "a", survivor: "b", kept: [:email] }),
+  )
+  expect race([merge("b", "c")], [naming]) fails Refusal.chosen("c", :email, "b", 2)
+}
+
+test "a late merge doesn't drop a detail that it never saw" {
+  expect race([email("a", "new")], [merge("a", "b")]) fails Refusal.changed("a", :email, 2)
+  expect race([merge("c", "a")], [merge("a", "b")]) fails Refusal.chosen("a", :email, "c", 2)
+}
+
+test "an undo only undoes the merge that its session saw" {
+  merged = committed(start(), [merge_taking_email("a", "b")])
+  expect race([:undo("a")], [:undo("a")], merged) fails Refusal.not_merged("a")
+  expect race([:undo("a"), merge("a", "c")], [:undo("a")], merged) fails Refusal.merged_again(
+    "a",
+    3,
+  )
+  expect race([merge_taking_email("b", "c")], [:undo("a")], merged) fails Refusal.chosen(
+    "c",
+    :email,
+    "b",
+    3,
+  )
+}
+
+expect race([:add("d")], [:add("d")]) fails Refusal.taken("d")
+
+test "a session that had a change refused can't commit" {
+  latest = committed(start(), [merge("a", "b")])
+  var session = staged(latest, [:pledge("b", 1)])
+  change = each(Change.pledge("a", 1), email("a", "x"), merge("c", "a"))
+  expect session.stage(change) fails Refusal.retired("a", "b")
+  expect session.commit(latest) fails Refusal.spoiled
+}
