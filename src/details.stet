@@ -31,6 +31,10 @@ pub fn Details.write(edit self, holder: Str, field: Field, take entry: Entry, ve
 
 // Drops what was entered under any of these identities, and returns the fields that this changed.
 pub fn Details.give_back(edit self, sources: Set<Text>, version: Version) -> List<Field> {
+  claim every field: Field {
+    result.has(field) or @value(field) == (old self).value(field)
+  }
+
   var changed = List<Field>()
   for field in Field.all {
     edit detail = @by_field.get(field) else continue

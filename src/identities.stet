@@ -59,6 +59,7 @@ pub spec fn Identities.end_of(self, id: Text) -> Text {
   decreases @hops_left(id)
   claim result.size <= Size.max_items() and @link(result) is none
   claim if @has(id) { @has(result) }
+  claim @leads_to(id, result)
 
   if @link(id) is some(link) { @end_of(link.into) } else { id }
 }

@@ -42,31 +42,94 @@ fn apply_as_seen(edit view: Snapshot, change: Change) {
   _ = view.apply(change)
 }
 
+// Whether a merge that was committed after `began`, and still stands, chose this detail of `id`.
+spec fn chosen_since(latest: Snapshot, began: Version, id: Text, field: Field) -> Bool {
+  any duplicate: Text {
+    latest.identities.link(duplicate) is some(link)
+      and link.into == id
+      and link.version > began
+      and link.chosen.has(field)
+  }
+}
+
+spec fn is_pledge_to(change: Change, id: Text) -> Bool { change is :pledge(to, _) and to == id }
+
 // Works out the version that follows `latest`, or refuses the whole session.
 pub fn Session.commit(self, latest: Snapshot) -> Outcome {
+  // No commit overwrites a detail that was chosen in a merge which its session hadn't seen.
+  claim every id: Text, field: Field {
+    if succeeds and chosen_since(latest, @began, id, field) {
+      result.snapshot.detail(id, field) == latest.detail(id, field)
+    }
+  }
+
+  // A session that only enters pledges can always commit, whatever has been merged or undone.
+  claim if not @is_spoiled
+      and every change in @changes { change is :pledge(id, _) and latest.identities.has(id) } {
+    succeeds
+  }
+
+  // Each identity keeps the pledges that were entered under it, and gains just the session's.
+  claim every id: Text {
+    if succeeds {
+      spec pledges = result.snapshot.pledges_under(id)
+      spec earlier = latest.pledges_under(id)
+      pledges.size == earlier.size + @changes.count(change => is_pledge_to(change, id))
+        and pledges[..earlier.size] == earlier
+    }
+  }
+
   if @is_spoiled { fail Refusal.spoiled }
 
   var snapshot = latest.next(), events = List<Event>()
-  for change in @changes { events.push(forward(edit snapshot, change, latest, @began)) }
+  for at, change in @changes {
+    invariant every id: Text, field: Field {
+      if chosen_since(latest, @began, id, field) {
+        snapshot.detail(id, field) == latest.detail(id, field)
+      }
+    }
+
+    invariant every id: Text {
+      if latest.identities.has(id) { snapshot.identities.has(id) }
+    }
+
+    invariant every id: Text {
+      spec pledges = snapshot.pledges_under(id)
+      spec earlier = latest.pledges_under(id)
+      pledges.size == earlier.size + @changes[..at].count(done => is_pledge_to(done, id))
+        and pledges[..earlier.size] == earlier
+    }
+
+    event = snapshot.apply(change)
+    check_clash(snapshot, change, event, latest, @began)
+    events.push(event)
+  }
+
   Outcome { snapshot, events }
 }
 
-// Makes one change, and fails if it clashes with what was committed after `began`. That's judged
-// from `latest`, so that the session's own earlier changes can't hide a clash.
-fn forward(edit snapshot: Snapshot, change: Change, latest: Snapshot, began: Version) -> Event {
-  event = snapshot.apply(change)
+// Fails if a change that has just been applied to `snapshot` clashes with what was committed after
+// `began`. That's judged from `latest`, so that the session's own changes can't hide a clash.
+fn check_clash(snapshot: Snapshot, change: Change, event: Event, latest: Snapshot, began: Version) {
+  claim if event is :pledged(_, _, _) { succeeds }
+  claim every id: Text, field: Field {
+    if succeeds and snapshot.may_write(event, id, field) {
+      not chosen_since(latest, began, id, field)
+    }
+  }
+
   match event {
     :added(_) | :pledged(_, _, _) => {}
-    :edited(wanted, _) => for stop in snapshot.identities.route(wanted.id) {
-      check_as_seen(latest, stop, wanted.field, began)
-    }
+    :edited(wanted, _) =>
+      check_route(latest, snapshot.identities.route(wanted.id), wanted.field, began)
     :merged(merged) => {
       // The duplicate's details may be dropped, so the session has to have seen them all.
       for field in Field.all { check_as_seen(latest, merged.duplicate, field, began) }
+
+      route = snapshot.identities.route(merged.survivor)
       for choice in merged.choices {
-        if not choice.is_taken and not is_named_kept(change, choice.field) { continue }
-        for stop in snapshot.identities.route(merged.survivor) {
-          check_as_seen(latest, stop, choice.field, began)
+        if choice.is_taken or is_named_kept(change, choice.field) {
+          check_route(latest, route, choice.field, began)
         }
       }
     }
@@ -78,8 +141,14 @@ fn forward(edit snapshot: Snapshot, change: Change, latest: Snapshot, began: Ver
       for detail in restored { check_not_chosen(latest, detail.id, detail.field, began) }
     }
   }
+}
 
-  event
+fn check_route(latest: Snapshot, route: [Text], field: Field, began: Version) {
+  claim if succeeds {
+    every stop in route { not chosen_since(latest, began, stop, field) }
+  }
+
+  for stop in route { check_as_seen(latest, stop, field, began) }
 }
 
 fn is_named_kept(change: Change, field: Field) -> Bool {
@@ -94,6 +163,8 @@ fn check_as_seen(latest: Snapshot, id: Str, field: Field, began: Version) {
 }
 
 fn check_not_chosen(latest: Snapshot, id: Str, field: Field, began: Version) {
+  claim fails == chosen_since(latest, began, id, field)
+
   for duplicate in latest.identities.absorbed(id) {
     link = latest.identities.link(duplicate) else panic("an absorbed identity has a link")
     if link.version > began and link.chosen.has(field) {

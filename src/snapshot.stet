@@ -64,6 +64,16 @@ pub proof fn one_live_donor(snapshot: Snapshot, id: Text, donor: Text) {
   claim snapshot.holdings(donor).has(id) == (donor == snapshot.identities.owner(id))
 }
 
+// Whether the event that led to this snapshot could have written that detail.
+pub spec fn Snapshot.may_write(self, event: Event, id: Text, field: Field) -> Bool {
+  match event {
+    :added(_) | :pledged(_, _, _) => false
+    :edited(wanted, _) => wanted.field == field and @identities.leads_to(wanted.id, id)
+    :merged(merged) => @identities.leads_to(merged.survivor, id) and takes(merged.choices, field)
+    :separated(_, _, restored) => lists(restored, id, field)
+  }
+}
+
 // Makes a change, following any merges of the identities that it names.
 pub fn Snapshot.apply(edit self, change: Change) -> Event {
   claim if fails { identical(self, old self) }
@@ -72,6 +82,7 @@ pub fn Snapshot.apply(edit self, change: Change) -> Event {
   // A pledge to an identity that exists is never refused, and is recorded once.
   claim if change is :pledge(id, amount) and (old self).identities.has(id) {
     succeeds
+      and result is :pledged(_, _, _)
       and @pledges_under(id)
         == (old self).pledges_under(id) + [Pledge { amount, version: @version }]
   }
@@ -92,6 +103,17 @@ pub fn Snapshot.apply(edit self, change: Change) -> Event {
       spec before = (old self).identities
       @identities.end_of(id)
         == if before.leads_to(id, duplicate) { duplicate } else { before.end_of(id) }
+    }
+  }
+
+  // No identity is ever removed, and no detail changes unless the event accounts for it.
+  claim every id: Text {
+    if (old self).identities.has(id) { @identities.has(id) }
+  }
+
+  claim every id: Text, field: Field {
+    if succeeds and not @may_write(result, id, field) {
+      @detail(id, field) == (old self).detail(id, field)
     }
   }
 
@@ -131,6 +153,10 @@ fn Snapshot.set(edit self, wanted: Edit) -> Event {
 }
 
 fn Snapshot.write_detail(edit self, id: Str, field: Field, entry: Entry) {
+  claim every other: Text, which: Field {
+    (other == id and which == field) or @detail(other, which) == (old self).detail(other, which)
+  }
+
   @details.update(id, Details.new(), details => details.write(id, field, entry, @version))
 }
 
@@ -148,14 +174,26 @@ fn Snapshot.merge(edit self, merge: Merge) -> Event {
   if owner == duplicate { fail Refusal.same_donor(duplicate, survivor) }
 
   choices = Field.all.filter_map(field => @choice(merge, owner, field))
+  @take_details(duplicate, owner, choices)
+  @identities.merge(duplicate, owner, @version, choices.map(choice => choice.field))
+  prove @identities.leads_to(survivor, owner)
+  :merged(Merged { duplicate, survivor, owner, choices })
+}
+
+fn Snapshot.take_details(edit self, duplicate: Str, owner: Str, choices: [Choice]) {
+  claim every id: Text, field: Field {
+    (id == owner and takes(choices, field)) or @detail(id, field) == (old self).detail(id, field)
+  }
+
   for choice in choices {
     if not choice.is_taken { continue }
     entry = @details.get(duplicate)?.entry(choice.field) else Entry { value: "", source: duplicate }
     @write_detail(owner, choice.field, entry)
   }
+}
 
-  @identities.merge(duplicate, owner, @version, choices.map(choice => choice.field))
-  :merged(Merged { duplicate, survivor, owner, choices })
+pub spec fn takes(choices: [Choice], field: Field) -> Bool {
+  any choice in choices { choice.is_taken and choice.field == field }
 }
 
 // Returns how a merge into `owner` settles a detail, or none if there's nothing to settle. Unless
@@ -188,11 +226,29 @@ fn Snapshot.undo(edit self, duplicate: Str) -> Event {
 
   leaving = @identities.members(duplicate)
   var restored = List<Edit>()
-  for id in @identities.route(link.into) {
-    var fields = List<Field>()
-    @details.update(id, Details.new(), details => fields = details.give_back(leaving, @version))
-    for field in fields { restored.push(Edit { id, field, value: @detail(id, field) }) }
+  spec before = self
+  for stop in @identities.route(link.into) {
+    invariant every id: Text, field: Field {
+      lists(restored, id, field) or @detail(id, field) == before.detail(id, field)
+    }
+
+    restored.append(@give_back(stop, leaving))
   }
 
   :separated(duplicate, link.into, restored)
+}
+
+// Drops the details of `holder` that came from `leaving`, and returns what took their places.
+fn Snapshot.give_back(edit self, holder: Str, leaving: Set<Text>) -> List<Edit> {
+  claim every id: Text, field: Field {
+    lists(result, id, field) or @detail(id, field) == (old self).detail(id, field)
+  }
+
+  var fields = List<Field>()
+  @details.update(holder, Details.new(), details => fields = details.give_back(leaving, @version))
+  fields.map(field => Edit { id: holder, field, value: @detail(holder, field) })
+}
+
+pub spec fn lists(edits: [Edit], id: Text, field: Field) -> Bool {
+  any listed in edits { listed.id == id and listed.field == field }
 }
