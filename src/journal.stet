@@ -1,0 +1,117 @@
+// The one file that a store keeps its commits in. Any number of runs can share it. Each takes a
+// short turn, in which it reads what the others have added, and may then add a commit.
+//
+// A commit is synced before the next is written, so a crash can only tear the last line. A bad line
+// anywhere else is damage, and the journal is then refused and left as it is.
+import crc
+import io
+import ./changes { Version }
+import ./records { Commit }
+
+pub type Trouble =
+  | damaged(line: Int)
+  | replaced               // by something that doesn't begin with what this run has read
+  | unconfirmed(io.Error)  // a commit was being written, and may or may not have been saved
+
+// How much of the journal has been read, and a checksum of it.
+type Progress { version: Version = 0, end: Size = 0, checksum: u32 = 0 }
+
+fn Progress.pass(edit self, line: [u8]) {
+  @version += 1
+  @end += line.size + 1
+  @checksum = crc.crc32c(crc.crc32c(@checksum, line), "\n")
+}
+
+// Passes on each whole commit that hasn't been read yet. `apply` returns whether it made sense.
+fn Progress.read_on(edit self, file: io.File, apply: fn(Commit) -> Bool) {
+  size = file.size()
+  var reader = file.reader(@end)
+  while reader.read_until('\n') is some(line) {
+    damage = Trouble.damaged(@version + 1)
+    has_newline = @end + line.size < size
+    if not has_newline { return }
+
+    body = records.checked_body(line) else {
+      if reader.position() < size or records.ends_with_record(line) { fail damage }
+      return
+    }
+
+    commit = records.decode(body) else fail damage
+    if commit.version != @version + 1 or not apply(commit) { fail damage }
+    @pass(line)
+  }
+}
+
+fn Progress.is_start_of(self, file: io.File) -> Bool {
+  var checksum: u32 = 0
+  file.read_with(max_bytes: @end, piece => checksum = crc.crc32c(checksum, piece))
+  file.size() >= @end and checksum == @checksum
+}
+
+fn path_in(folder: Path) -> Path { "{folder}/donors.journal" }
+
+// Passes on every commit, and changes nothing.
+pub fn read(folder: Path, apply: fn(Commit) -> Bool) {
+  file = io.open(path_in(folder))
+  file.lock(shared: true)
+
+  var progress = Progress {}
+  progress.read_on(file, apply)
+  if progress.end < file.size() {
+    io.print_error("donors: ignoring an incomplete commit after version {progress.version}")
+  }
+}
+
+pub unique type Journal { folder: Path, progress: Progress, bookmark: io.Bookmark? }
+
+// Other runs wait until this is dropped.
+pub unique type Turn { file: io.Appender }
+
+pub fn Journal.open(folder: Path) -> Journal {
+  io.make_private_folders(folder)
+  Journal { folder, progress: Progress {}, bookmark: none }
+}
+
+// Waits for a turn, and passes on the commits that this run hasn't seen.
+pub fn Journal.take_turn(edit self, apply: fn(Commit) -> Bool) -> Turn {
+  var file = io.open_appender(path_in(@folder), @bookmark.take())
+  if file.change is :other and not @progress.is_start_of(file.file) { fail Trouble.replaced }
+
+  has_news = file.size > @progress.end
+  @progress.read_on(file.file, apply)
+  if file.size > @progress.end { @discard_torn_end(edit file) }
+
+  // Another run may have been killed before its sync, and nothing may be built on that until it's
+  // safe.
+  if has_news { file.sync() }
+  Turn { file }
+}
+
+// A torn commit was never reported as saved. But decay in the last line looks the same, so the
+// bytes are kept for someone to look at.
+fn Journal.discard_torn_end(self, edit file: io.Appender) {
+  torn = file.file.reader(@progress.end).read_all()
+  io.append_lines("{@folder}/discarded", concat([torn.trim_end(), "\n"]))
+  file.cut_to(@progress.end)
+  io.print_error(
+    "donors: moved an incomplete commit after version {@progress.version} to the file `discarded`"
+  )
+}
+
+// Returns once the commit would survive a power cut.
+pub fn Journal.append(edit self, edit turn: Turn, commit: Commit) {
+  require commit.version == @progress.version + 1
+  claim if succeeds { io.Appender.sync returned _ }
+
+  line = records.encode(commit)
+  {
+    turn.file.add(line)
+    turn.file.sync()
+  } catch error {
+    fail Trouble.unconfirmed(error)
+  }
+
+  @progress.pass(line.trim_end())
+}
+
+pub fn Journal.end_turn(edit self, take turn: Turn) { @bookmark = turn.file.into_bookmark() }

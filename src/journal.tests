@@ -1,0 +1,83 @@
+import system { FakeDisk }
+
+with Fs, Disk, FileInfo, FileControl = FakeDisk.new()
+
+const file_name = "store/donors.journal"
+
+fn commit_of(version: Version) -> Commit {
+  Commit { version, session: "ann", changes: [:add("d{version}")] }
+}
+
+fn line_of(version: Version) -> Text { records.encode(commit_of(version)) }
+
+// Adds a commit, and returns the versions that the turn caught up on.
+fn Journal.add(edit self, version: Version) -> List<Version> {
+  var seen = List<Version>()
+  var turn = @take_turn(commit => {
+    seen.push(commit.version)
+    true
+  })
+
+  @append(edit turn, commit_of(version))
+  @end_turn(turn)
+  seen
+}
+
+fn versions() -> List<Version> {
+  var seen = List<Version>()
+  read("store", commit => {
+    seen.push(commit.version)
+    true
+  })
+
+  seen
+}
+
+fn write_journal(contents: [u8]) {
+  io.make_folders("store")
+  io.save(file_name, contents)
+}
+
+test "each run reads what the others have added, once" {
+  var first = Journal.open("store"), second = Journal.open("store")
+  expect first.add(1) == [] and first.add(2) == []
+  expect second.add(3) == [1, 2]
+  expect first.add(4) == [3]
+  expect versions() == [1, 2, 3, 4]
+}
+
+test "a commit that was cut short anywhere is set aside" {
+  torn = line_of(2).first_bytes(each(1..line_of(2).size))
+  write_journal(line_of(1) + torn)
+  expect versions() == [1]
+
+  var journal = Journal.open("store")
+  expect journal.add(2) == [1] and versions() == [1, 2]
+  expect io.read_text("store/discarded") == torn.trim_end() + "\n"
+}
+
+test "a changed byte before the last line is damage, and nothing is cut" {
+  var contents = (line_of(1) + line_of(2)).into_bytes()
+  contents[each(0..line_of(1).size)] ^= 1
+  write_journal(contents)
+
+  var journal = Journal.open("store")
+  expect versions() fails Trouble.damaged(1)
+  expect journal.add(3) fails Trouble.damaged(1)
+  expect io.read(file_name) == contents
+}
+
+test "a missing or repeated line is damage" {
+  write_journal(line_of(1) + line_of(each(1, 3)))
+  expect versions() fails Trouble.damaged(2)
+}
+
+test "a run notices when its journal is swapped for another, but not for a copy" {
+  var journal = Journal.open("store")
+  _ = journal.add(1)
+  write_journal(line_of(1) + line_of(2))
+  expect journal.add(3) == [2]
+
+  write_journal(each(line_of(1), (line_of(1) + line_of(2) + line_of(3)).replace("ann", "bob")))
+  expect journal.add(4) fails Trouble.replaced
+}
