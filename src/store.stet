@@ -1,0 +1,66 @@
+// The engine: the latest snapshot in memory, kept in step with the journal on disk.
+import ./changes { Event, Version }
+import ./journal { Journal }
+import ./records { Commit }
+import ./session { Outcome, Session }
+import ./snapshot { Snapshot }
+
+pub unique type Store { journal: Journal, latest: Snapshot }
+
+// Opens the store in this folder, and makes it if it's missing.
+pub fn Store.open(folder: Path) -> Store {
+  Store { journal: Journal.open(folder), latest: Snapshot.new() }
+}
+
+// Begins a session that sees all that any run has committed so far.
+pub fn Store.begin(edit self, name: Str) -> Session {
+  turn = @journal.take_turn(commit => redo(edit @latest, commit, (_, _) => {}))
+  @journal.end_turn(turn)
+  Session.begin(name, @latest)
+}
+
+// Saves a session's changes as the next version, or fails with a Refusal and saves nothing.
+pub fn Store.commit(edit self, session: Session) -> Outcome {
+  claim before Journal.append(_, _, _) { Session.commit returned _ }
+  claim if succeeds { Journal.append returned _ }
+
+  var turn = @journal.take_turn(commit => redo(edit @latest, commit, (_, _) => {}))
+  outcome = session.commit(@latest) catch refusal {
+    @journal.end_turn(turn)
+    fail refusal
+  }
+
+  commit = Commit {
+    version: outcome.snapshot.version,
+    session: session.name,
+    changes: session.changes,
+  }
+
+  @journal.append(edit turn, commit)
+  @journal.end_turn(turn)
+  @latest = outcome.snapshot
+  outcome
+}
+
+// Reads a store as it was at a version, or at the latest one if that's none or still to come.
+// `visit` gets each event on the way, with its session's name and the snapshot just after it.
+pub fn read(folder: Path, until: Version?, visit: fn(Snapshot, Str, Event)) -> Snapshot {
+  var snapshot = Snapshot.new()
+  journal.read(folder, commit => {
+    if until is some(last) and commit.version > last { return true }
+    redo(edit snapshot, commit, (after, event) => visit(after, commit.session, event))
+  })
+
+  snapshot
+}
+
+// Applies a saved commit, and returns false if it doesn't fit the commits before it.
+fn redo(edit snapshot: Snapshot, commit: Commit, visit: fn(Snapshot, Event)) -> Bool {
+  snapshot = snapshot.next()
+  for change in commit.changes {
+    event = snapshot.apply(change) catch _ { return false }
+    visit(snapshot, event)
+  }
+
+  true
+}
