@@ -1,0 +1,37 @@
+import ./examples { email, merge, phone }
+
+fn command(line: Str) -> Command? { parse(line)?.command }
+
+fn mistake(line: [u8]) -> Text {
+  _ = parse(line) catch found { return found.message }
+  "no mistake"
+}
+
+expect parse(each("", "  ", "# ann's note")) is none
+expect parse("ann begin  # a note") == Statement { session: "ann", command: :begin }
+expect command("ann show zoë") == :show("zoë")
+expect command("ann pledge a 12.5") == :stage([:pledge("a", 12.50)])
+expect command("ann undo a") == :stage([:undo("a")])
+expect command(`ann add a email="o'neil = #1"`) == :stage([:add("a"), email("a", "o'neil = #1")])
+expect command("ann set a email= phone=1") == :stage([email("a", ""), phone("a", "1")])
+expect command("ann merge a into b") == :stage([merge("a", "b")])
+
+expect command("ann merge a into b take email keep name")
+  == :stage([:merge(Merge { duplicate: "a", survivor: "b", taken: [:email], kept: [:name] })])
+
+test "each mistake is explained" {
+  expect mistake([0xff]) == "the line isn't UTF-8"
+  expect mistake("ann add a name=O'Neil") == "a quote or an escape isn't finished"
+  expect mistake(each("begin", "ann frob")).starts_with("expected a session's name")
+  expect mistake("ann commit now") == "expected SESSION commit"
+  expect mistake("ann set a") == "expected SESSION set ID FIELD=VALUE..."
+  expect mistake("ann set a name=Ada King") == `expected FIELD=VALUE, but found "King"`
+  expect mistake("ann set a age=3") == `"age" isn't one of the fields: name, email, phone, address`
+  expect mistake("ann pledge a -5") == `"-5" isn't an amount above zero, such as 25 or 12.50`
+  expect mistake("ann merge a into b take email keep email") == "email is chosen twice"
+  expect mistake("ann merge a " + each("b", "into b take", "into b use email"))
+    .starts_with("expected SESSION merge")
+  expect mistake("ann add " + each("''", "'a b'", "name=Ada", `$'a\e'`)).contains("can't be an id")
+}
+
+test "no line makes it panic" (verb: Verb, rest: Text) { _ = mistake("ann {verb.name} {rest}") }
