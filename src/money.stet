@@ -3,13 +3,21 @@
 pub type Money = Decimal(2)
 pub type Amount = Money where it > 0
 
-// A sum of amounts. It's wider than one amount, so no pledge is ever refused for lack of room.
-pub data Total { cents: i128 = 0 }
+// A number of pledges and their sum, which is wider than one amount, so no pledge is ever refused
+// for lack of room.
+pub data Total { count: Size = 0, cents: i128 = 0 }
 
-pub fn Total.add(edit self, amount: Amount) { @cents += amount.units }
+pub fn Total.add(edit self, amount: Amount) { @add_total(Total { count: 1, cents: amount.units }) }
+
+pub fn Total.add_total(edit self, other: Total) {
+  @count += other.count
+  @cents += other.cents
+}
 
 pub Total is Shown {
-  fn text(self) -> Text { "{@cents / 100}.{Int(@cents % 100).zero_pad(2)}" }
+  fn text(self) -> Text {
+    "{@cents / 100}.{Int(@cents % 100).zero_pad(2)} in {@count.with_noun("pledge", "pledges")}"
+  }
 }
 
 // Reads an amount such as 25 or 12.50.
@@ -25,5 +33,5 @@ expect parse_amount(each("", "0", "-5", "1.005", "1,000", "1e3", "92233720368547
 test "a total can be larger than any amount" {
   var total = Total {}
   for _ in 0..3 { total.add(92233720368547758.07) }
-  expect "{total}" == "276701161105643274.21"
+  expect "{total}" == "276701161105643274.21 in 3 pledges"
 }

@@ -1,0 +1,117 @@
+// Puts snapshots, events and refusals into words.
+import ./changes { Event, Field, Merged, Refusal, Version }
+import ./money { Total }
+import ./snapshot { Snapshot }
+
+// Lists the live donors, and then their total.
+pub fn donors(snapshot: Snapshot) -> Text {
+  live = snapshot.identities.live_donors()
+  var lines = "", all = Total {}
+  for id in live {
+    total = total_of(snapshot, id)
+    all.add_total(total)
+    lines.add("  {id} {quoted(snapshot.detail(id, :name))}: {total}\n")
+  }
+
+  "{live.size.with_noun("donor", "donors")}, {all}\n{lines}"
+}
+
+// Describes the live donor that `id` stands for. Pledges after version `saved` aren't committed.
+pub fn donor(snapshot: Snapshot, id: Str, saved: Version) -> Text {
+  owner = snapshot.owner(id)
+  subject = if owner == id { owner } else { "{id} is merged into {owner}, who" }
+  var text = "{subject} has {total_of(snapshot, owner)}\n"
+  for field in Field.all {
+    value = snapshot.detail(owner, field)
+    if not value.is_empty() { text.add("  {field.name} {quoted(value)}\n") }
+  }
+
+  holdings = snapshot.holdings(owner)
+  members = holdings.keys().sorted()
+  for member in members {
+    if member != owner { text.add("  also known as {member}\n") }
+  }
+
+  for member in members {
+    for pledge in holdings[member] {
+      when = if pledge.version > saved {
+        "not yet committed"
+      } else {
+        "in version {pledge.version}"
+      }
+
+      text.add("  pledge of {pledge.amount} under {member}, {when}\n")
+    }
+  }
+
+  text
+}
+
+fn total_of(snapshot: Snapshot, donor: Str) -> Total {
+  var total = Total {}
+  for _, pledges in snapshot.holdings(donor) {
+    for pledge in pledges { total.add(pledge.amount) }
+  }
+
+  total
+}
+
+pub fn event(event: Event) -> Text {
+  match event {
+    :added(id) => "added {id}"
+    :edited(wanted, owner) => "set {wanted.id}'s {wanted.field.name} to {quoted(wanted.value)}{forwarding(wanted.id, owner)}"
+    :pledged(id, amount, owner) => "pledged {amount} under {id}{forwarding(id, owner)}"
+    :merged(merged) => merge(merged)
+    :separated(duplicate, from, restored) => {
+      var text = "separated {duplicate} from {from}"
+      for detail in restored {
+        text.add(", returning {detail.id}'s {detail.field.name} to {quoted(detail.value)}")
+      }
+
+      text
+    }
+  }
+}
+
+fn merge(merged: Merged) -> Text {
+  var text =
+    "merged {merged.duplicate} into {merged.survivor}{forwarding(merged.survivor, merged.owner)}"
+  for choice in merged.choices {
+    how = if choice.is_taken { "taking" } else { "keeping" }
+    text.add(", {how} {choice.field.name} {quoted(choice.value)}")
+  }
+
+  text
+}
+
+fn forwarding(id: Str, owner: Str) -> Text {
+  if id == owner { "" } else { ", forwarded to {owner}" }
+}
+
+pub fn refusal(refusal: Refusal) -> Text {
+  match refusal {
+    :unknown(id) => "there is no donor {id}"
+    :taken(id) => "the id {id} is taken"
+    :retired(id, owner) => "{id} is merged into {owner}"
+    :same_donor(duplicate, survivor) => "{duplicate} and {survivor} are already one donor"
+    :not_merged(id) => "{id} isn't merged into anyone"
+    :merged_again(id, version) => "{id} was separated, and merged again in version {version}"
+    :chosen(id, field, duplicate, version) =>
+      "{id}'s {field.name} was chosen when {duplicate} was merged into it, in version {version}"
+    :changed(id, field, version) => "{id}'s {field.name} was changed in version {version}"
+    :spoiled => "one of this session's changes was refused"
+  }
+}
+
+// Quotes a detail, so that it stays on its line and can't control a terminal.
+fn quoted(value: Str) -> Text {
+  var text = "\""
+  for c in value.chars {
+    if c is '"' | '\\' { text.push('\\') }
+    if c.is_unsafe_to_print() { text.add("\\u{Int(c).hex(4)}") } else { text.push_char(c) }
+  }
+
+  text + "\""
+}
+
+expect quoted("Zoë \"Z\" \\\n") == `"Zoë \"Z\" \\\u000a"`

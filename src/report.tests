@@ -1,0 +1,49 @@
+import ./changes { Change, Edit }
+import ./examples { email, merge_taking_email }
+
+// Makes each change in a version of its own, and describes the last one.
+fn after(changes: [Change]) -> (Snapshot, Text) {
+  var snapshot = Snapshot.new(), last = ""
+  for change in changes {
+    snapshot = snapshot.next()
+    last = event(snapshot.apply(change))
+  }
+
+  (snapshot, last)
+}
+
+fn merged() -> List<Change> {
+  [
+    :add("b"),
+    :add("a"),
+    :add("c"),
+    email("a", "A"),
+    :set(Edit { id: "b", field: :name, value: "Bo" }),
+    :pledge("b", 1.05),
+    merge_taking_email("a", "b"),
+  ]
+}
+
+test "a donor is shown with all that was merged into it" {
+  (snapshot, last) = after(merged() + [Change.pledge("a", 2)])
+  expect last == "pledged 2.00 under a, forwarded to b"
+  expect donor(snapshot, "a", 7) == """
+    a is merged into b, who has 3.05 in 2 pledges
+      name "Bo"
+      email "A"
+      also known as a
+      pledge of 2.00 under a, not yet committed
+      pledge of 1.05 under b, in version 6
+
+    """
+  expect donors(snapshot) == """
+    2 donors, 3.05 in 2 pledges
+      b "Bo": 3.05 in 2 pledges
+      c "": 0.00 in 0 pledges
+
+    """
+}
+
+expect donors(Snapshot.new()) == "0 donors, 0.00 in 0 pledges\n"
+expect after(merged()).1 == `merged a into b, keeping name "Bo", taking email "A"`
+expect after(merged() + [Change.undo("a")]).1 == `separated a from b, returning b's email to ""`
