@@ -8,7 +8,7 @@ pub type Session {
   pub readonly began: Version,
   pub readonly view: Snapshot,
   pub readonly changes: List<Change> = [],
-  is_spoiled: Bool = false,
+  pub readonly is_spoiled: Bool = false,
 }
 
 // The version that a commit would make, and what each of its changes did.

@@ -1,0 +1,87 @@
+// Runs a script's statements against a store, and keeps its open sessions.
+import ./changes { Refusal }
+import ./report
+import ./script { Command, Mistake, Statement }
+import ./session { Session }
+import ./store { Store }
+
+pub unique type Runner {
+  store: Store,
+  sessions: Map<Text, Session> = Map(),
+  pub readonly has_refused: Bool = false,
+}
+
+pub fn Runner.open(folder: Path) -> Runner { Runner { store: Store.open(folder) } }
+
+// Returns what to print. A refusal is part of that, and the script can go on after it.
+pub fn Runner.run(edit self, statement: Statement, line_number: Int) -> Text {
+  Statement { session: name, command } = statement
+  reply = @execute(name, command) catch Refusal(refusal) {
+    @has_refused = true
+    what = if command is :commit {
+      "commit refused, nothing saved"
+    } else {
+      "line {line_number} refused"
+    }
+
+    "{what}: {report.refusal(refusal)}\n"
+  }
+
+  if reply.is_empty() { "" } else { "{name}: {reply}" }
+}
+
+// Ends the sessions that are still open, and names those that had changes to lose.
+pub fn Runner.finish(edit self) -> Text {
+  var text = ""
+  for name in @sessions.keys().sorted() {
+    if @sessions[name].changes.is_empty() { continue }
+    @has_refused = true
+    text.add("{name}: never committed, nothing saved\n")
+  }
+
+  @sessions.clear()
+  text
+}
+
+fn Runner.execute(edit self, name: Str, command: Command) -> Text {
+  match command {
+    :begin => @begin(name)
+    :commit => @commit(name)
+    :rollback => {
+      _ = @end(name)
+      "rolled back\n"
+    }
+    :stage(changes) => {
+      edit session = @sessions.get(name) else fail not_begun(name)
+      for change in changes { session.stage(change) }
+      ""
+    }
+    :show(id) => {
+      session = @sessions.get(name) else fail not_begun(name)
+      report.donor(session.view, id, session.began)
+    }
+    :list => report.donors((@sessions.get(name) else fail not_begun(name)).view)
+  }
+}
+
+fn Runner.begin(edit self, name: Str) -> Text {
+  if @sessions.has(name) { fail Mistake { message: "{name} has already begun" } }
+  @sessions[name] = @store.begin(name)
+  "began at version {@sessions[name].began}\n"
+}
+
+fn Runner.commit(edit self, name: Str) -> Text {
+  session = @end(name)
+  if session.changes.is_empty() and not session.is_spoiled { return "nothing to commit\n" }
+
+  outcome = @store.commit(session)
+  var text = "committed version {outcome.snapshot.version}\n"
+  for event in outcome.events { text.add("  {report.event(event)}\n") }
+  text
+}
+
+fn Runner.end(edit self, name: Str) -> Session {
+  @sessions.swap_remove(name) else fail not_begun(name)
+}
+
+fn not_begun(name: Str) -> Mistake { Mistake { message: "{name} hasn't begun" } }
