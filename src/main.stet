@@ -2,9 +2,13 @@
 import cli
 import io
 import system
+import ./changes { Refusal, Version }
 import ./journal { Trouble }
+import ./report
 import ./runner { Runner }
 import ./script { Mistake }
+import ./snapshot { Snapshot }
+import ./store
 
 // Keeps a charity's donors and pledges, and merges duplicates while sessions still use them.
 data Options {
@@ -14,14 +18,21 @@ data Options {
 
 type Command =
   | run(script: cli.File?)  // run a script of sessions, from a file or standard input
+  | list(When)              // list the live donors, and what they've pledged
+  | show(id: Text, When)    // show a donor's details and pledges
+
+data When {
+  at: Version?,  // as it was at this version
+}
 
 Options is cli.Cli { store as "-s --store DIR", command as "COMMAND" }
+When is cli.Cli { at as "--at VERSION" }
 
 const exit_refused: u8 = 1
 const exit_bad_input: u8 = 2
 const exit_trouble: u8 = 3
 
-type Failure = bad_input(Text) | output_lost(io.Error)
+type Failure = bad_input(Text) | no_version(latest: Version) | output_lost(io.Error)
 
 fn print(text: Str) {
   if text.is_empty() { return }
@@ -46,11 +57,30 @@ fn run_script(folder: Path, file: cli.File?) -> u8 {
   if runner.has_refused { exit_refused } else { 0 }
 }
 
+fn snapshot_at(folder: Path, when: When) -> Snapshot {
+  snapshot = store.read(folder, when.at, (_, _, _) => {})
+  if when.at is some(version) and version > snapshot.version {
+    fail Failure.no_version(snapshot.version)
+  }
+
+  snapshot
+}
+
 fn run(options: Options) -> u8 {
   folder = options.store.path()
   match options.command {
-    :run(file) => run_script(folder, file)
+    :run(file) => return run_script(folder, file)
+    :list(when) => {
+      snapshot = snapshot_at(folder, when)
+      print("version {snapshot.version}: {report.donors(snapshot)}")
+    }
+    :show(id, when) => {
+      snapshot = snapshot_at(folder, when)
+      print("version {snapshot.version}: {report.donor(snapshot, id, snapshot.version)}")
+    }
   }
+
+  0
 }
 
 fn trouble_message(trouble: Trouble) -> Text {
@@ -70,6 +100,8 @@ fn main() -> u8 {
   run(options) catch failure {
     match failure {
       Failure(:bad_input(message)) => complain(exit_bad_input, message)
+      Failure(:no_version(latest)) => complain(exit_refused, "the latest version is {latest}")
+      Refusal(refusal) => complain(exit_refused, report.refusal(refusal))
       Failure(:output_lost(error)) => complain(exit_trouble, "output was lost: {error}")
       Trouble(trouble) => complain(exit_trouble, trouble_message(trouble))
       io.Error(error) => complain(exit_trouble, "{error}")

@@ -122,3 +122,35 @@ test "a session stays open in one run while another run merges its donor" with s
     expect volunteer.wait_for_exit(1s) == 0
   })
 }
+
+test "list and show read the latest version, or any earlier one" with scenarios {
+  merged = """
+    version 2: ada2 is merged into ada, who has 10.00 in 1 pledge
+      name "Ada"
+      email "ada@old.example"
+      also known as ada2
+      pledge of 10.00 under ada2, in version 1
+
+    """
+  with_store(() => {
+    before = run_command("-s db list")
+    expect run_lines("sam begin\nsam merge ada2 into ada\nsam commit").exit_code == 0
+    expect run_command("-s db list --at 1") == before
+    expect run_command("-s db list").stdout
+      == "version 2: 1 donor, 10.00 in 1 pledge\n  ada \"Ada\": 10.00 in 1 pledge\n"
+    expect run_command("-s db show ada2") == CommandResult { stdout: merged }
+  })
+}
+
+test "what isn't there is reported" with scenarios {
+  with_store(() => {
+    expect run_command("-s db show ada --at 0")
+      == CommandResult { exit_code: 1, stderr: "donors: there is no donor ada\n" }
+    expect run_command("-s db list --at 2")
+      == CommandResult { exit_code: 1, stderr: "donors: the latest version is 1\n" }
+    expect run_command("-s other list") == CommandResult {
+      exit_code: 3,
+      stderr: "donors: \"other/donors.journal\": no such file or folder\n",
+    }
+  })
+}
