@@ -3,6 +3,7 @@ import cli
 import io
 import system
 import ./changes { Refusal, Version }
+import ./history
 import ./journal { Trouble }
 import ./report
 import ./runner { Runner }
@@ -20,6 +21,7 @@ type Command =
   | run(script: cli.File?)  // run a script of sessions, from a file or standard input
   | list(When)              // list the live donors, and what they've pledged
   | show(id: Text, When)    // show a donor's details and pledges
+  | history(id: Text)       // show all that has happened to an identity
 
 data When {
   at: Version?,  // as it was at this version
@@ -70,6 +72,7 @@ fn run(options: Options) -> u8 {
   folder = options.store.path()
   match options.command {
     :run(file) => return run_script(folder, file)
+    :history(id) => print(history.of(folder, id))
     :list(when) => {
       snapshot = snapshot_at(folder, when)
       print("version {snapshot.version}: {report.donors(snapshot)}")

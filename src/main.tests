@@ -154,3 +154,50 @@ test "what isn't there is reported" with scenarios {
     }
   })
 }
+
+test "a history follows an identity through merges and undos, and leaves out the rest"
+    with scenarios {
+  lines = """
+    vic begin
+    sam begin
+    sam merge ada2 into ada take email
+    sam add king
+    sam merge ada into king
+    sam pledge king 1
+    sam commit
+    vic pledge ada2 25
+    vic commit
+    """
+  merged = """
+    version 1, sam: added ada2
+    version 1, sam: set ada2's name to "Ada"
+    version 1, sam: set ada2's email to "ada@new.example"
+    version 1, sam: pledged 10.00 under ada2
+    version 2, sam: merged ada2 into ada, taking email "ada@new.example"
+    version 2, sam: merged ada into king, taking name "Ada", taking email "ada@new.example"
+    version 3, vic: pledged 25.00 under ada2, forwarded to king
+
+    """
+  separated = """
+    version 4, pat: separated ada2 from ada, returning ada's email to "ada@old.example", returning king's email to ""
+
+    """
+  king = """
+    version 2, sam: added king
+    version 2, sam: merged ada into king, taking name "Ada", taking email "ada@new.example"
+    version 2, sam: pledged 1.00 under king
+    version 3, vic: pledged 25.00 under ada2, forwarded to king
+
+    """
+  with_store(() => {
+    expect run_lines(lines).exit_code == 0
+    expect run_command("-s db history ada2")
+      == CommandResult { stdout: merged + "ada2 forwards to ada, and then to king\n" }
+
+    expect run_lines("pat begin\npat undo ada2\npat commit").exit_code == 0
+    expect run_command("-s db history ada2").stdout == merged + separated + "ada2 is a live donor\n"
+    expect run_command("-s db history king").stdout == king + separated + "king is a live donor\n"
+    expect run_command("-s db history bo")
+      == CommandResult { exit_code: 1, stderr: "donors: there is no donor bo\n" }
+  })
+}
