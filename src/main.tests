@@ -1,5 +1,9 @@
 // These tests run the real main on a simulated machine.
-import server/scenarios { CommandResult, HostProcess, becomes_true, run_command, start_command }
+import tasks
+import server/scenarios {
+  CommandResult, HostProcess, becomes_true, check_all_or_nothing, check_concurrent, power_loss,
+  read_file, run_command, start_command, write_file,
+}
 
 const two_donors = """
   sam begin
@@ -199,5 +203,100 @@ test "a history follows an identity through merges and undos, and leaves out the
     expect run_command("-s db history king").stdout == king + separated + "king is a live donor\n"
     expect run_command("-s db history bo")
       == CommandResult { exit_code: 1, stderr: "donors: there is no donor bo\n" }
+  })
+}
+
+// Scripts that may run at the same time.
+table Rival | lines: Str {
+  merging   | "sam begin\nsam merge ada2 into ada\nsam commit"
+  reversing | "pat begin\npat merge ada into ada2\npat commit"
+  pledging  | "vic begin\nvic pledge ada2 5\nvic commit"
+}
+
+test "a reader sees all of a commit or none of it" (rival: Rival) with scenarios {
+  with_store(() => {
+    write_file("rival", rival.lines)
+    check_concurrent("-s db run rival", "-s db history ada2")
+    check_concurrent("-s db history ada2", "-s db run rival")
+  })
+}
+
+// Runs all the rivals at once, and returns whether each was told that it had committed.
+fn race_rivals() -> List<Bool> {
+  tasks.map_index(
+    Rival.all.size,
+    at => run_lines(Rival.all[at].lines).stdout.contains("committed version"),
+  )
+}
+
+test "of three runs at once, the pledge and just one of two opposite merges are saved"
+    with scenarios {
+  with_store(() => {
+    [merged, reversed, pledged] =
+      simulate(only: [], race_rivals) else panic("there are three rivals")
+    expect merged != reversed
+
+    // A volunteer is only turned away who began after ada2 was merged.
+    expect pledged or merged
+    total = if pledged {
+      "version 3: 1 donor, 15.00 in 2"
+    } else {
+      "version 2: 1 donor, 10.00 in 1"
+    }
+
+    expect run_command("-s db list").stdout.starts_with(total)
+  })
+}
+
+test "whatever fails while they run, all that was reported outlasts a power cut" with scenarios {
+  with_store(() => {
+    [merged, reversed, pledged] = simulate(race_rivals) else panic("there are three rivals")
+    power_loss()
+
+    history = run_command("-s db history ada2")
+    expect history.exit_code == 0
+    expect history.stdout.count(": merged ") <= 1 and history.stdout.count("pledged 5.00") <= 1
+    if merged { expect history.stdout.contains("merged ada2 into ada") }
+    if reversed { expect history.stdout.contains("merged ada into ada2") }
+    if pledged { expect history.stdout.contains("pledged 5.00") }
+  })
+}
+
+// The `add` makes a second run harmless if the first was saved.
+const eventful = """
+  sam begin
+  sam add bo
+  sam pledge ada2 5
+  sam merge ada2 into ada take email
+  sam commit
+  """
+
+test "whatever fails, a commit is saved whole or not at all" with scenarios {
+  with_store(() => {
+    check_all_or_nothing("-s db run", input: eventful, reads: ["-s db list", "-s db show ada2"])
+  })
+}
+
+test "the same holds for a commit that follows a torn one" with scenarios {
+  with_store(() => {
+    write_file("db/donors.journal", journal_text() + "1234abcd\t\{\"vers")
+    check_all_or_nothing("-s db run", input: eventful, reads: ["-s db list"], ignored_files: [
+      "db/discarded",
+    ])
+  })
+}
+
+fn journal_text() -> Text {
+  read_file("db/donors.journal") else panic("the store has a journal")
+}
+
+test "a damaged journal is refused, and left alone" with scenarios {
+  with_store(() => {
+    expect run_lines(eventful).exit_code == 0
+    damaged = journal_text().replace("10.00", "90.00")
+    write_file("db/donors.journal", damaged)
+    expect run_command("-s db " + each("list", "history ada", "run setup"))
+      == CommandResult { exit_code: 3, stderr: "donors: the journal is damaged at line 1\n" }
+    expect journal_text() == damaged
   })
 }
