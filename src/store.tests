@@ -1,8 +1,11 @@
 import io
+import random
 import system { FakeDisk }
-import ./changes { Change, Refusal }
+import ./changes { Change, Edit, Field, Merge, Refusal }
 import ./examples { email, merge }
 import ./journal { Trouble }
+import ./model { Model }
+import ./money { Amount, Money }
 import ./records
 
 with Fs, Disk, FileInfo, FileControl = FakeDisk.new()
@@ -52,4 +55,114 @@ test "a saved commit that makes no sense is damage" {
   commit = Commit { version: 1, session: "ann", changes: [:pledge("nobody", 5)] }
   io.save("store/donors.journal", records.encode(commit))
   expect saved() fails Trouble.damaged(1)
+}
+
+// There are few ids, fields and values, so that sessions often clash.
+const ids: List<Text> = ["a", "b", "c", "d", "e"]
+
+fn random_change(edit rng: random.Rng) -> Change {
+  id = ids[rng.below(ids.size)]
+  survivor = ids[rng.below(ids.size)]
+  field = Field.all[rng.below(2)]
+  match rng.below(10) {
+    0 => :add(id)
+    1 | 2 => :pledge(id, Amount(Money.units(1 + rng.below(999))))
+    3 | 4 => :set(Edit { id, field, value: ["", "x", "y"][rng.below(3)] })
+    5 => :merge(Merge { duplicate: id, survivor })
+    6 => :merge(Merge { duplicate: id, survivor, taken: [field] })
+    7 => :merge(Merge { duplicate: id, survivor, kept: [field] })
+    else => :undo(id)
+  }
+}
+
+// Returns what the model's session sees after a change, or none if it can't make that change.
+fn staged_in(take view: Model, change: Change) -> Model? {
+  is_aimed_well = match change {
+    :pledge(id, _) => view.is_live(id)
+    :set(wanted) => view.is_live(wanted.id)
+    :merge(wanted) => view.is_live(wanted.survivor)
+    else => true
+  }
+
+  if not is_aimed_well { return none }
+  view.apply(change, Model {}, 0) catch _ { return none }
+  view
+}
+
+fn committed_in(latest: Model, session: Session) -> Model? {
+  var next = Model { ..latest, version: latest.version + 1 }
+  for change in session.changes {
+    next.apply(change, latest, session.began) catch _ { return none }
+  }
+
+  next
+}
+
+fn expect_same(snapshot: Snapshot, model: Model) {
+  live = model.ids.filter(id => model.is_live(id)).sorted()
+  expect snapshot.identities.live_donors() == live
+  for id in model.ids {
+    expect snapshot.identities.route(id) == model.line(id)
+    for field in Field.all { expect snapshot.detail(id, field) == model.value(id, field) }
+  }
+
+  var held = List<(Text, Text, Int)>()
+  for donor in live {
+    for under, pledges in snapshot.holdings(donor) {
+      for pledge in pledges { held.push((donor, under, pledge.amount.units)) }
+    }
+  }
+
+  expect held.sorted() == model.pledges.map(it => (it.holder, it.under, it.cents)).sorted()
+}
+
+// Interleaves four sessions in two runs, and returns the model of each version.
+fn play(seed: u64, step_count: Int) -> List<Model> {
+  var rng = random.new(seed), runs = [Store.open("store"), Store.open("store")]
+  var versions: List<Model> = [Model {}], open = Map<Int, (Session, Model, Model)>()
+  for _ in 0..step_count {
+    who = rng.below(4)
+    edit run = runs[who % 2]
+    latest = versions[versions.size - 1]
+    if not open.has(who) {
+      open[who] = (run.begin("s{who}"), latest, Model { ..latest, version: latest.version + 1 })
+    }
+
+    var (session, base, view) = open.swap_remove(who) else panic("it has begun")
+    expect_same(session.view, view)
+    if session.changes.is_empty() or rng.below(2) == 0 {
+      change = random_change(edit rng)
+      if staged_in(view, change) is some(next) {
+        session.stage(change)
+        view = next
+      } else {
+        var spoiled = copy session
+        expect spoiled.stage(change) fails _
+        expect_same(spoiled.view, view)
+      }
+
+      open[who] = (session, base, view)
+    } else if committed_in(latest, session) is some(next) {
+      expect_same(run.commit(session).snapshot, next)
+
+      // Whatever the rules above say, an edit only ever replaces the value that its author saw.
+      if session.changes is [:set(wanted), ..] {
+        expect latest.value(latest.owner(wanted.id), wanted.field)
+          == base.value(wanted.id, wanted.field)
+      }
+
+      versions.push(next)
+    } else {
+      expect run.commit(session) fails Refusal(_)
+    }
+  }
+
+  versions
+}
+
+test "sessions, commits and saved versions all match the model" (seed: u64) {
+  versions = play(seed, 300)
+  for version in [versions.size / 2, versions.size - 1] {
+    expect_same(saved(version), versions[version])
+  }
 }
