@@ -17,7 +17,9 @@ pub data Model {
 
 pub data Refused {}
 
-fn refuse_if(condition: Bool) { if condition { fail Refused {} } }
+fn refuse_if(condition: Bool) {
+  if condition { fail Refused {} }
+}
 
 pub fn Model.is_live(self, id: Str) -> Bool {
   @ids.has(id) and @merges.all(merge => merge.duplicate != id)
@@ -58,7 +60,8 @@ pub fn Model.apply(edit self, change: Change, others: Model, began: Int) {
       refuse_if(@ids.has(id))
       @ids.push(id)
     }
-    :pledge(id, amount) => @pledges.push(ModelPledge { under: id, holder: @owner(id), cents: amount.units })
+    :pledge(id, amount) =>
+      @pledges.push(ModelPledge { under: id, holder: @owner(id), cents: amount.units })
     :set(wanted) => for holder in @line(wanted.id) {
       refuse_if(others.has_news(holder, wanted.field, began))
       @write(ModelValue { holder, field: wanted.field, value: wanted.value, source: wanted.id })
@@ -81,13 +84,17 @@ fn Model.merge(edit self, merge: Merge, others: Model, began: Int) {
     is_taken = if is_named { merge.taken.has(field) } else { held == "" and offered.value != "" }
 
     refuse_if(others.has_news(duplicate, field, began))
-    refuse_if((is_named or is_taken) and @line(merge.survivor).any(id => others.has_news(id, field, began)))
+    refuse_if(
+      (is_named or is_taken) and @line(merge.survivor).any(id => others.has_news(id, field, began))
+    )
     if is_named or held != offered.value or @chose(duplicate, field, 0) { chosen.push(field) }
     if is_taken { @write(ModelValue { ..offered, holder: into }) }
   }
 
   @merges.push(ModelMerge { duplicate, into, version: @version, chosen })
-  for edit pledge in @pledges { if pledge.holder == duplicate { pledge.holder = into } }
+  for edit pledge in @pledges {
+    if pledge.holder == duplicate { pledge.holder = into }
+  }
 }
 
 fn Model.undo(edit self, duplicate: Str, others: Model, began: Int) {
@@ -97,7 +104,10 @@ fn Model.undo(edit self, duplicate: Str, others: Model, began: Int) {
   before = copy self
   leaving = @ids.filter(id => before.line(id).has(duplicate))
   @merges.retain(merge => merge.duplicate != duplicate)
-  for edit pledge in @pledges { if leaving.has(pledge.under) { pledge.holder = duplicate } }
+  for edit pledge in @pledges {
+    if leaving.has(pledge.under) { pledge.holder = duplicate }
+  }
+
   @values.retain(it => leaving.has(it.holder) or not leaving.has(it.source))
 
   for id in before.ids {

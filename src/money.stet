@@ -16,7 +16,8 @@ pub fn Total.add_total(edit self, other: Total) {
 
 pub Total is Shown {
   fn text(self) -> Text {
-    "{@cents / 100}.{Int(@cents % 100).zero_pad(2)} in {@count.with_noun("pledge", "pledges")}"
+    sum = "{@cents / 100}.{Int(@cents % 100).zero_pad(2)}"
+    "{sum.with_commas()} in {@count.with_noun("pledge", "pledges")}"
   }
 }
 
@@ -33,5 +34,5 @@ expect parse_amount(each("", "0", "-5", "1.005", "1,000", "1e3", "92233720368547
 test "a total can be larger than any amount" {
   var total = Total {}
   for _ in 0..3 { total.add(92233720368547758.07) }
-  expect "{total}" == "276701161105643274.21 in 3 pledges"
+  expect "{total}" == "276,701,161,105,643,274.21 in 3 pledges"
 }
