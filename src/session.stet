@@ -83,6 +83,7 @@ pub fn Session.commit(self, latest: Snapshot) -> Outcome {
 
   var snapshot = latest.next(), events = List<Event>()
   for at, change in @changes {
+    // `apply` writes only what its event says, and `check_clash` refuses that if it was chosen.
     invariant every id: Text, field: Field {
       if chosen_since(latest, @began, id, field) {
         snapshot.detail(id, field) == latest.detail(id, field)

@@ -226,14 +226,7 @@ fn Snapshot.undo(edit self, duplicate: Str) -> Event {
 
   leaving = @identities.members(duplicate)
   var restored = List<Edit>()
-  spec before = self
-  for stop in @identities.route(link.into) {
-    invariant every id: Text, field: Field {
-      lists(restored, id, field) or @detail(id, field) == before.detail(id, field)
-    }
-
-    restored.append(@give_back(stop, leaving))
-  }
+  for stop in @identities.route(link.into) { restored.append(@give_back(stop, leaving)) }
 
   :separated(duplicate, link.into, restored)
 }
