@@ -20,3 +20,43 @@
 5. A detail that was chosen in a merge is never overwritten by someone who hadn't seen that merge.
 6. A session sees the donors as they were when it began, and its own changes, and nothing else.
 7. A commit is saved whole or not at all, and once it's reported, a crash doesn't lose it.
+
+## Other rules
+Sessions
+- A session can't write to an identity that was already merged when it began. The refusal names the
+  survivor. `show` and `history` accept any identity.
+- Once one of a session's changes has been refused, its commit is refused too, since later lines may
+  have counted on that change. The script itself goes on.
+- A line that can't be parsed, or that uses a session that hasn't begun or begins one twice, stops
+  the script. Earlier commits stay, and open sessions are dropped.
+- A commit with no changes makes no version.
+- An id or a session's name is one word with no `=`, and case matters. An id is never reused.
+- A pledge is above zero, has at most two decimal places, and can't be changed or withdrawn.
+
+Clashes at commit
+- Of two sessions that edit one detail, or add one id, the first to commit wins. A forwarded edit
+  clashes with a change to that detail in any record that it passes through.
+- A merge follows its survivor, if that has been merged since. The duplicate is then merged into the
+  new survivor, and stays there even if the other merge is undone.
+- A merge is refused if its duplicate has been merged since, or the two are already one donor.
+- A merge is refused if any of the duplicate's details has been changed or chosen since, or one of
+  the survivor's that the merge takes or names.
+- An undo is refused if that merge has been undone since, even if it was then made again, or if it
+  would change a detail that has been chosen since.
+
+Undoing
+- A pledge that was forwarded goes back with the duplicate. One that was entered under the survivor
+  stays there.
+- Details do the same: a value that was taken or forwarded from the duplicate leaves each record
+  that it reached, and that record's earlier value comes back.
+- A merge that has been undone no longer protects the details that it chose.
+
+The journal
+- `run` makes a missing store, in a folder that only its user can read. The other commands don't.
+- An incomplete last line is taken for a commit that a crash cut short. `run` moves it to the file
+  `discarded`, and the other commands ignore it. Both warn, since damage to that line looks the same.
+- A bad line anywhere else makes every command fail, and the journal is left as it is.
+- A commit whose run was killed, or failed with exit code 3, may have been saved without being
+  reported. Look before repeating it, or its pledges could be entered twice.
+- A journal holds changes as they were asked for, so the way that a merge settles details can't
+  change without changing what old journals mean.

@@ -18,9 +18,22 @@ expect_text() {
   grep -qF -- "$2" "$1" || { echo "expected '$2' in $1, but got: $(cat "$1")"; exit 1; }
 }
 
+# The README's example.
+expect_exit 1 "$PROGRAM" --store db run "$(dirname "$0")/../examples/appeal.txt"
+expect_text out 'pledged 25.00 under ada2, forwarded to ada'
+expect_text out "wes: commit refused, nothing saved: ada's email was chosen"
+expect_exit 0 "$PROGRAM" --store db history ada2
+expect_text out 'version 4, sam: separated ada2 from ada'
+expect_exit 0 "$PROGRAM" --store db show ada2 --at 3
+expect_text out 'ada2 is merged into ada, who has 65.00 in 2 pledges'
+expect_exit 0 "$PROGRAM" --store db list
+diff - out <<'END'
+version 4: 2 donors, 65.00 in 2 pledges
+  ada "Ada Lovelace": 40.00 in 1 pledge
+  ada2 "A. Lovelace": 25.00 in 1 pledge
+END
+
 printf 'ann begin\nann add ada\nann commit\n' > script
-expect_exit 0 "$PROGRAM" --store db run script
-expect_text out 'committed version 1'
 expect_exit 1 "$PROGRAM" --store db run < script
 expect_text out 'the id ada is taken'
 
