@@ -122,7 +122,10 @@ pub fn Identities.merge(
   take chosen: List<Field>,
 ) {
   proved require @is_live(duplicate), @is_live(survivor), duplicate != survivor
-  claim @link(duplicate) is some(link) and link.into == survivor
+  claim @link(duplicate) is some(link)
+    and link.into == survivor
+    and link.version == version
+    and link.chosen == old chosen
 
   // All that belonged to the duplicate now belongs to the survivor, and nothing else moves.
   claim every id: Text {

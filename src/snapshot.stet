@@ -74,6 +74,39 @@ pub spec fn Snapshot.may_write(self, event: Event, id: Text, field: Field) -> Bo
   }
 }
 
+// Whether a merge that's made now chooses this detail, by the rule in NOTES.md.
+pub spec fn Snapshot.would_choose(self, merge: Merge, field: Field) -> Bool {
+  merge.taken.has(field)
+    or merge.kept.has(field)
+    or @detail(merge.duplicate, field) != @detail(@identities.end_of(merge.survivor), field)
+    or any earlier: Text {
+      @identities.link(earlier) is some(link)
+        and link.into == merge.duplicate
+        and link.chosen.has(field)
+    }
+}
+
+// The value that such a merge leaves its survivor with.
+pub spec fn Snapshot.merged_detail(self, merge: Merge, field: Field) -> Text {
+  held = @detail(@identities.end_of(merge.survivor), field)
+  if merge.taken.has(field) or (held == "" and not merge.kept.has(field)) {
+    @detail(merge.duplicate, field)
+  } else {
+    held
+  }
+}
+
+// Whether this snapshot has just what `merge` should record and choose, if it's made on `before`.
+pub spec fn Snapshot.shows_merge(self, before: Snapshot, merge: Merge) -> Bool {
+  @identities.link(merge.duplicate) is some(link)
+    and link.into == before.identities.end_of(merge.survivor)
+    and link.version == before.version
+    and every field: Field {
+      link.chosen.has(field) == before.would_choose(merge, field)
+        and @detail(link.into, field) == before.merged_detail(merge, field)
+    }
+}
+
 // Makes a change, following any merges of the identities that it names.
 pub fn Snapshot.apply(edit self, change: Change) -> Event {
   claim if fails { identical(self, old self) }
@@ -104,6 +137,24 @@ pub fn Snapshot.apply(edit self, change: Change) -> Event {
       @identities.end_of(id)
         == if before.leads_to(id, duplicate) { duplicate } else { before.end_of(id) }
     }
+  }
+
+  // A live donor can be merged into any other, and the merge records its version and its choices.
+  claim if change is :merge(merge) {
+    spec before = (old self).identities
+    succeeds
+      == (before.is_live(merge.duplicate)
+        and before.has(merge.survivor)
+        and before.end_of(merge.survivor) != merge.duplicate)
+  }
+
+  claim if succeeds and change is :merge(merge) { @shows_merge(old self, merge) }
+
+  // That record stays as it is until the merge is undone.
+  claim every id: Text {
+    (change is :merge(merge) and merge.duplicate == id)
+      or change == :undo(id)
+      or @identities.link(id) == (old self).identities.link(id)
   }
 
   // No identity is ever removed, and no detail changes unless the event accounts for it.
@@ -153,6 +204,7 @@ fn Snapshot.set(edit self, wanted: Edit) -> Event {
 }
 
 fn Snapshot.write_detail(edit self, id: Str, field: Field, entry: Entry) {
+  claim @detail(id, field) == entry.value
   claim every other: Text, which: Field {
     (other == id and which == field) or @detail(other, which) == (old self).detail(other, which)
   }
@@ -168,12 +220,20 @@ fn Snapshot.pledge(edit self, id: Str, amount: Amount) -> Event {
 
 // Only the survivor is forwarded. Forwarding the duplicate would retire a donor nobody had named.
 fn Snapshot.merge(edit self, merge: Merge) -> Event {
+  claim if succeeds { @shows_merge(old self, merge) }
+
   Merge { duplicate, survivor, .. } = merge
   @check_live(duplicate)
   owner = @owner(survivor)
   if owner == duplicate { fail Refusal.same_donor(duplicate, survivor) }
 
   choices = Field.all.filter_map(field => @choice(merge, owner, field))
+  prove every choice in choices { @choice(merge, owner, choice.field) == choice }
+  prove every field: Field {
+    @merged_detail(merge, field)
+      == @detail(if takes(choices, field) { duplicate } else { owner }, field)
+  }
+
   @take_details(duplicate, owner, choices)
   @identities.merge(duplicate, owner, @version, choices.map(choice => choice.field))
   prove @identities.leads_to(survivor, owner)
@@ -181,6 +241,11 @@ fn Snapshot.merge(edit self, merge: Merge) -> Event {
 }
 
 fn Snapshot.take_details(edit self, duplicate: Str, owner: Str, choices: [Choice]) {
+  proved require duplicate != owner
+  claim every field: Field {
+    if takes(choices, field) { @detail(owner, field) == (old self).detail(duplicate, field) }
+  }
+
   claim every id: Text, field: Field {
     (id == owner and takes(choices, field)) or @detail(id, field) == (old self).detail(id, field)
   }
@@ -199,6 +264,14 @@ pub spec fn takes(choices: [Choice], field: Field) -> Bool {
 // Returns how a merge into `owner` settles a detail, or none if there's nothing to settle. Unless
 // the merge says otherwise, the survivor's value stays, and only a blank is filled in.
 fn Snapshot.choice(self, merge: Merge, owner: Str, field: Field) -> Choice? {
+  proved require owner == @identities.end_of(merge.survivor)
+  claim (result is not none) == @would_choose(merge, field)
+  claim if result is some(choice) {
+    choice.field == field
+      and choice.value == @merged_detail(merge, field)
+      and choice.value == @detail(if choice.is_taken { merge.duplicate } else { owner }, field)
+  }
+
   offered = @detail(merge.duplicate, field)
   held = @detail(owner, field)
   taken = Choice { field, value: offered, is_taken: true }
