@@ -54,6 +54,33 @@ spec fn chosen_since(latest: Snapshot, began: Version, id: Text, field: Field) -
 
 spec fn is_pledge_to(change: Change, id: Text) -> Bool { change is :pledge(to, _) and to == id }
 
+// Whether `id` is merged, by a merge that was committed after `began`.
+spec fn merged_since(latest: Snapshot, began: Version, id: Text) -> Bool {
+  latest.identities.link(id) is some(link) and link.version > began
+}
+
+// Whether `next` has each merge that `latest` got after `began`, and still has each live donor for
+// whom one of those chose a detail.
+spec fn keeps_unseen_merges(latest: Snapshot, began: Version, next: Snapshot) -> Bool {
+  (every id: Text {
+    if merged_since(latest, began, id) { next.identities.link(id) == latest.identities.link(id) }
+  })
+    and every id: Text, field: Field {
+      if chosen_since(latest, began, id, field) and latest.identities.link(id) is none {
+        next.identities.link(id) is none
+      }
+    }
+}
+
+// Whether each link in `next` is as `latest` has it, or else has the version of `next`.
+spec fn dates_new_links(latest: Snapshot, next: Snapshot) -> Bool {
+  every id: Text {
+    if next.identities.link(id) is some(link) {
+      latest.identities.link(id) == link or link.version == next.version
+    }
+  }
+}
+
 // Works out the version that follows `latest`, or refuses the whole session.
 pub fn Session.commit(self, latest: Snapshot) -> Outcome {
   // No commit overwrites a detail that was chosen in a merge which its session hadn't seen.
@@ -61,6 +88,14 @@ pub fn Session.commit(self, latest: Snapshot) -> Outcome {
     if succeeds and chosen_since(latest, @began, id, field) {
       result.snapshot.detail(id, field) == latest.detail(id, field)
     }
+  }
+
+  // Nor does it get round that, by undoing that merge or by merging its survivor away.
+  claim if succeeds { keeps_unseen_merges(latest, @began, result.snapshot) }
+
+  // Its own merges are dated after every session that has begun so far.
+  claim if succeeds {
+    result.snapshot.version == latest.version + 1 and dates_new_links(latest, result.snapshot)
   }
 
   // A session that only enters pledges can always commit, whatever has been merged or undone.
@@ -90,6 +125,8 @@ pub fn Session.commit(self, latest: Snapshot) -> Outcome {
       }
     }
 
+    invariant keeps_unseen_merges(latest, @began, snapshot)
+    invariant snapshot.version == latest.version + 1 and dates_new_links(latest, snapshot)
     invariant every id: Text {
       if latest.identities.has(id) { snapshot.identities.has(id) }
     }
@@ -117,6 +154,16 @@ fn check_clash(snapshot: Snapshot, change: Change, event: Event, latest: Snapsho
     if succeeds and snapshot.may_write(event, id, field) {
       not chosen_since(latest, began, id, field)
     }
+  }
+
+  claim every field: Field {
+    if succeeds and event is :merged(merged) {
+      not chosen_since(latest, began, merged.duplicate, field)
+    }
+  }
+
+  claim if succeeds and event is :separated(duplicate, _, _) {
+    not merged_since(latest, began, duplicate)
   }
 
   match event {

@@ -107,10 +107,32 @@ pub spec fn Snapshot.shows_merge(self, before: Snapshot, merge: Merge) -> Bool {
     }
 }
 
+// Whether this event is an account of that change, when it's made with these identities.
+pub spec fn describes(event: Event, change: Change, before: Identities) -> Bool {
+  match change {
+    :add(id) => event == :added(id)
+    :set(wanted) =>
+      event is :edited(made, owner) and made == wanted and owner == before.end_of(wanted.id)
+    :pledge(id, amount) => event is :pledged(under, given, owner)
+      and under == id
+      and given == amount
+      and owner == before.end_of(id)
+    :merge(merge) => event is :merged(merged)
+      and merged.duplicate == merge.duplicate
+      and merged.survivor == merge.survivor
+      and merged.owner == before.end_of(merge.survivor)
+    :undo(duplicate) => event is :separated(id, from, _)
+      and id == duplicate
+      and before.link(duplicate) is some(link)
+      and link.into == from
+  }
+}
+
 // Makes a change, following any merges of the identities that it names.
 pub fn Snapshot.apply(edit self, change: Change) -> Event {
   claim if fails { identical(self, old self) }
   claim @version == old @version
+  claim if succeeds { describes(result, change, (old self).identities) }
 
   // A pledge to an identity that exists is never refused, and is recorded once.
   claim if change is :pledge(id, amount) and (old self).identities.has(id) {
@@ -149,6 +171,8 @@ pub fn Snapshot.apply(edit self, change: Change) -> Event {
   }
 
   claim if succeeds and change is :merge(merge) { @shows_merge(old self, merge) }
+
+  claim if succeeds and change is :undo(duplicate) { @identities.is_live(duplicate) }
 
   // That record stays as it is until the merge is undone.
   claim every id: Text {
