@@ -1,7 +1,7 @@
 // A transaction. It works on its own snapshot and takes no locks. To commit, it makes its changes
 // again on the latest snapshot, which forwards them through any merges made since it began.
 import ./changes { Change, Event, Field, Refusal, Version }
-import ./snapshot { Snapshot }
+import ./snapshot { Snapshot, ledger_of }
 
 pub type Session {
   pub readonly name: Text,
@@ -114,6 +114,11 @@ pub fn Session.commit(self, latest: Snapshot) -> Outcome {
     }
   }
 
+  // The new pledges are the session's own, with their identities and amounts, in their order.
+  claim if succeeds {
+    result.snapshot.ledger == latest.ledger + ledger_of(@changes, result.snapshot.version)
+  }
+
   if @is_spoiled { fail Refusal.spoiled }
 
   var snapshot = latest.next(), events = List<Event>()
@@ -137,6 +142,8 @@ pub fn Session.commit(self, latest: Snapshot) -> Outcome {
       pledges.size == earlier.size + @changes[..at].count(done => is_pledge_to(done, id))
         and pledges[..earlier.size] == earlier
     }
+
+    invariant snapshot.ledger == latest.ledger + ledger_of(@changes[..at], snapshot.version)
 
     event = snapshot.apply(change)
     check_clash(snapshot, change, event, latest, @began)

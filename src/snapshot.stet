@@ -11,15 +11,43 @@ import ./shared_map { SharedMap }
 
 pub data Pledge { amount: Amount, version: Version }
 
+// One line of the ledger, which only proofs have. It lists every pledge as it was entered.
+pub data LedgerLine { id: Text, pledge: Pledge }
+
 pub type Snapshot {
   pub readonly version: Version,
   pub readonly identities: Identities,
   pledges: SharedMap<List<Pledge>>,
   details: SharedMap<Details>,
+  pub readonly ledger: ProofOnly<List<LedgerLine>> = proof_only([]),
 }
   claim every id: Text { @pledges.get(id) is none or @identities.has(id) }
 
+  // The stored pledges are exactly the ledger's.
+  claim every id: Text { pledges_in(@pledges, id) == entered_under(@ledger, id) }
+  claim every line in @ledger { @identities.has(line.id) }
+
+fn pledges_in(by_id: SharedMap<List<Pledge>>, id: Str) -> [Pledge] {
+  if by_id.get(id) is some(pledges) { pledges } else { [] }
+}
+
+pub spec fn entered_under(ledger: [LedgerLine], id: Text) -> [Pledge] {
+  ledger.filter(line => line.id == id).map(line => line.pledge)
+}
+
+// What some changes add to the ledger, if they're made in this version.
+pub spec fn ledger_of(changes: [Change], version: Version) -> [LedgerLine] {
+  changes.flat_map(change => lines_of(change, version))
+}
+
+pub spec fn lines_of(change: Change, version: Version) -> [LedgerLine] {
+  :pledge(id, amount) = change else return []
+  [LedgerLine { id, pledge: Pledge { amount, version } }]
+}
+
 pub fn Snapshot.new() -> Snapshot {
+  claim result.version == 0 and result.ledger.is_empty()
+
   Snapshot {
     version: 0,
     identities: Identities.new(),
@@ -42,9 +70,7 @@ pub fn Snapshot.detail_changed(self, id: Str, field: Field) -> Version {
 }
 
 // Returns the pledges that were entered under this identity, whoever holds them now.
-pub fn Snapshot.pledges_under(self, id: Str) -> [Pledge] {
-  if @pledges.get(id) is some(pledges) { pledges } else { [] }
-}
+pub fn Snapshot.pledges_under(self, id: Str) -> [Pledge] { pledges_in(@pledges, id) }
 
 // Returns a live donor's pledges, by the identity that each was entered under.
 pub fn Snapshot.holdings(self, donor: Str) -> Map<Text, List<Pledge>> {
@@ -148,6 +174,8 @@ pub fn Snapshot.apply(edit self, change: Change) -> Event {
       or @pledges_under(id) == (old self).pledges_under(id)
   }
 
+  claim if succeeds { @ledger == old @ledger + lines_of(change, @version) }
+
   // An undo gives the duplicate back all that it brought, and nothing else changes hands.
   claim if change is :undo(duplicate) {
     succeeds == ((old self).identities.link(duplicate) is not none)
@@ -239,6 +267,7 @@ fn Snapshot.write_detail(edit self, id: Str, field: Field, entry: Entry) {
 fn Snapshot.pledge(edit self, id: Str, amount: Amount) -> Event {
   owner = @owner(id)
   @pledges.update(id, [], pledges => pledges.push(Pledge { amount, version: @version }))
+  @ledger = proof_only(@ledger + lines_of(:pledge(id, amount), @version))
   :pledged(id, amount, owner)
 }
 
