@@ -47,7 +47,12 @@ pub fn Identities.is_live(self, id: Str) -> Bool { @has(id) and @link(id) is non
 // Returns the identities that were merged straight into this one, oldest first.
 pub fn Identities.absorbed(self, id: Str) -> [Text] { absorbed_in(@by_id, id) }
 
-pub fn Identities.live_donors(self) -> List<Text> { @by_id.keys().filter(id => @is_live(id)) }
+pub fn Identities.live_donors(self) -> List<Text> {
+  claim every id: Text { result.has(id) == @is_live(id) }
+  claim result.all_distinct(id => id)
+
+  @by_id.keys().filter(id => @is_live(id))
+}
 
 // No chain of links from `id` is longer than this.
 pub spec fn Identities.hops_left(self, id: Str) -> Int {

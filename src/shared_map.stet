@@ -8,6 +8,11 @@ type Bucket<V> = Frozen<Map<Text, Frozen<V>>>
 
 pub type SharedMap<V: Copy + Owned> { buckets: Frozen<List<Bucket<V>>> }
   claim @buckets.size == bucket_count
+  claim every at, bucket in @buckets {
+    every key: Text {
+      if bucket.has(key) { bucket_of(key) == at }
+    }
+  }
 
 fn bucket_of(key: Str) -> Size { Int(crc.crc32c(0, key)) % bucket_count }
 
@@ -43,4 +48,21 @@ pub inline fn SharedMap.update(
 }
 
 // Returns the keys in order.
-pub fn SharedMap.keys(self) -> List<Text> { @buckets.flat_map(bucket => bucket.keys()).sorted() }
+pub fn SharedMap.keys(self) -> List<Text> {
+  claim every key: Text { result.has(key) == (@get(key) is not none) }
+  claim result.all_distinct(key => key)
+
+  var keys = List<Text>()
+  for at, bucket in @buckets {
+    invariant every key: Text {
+      keys.has(key) == (bucket_of(key) < at and @get(key) is not none)
+    }
+
+    invariant keys.all_distinct(key => key)
+
+    keys.append(bucket.keys())
+  }
+
+  keys.sort()
+  keys
+}
