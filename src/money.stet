@@ -36,3 +36,9 @@ test "a total can be larger than any amount" {
   for _ in 0..3 { total.add(92233720368547758.07) }
   expect "{total}" == "276,701,161,105,643,274.21 in 3 pledges"
 }
+
+test "a total's text reads back as its sum and its count" (amount: Amount, count: Size) {
+  text = "{Total { count, cents: amount.units }}".replace(",", "")
+  [sum, "in", number, _] = text.words().list() else panic("a total is four words")
+  expect parse_amount(sum) == amount and number.to_int() == count
+}

@@ -1,26 +1,45 @@
 // Puts snapshots, events and refusals into words.
 import ./changes { Event, Field, Merged, Refusal, Version }
-import ./money { Total }
 import ./snapshot { Snapshot }
+import ./totals { Listing, Row }
 
 // Lists the live donors, and then their total.
 pub fn donors(snapshot: Snapshot) -> Text {
-  live = snapshot.identities.live_donors()
-  var lines = "", all = Total {}
-  for id in live {
-    total = total_of(snapshot, id)
-    all.add_total(total)
-    lines.add("  {id} {quoted(snapshot.detail(id, :name))}: {total}\n")
+  // These are the totals that `totals.of_all` is proved to get right.
+  claim if totals.of_all(snapshot) returns listing {
+    result
+      == "{listing.rows.size.with_noun("donor", "donors")}, {listing.total}\n"
+        + listing.rows.flat_map(row => donor_row(snapshot, row).bytes)
   }
 
-  "{live.size.with_noun("donor", "donors")}, {all}\n{lines}"
+  Listing { rows, total } = totals.of_all(snapshot)
+  heading = "{rows.size.with_noun("donor", "donors")}, {total}\n"
+  var text = copy heading
+  for at, row in rows {
+    invariant text == heading + rows[..at].flat_map(done => donor_row(snapshot, done).bytes)
+
+    text.add(donor_row(snapshot, row))
+  }
+
+  text
+}
+
+fn donor_row(snapshot: Snapshot, row: Row) -> Text {
+  claim result.starts_with("  {row.donor} ") and result.ends_with(": {row.total}\n")
+
+  "  {row.donor} {quoted(snapshot.detail(row.donor, :name))}: {row.total}\n"
 }
 
 // Describes the live donor that `id` stands for. Pledges after version `saved` aren't committed.
 pub fn donor(snapshot: Snapshot, id: Str, saved: Version) -> Text {
+  claim succeeds == snapshot.identities.has(id)
+  claim if succeeds {
+    spec owner = snapshot.identities.owner(id)
+    result.starts_with("{subject(id, owner)} has {totals.of_donor(snapshot, owner)}\n")
+  }
+
   owner = snapshot.owner(id)
-  subject = if owner == id { owner } else { "{id} is merged into {owner}, who" }
-  var text = "{subject} has {total_of(snapshot, owner)}\n"
+  var text = "{subject(id, owner)} has {totals.of_donor(snapshot, owner)}\n"
   for field in Field.all {
     value = snapshot.detail(owner, field)
     if not value.is_empty() { text.add("  {field.name} {quoted(value)}\n") }
@@ -47,13 +66,8 @@ pub fn donor(snapshot: Snapshot, id: Str, saved: Version) -> Text {
   text
 }
 
-fn total_of(snapshot: Snapshot, donor: Str) -> Total {
-  var total = Total {}
-  for _, pledges in snapshot.holdings(donor) {
-    for pledge in pledges { total.add(pledge.amount) }
-  }
-
-  total
+fn subject(id: Str, owner: Str) -> Text {
+  if owner == id { id } else { "{id} is merged into {owner}, who" }
 }
 
 pub fn event(event: Event) -> Text {

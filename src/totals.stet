@@ -1,0 +1,122 @@
+// Adds up pledges, and proves that the sums are those of the ledger.
+import ./money { Total }
+import ./snapshot { LedgerLine, Pledge, Snapshot, entered_under }
+
+// Whether `total` is the number of these lines, and the sum of their amounts.
+pub spec fn adds_up(total: Total, lines: [LedgerLine]) -> Bool {
+  total.count == lines.size and total.cents == lines.sum(line => line.pledge.amount.units)
+}
+
+// The ledger's lines whose identities lead to this donor.
+pub spec fn held_by(snapshot: Snapshot, donor: Text) -> [LedgerLine] {
+  snapshot.ledger.filter(line => snapshot.identities.end_of(line.id) == donor)
+}
+
+pub fn of_donor(snapshot: Snapshot, donor: Str) -> Total {
+  require snapshot.identities.is_live(donor)
+  claim adds_up(result, held_by(snapshot, donor))
+
+  members = snapshot.identities.members(donor).keys()
+  var total = Total {}
+  for at, id in members {
+    invariant adds_up(total, under_any(snapshot.ledger, members[..at]))
+
+    proof one_more_identity(snapshot.ledger, members[..at], id)
+    total.add_total(of_pledges(snapshot.pledges_under(id)))
+  }
+
+  proof filter_same(
+    snapshot.ledger,
+    line => members.has(line.id),
+    line => snapshot.identities.end_of(line.id) == donor,
+  )
+  total
+}
+
+fn of_pledges(pledges: [Pledge]) -> Total {
+  claim result.count == pledges.size and result.cents == pledges.sum(pledge => pledge.amount.units)
+
+  var total = Total {}
+  for pledge in pledges { total.add(pledge.amount) }
+  total
+}
+
+pub data Row { donor: Text, total: Total }
+pub data Listing { rows: List<Row> = [], total: Total = Total {} }
+
+pub fn of_all(snapshot: Snapshot) -> Listing {
+  // Each live donor has one row, with just its own pledges.
+  claim result.rows.map(row => row.donor) == snapshot.identities.live_donors()
+  claim every row in result.rows { adds_up(row.total, held_by(snapshot, row.donor)) }
+
+  // The rows add up to the total, and that's all that was ever pledged.
+  claim result.total.count == result.rows.sum(row => row.total.count)
+  claim result.total.cents == result.rows.sum(row => row.total.cents)
+  claim adds_up(result.total, snapshot.ledger)
+
+  donors = snapshot.identities.live_donors()
+  var rows = List<Row>(), all = Total {}
+  for at, donor in donors {
+    invariant rows.map(row => row.donor) == donors[..at]
+    invariant adds_up(all, held_by_any(snapshot, donors[..at]))
+
+    proof one_more_donor(snapshot, donors[..at], donor)
+    total = of_donor(snapshot, donor)
+    all.add_total(total)
+    rows.push(Row { donor, total })
+  }
+
+  prove held_by_any(snapshot, donors) == snapshot.ledger
+  Listing { rows, total: all }
+}
+
+spec fn under_any(ledger: [LedgerLine], ids: [Text]) -> [LedgerLine] {
+  ledger.filter(line => ids.has(line.id))
+}
+
+spec fn held_by_any(snapshot: Snapshot, donors: [Text]) -> [LedgerLine] {
+  snapshot.ledger.filter(line => donors.has(snapshot.identities.end_of(line.id)))
+}
+
+spec fn cents_in(lines: [LedgerLine]) -> Int { lines.sum(line => line.pledge.amount.units) }
+
+proof fn one_more_identity(ledger: [LedgerLine], ids: [Text], id: Text) {
+  require not ids.has(id)
+  claim under_any(ledger, ids + [id]).size
+    == under_any(ledger, ids).size + entered_under(ledger, id).size
+  claim cents_in(under_any(ledger, ids + [id]))
+    == cents_in(under_any(ledger, ids))
+      + entered_under(ledger, id).sum(pledge => pledge.amount.units)
+}
+
+proof fn one_more_donor(snapshot: Snapshot, donors: [Text], donor: Text) {
+  require not donors.has(donor)
+  claim joins(
+    held_by_any(snapshot, donors),
+    held_by(snapshot, donor),
+    held_by_any(snapshot, donors + [donor]),
+  )
+
+  filters_join(
+    snapshot.ledger,
+    line => donors.has(snapshot.identities.end_of(line.id)),
+    line => snapshot.identities.end_of(line.id) == donor,
+    line => (donors + [donor]).has(snapshot.identities.end_of(line.id)),
+  )
+}
+
+spec fn joins(first: [LedgerLine], second: [LedgerLine], both: [LedgerLine]) -> Bool {
+  both.size == first.size + second.size and cents_in(both) == cents_in(first) + cents_in(second)
+}
+
+proof fn filters_join(
+  lines: [LedgerLine],
+  first: fn(LedgerLine) -> Bool,
+  second: fn(LedgerLine) -> Bool,
+  either: fn(LedgerLine) -> Bool,
+) {
+  require every line in lines { Int(either(line)) == Int(first(line)) + Int(second(line)) }
+  claim joins(lines.filter(first), lines.filter(second), lines.filter(either))
+
+  if not lines.is_empty() { filters_join(lines[..lines.size - 1], first, second, either) }
+}
