@@ -33,3 +33,9 @@ pub fn ends_with_record(line: [u8]) -> Bool {
 }
 
 pub fn decode(body: [u8]) -> Commit? { json.try_decode<Commit>(try body.utf8()) }
+
+// What `encode` writes is one line, which passes its checksum and reads back as the same commit.
+pub proof fn reads_back(commit: Commit) {
+  claim encode(commit).cut('\n').1 == ""
+  claim checked_body(encode(commit).cut('\n').0) is some(body) and decode(body) == commit
+}

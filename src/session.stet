@@ -119,6 +119,11 @@ pub fn Session.commit(self, latest: Snapshot) -> Outcome {
     result.snapshot.ledger == latest.ledger + ledger_of(@changes, result.snapshot.version)
   }
 
+  // The new version is the latest one with the session's changes, and nothing else.
+  claim if succeeds {
+    identical(latest.next().after_all(@changes), some(result.snapshot))
+  }
+
   if @is_spoiled { fail Refusal.spoiled }
 
   var snapshot = latest.next(), events = List<Event>()
@@ -144,6 +149,7 @@ pub fn Session.commit(self, latest: Snapshot) -> Outcome {
     }
 
     invariant snapshot.ledger == latest.ledger + ledger_of(@changes[..at], snapshot.version)
+    invariant identical(latest.next().after_all(@changes[..at]), some(snapshot))
 
     event = snapshot.apply(change)
     check_clash(snapshot, change, event, latest, @began)

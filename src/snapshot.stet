@@ -229,6 +229,20 @@ pub fn Snapshot.apply(edit self, change: Change) -> Event {
   }
 }
 
+// Returns a copy with the change made, or none if it's refused. Claims use this to speak of
+// `apply`.
+pub fn Snapshot.after(self, change: Change) -> Snapshot? {
+  var changed = copy self
+  _ = changed.apply(change) catch _ { return none }
+  changed
+}
+
+// What comes of making these changes in order, or none if one of them is refused.
+pub spec fn Snapshot.after_all(self, changes: [Change]) -> Snapshot? {
+  last = changes.last() else return self
+  (try @after_all(changes[..changes.size - 1])).after(last)
+}
+
 // Returns the live donor that `id` stands for.
 pub fn Snapshot.owner(self, id: Str) -> Text {
   if not @identities.has(id) { fail Refusal.unknown(id) }

@@ -56,8 +56,15 @@ pub fn read(folder: Path, until: Version?, visit: fn(Snapshot, Str, Event)) -> S
 
 // Applies a saved commit, and returns false if it doesn't fit the commits before it.
 fn redo(edit snapshot: Snapshot, commit: Commit, visit: fn(Snapshot, Event)) -> Bool {
+  claim result == ((old snapshot).next().after_all(commit.changes) is not none)
+  claim if result {
+    identical((old snapshot).next().after_all(commit.changes), some(snapshot))
+  }
+
   snapshot = snapshot.next()
-  for change in commit.changes {
+  for at, change in commit.changes {
+    invariant identical((old snapshot).next().after_all(commit.changes[..at]), some(snapshot))
+
     event = snapshot.apply(change) catch _ { return false }
     visit(snapshot, event)
   }
