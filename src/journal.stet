@@ -90,6 +90,8 @@ pub fn Journal.take_turn(edit self, apply: fn(Commit) -> Bool) -> Turn {
 // A torn commit was never reported as saved. But decay in the last line looks the same, so the
 // bytes are kept for someone to look at.
 fn Journal.discard_torn_end(self, edit file: io.Appender) {
+  claim before io.Appender.cut_to(_, size) { size == @progress.end and io.append_lines returned _ }
+
   torn = file.file.reader(@progress.end).read_all()
   io.append_lines("{@folder}/discarded", concat([torn.trim_end(), "\n"]))
   file.cut_to(@progress.end)
@@ -102,6 +104,10 @@ fn Journal.discard_torn_end(self, edit file: io.Appender) {
 pub fn Journal.append(edit self, edit turn: Turn, commit: Commit) {
   require commit.version == @progress.version + 1
   claim if succeeds { io.Appender.sync returned _ }
+  claim if succeeds {
+    turn.file.added == old turn.file.added + records.encode(commit).bytes
+      and turn.file.synced_size == turn.file.size
+  }
 
   line = records.encode(commit)
   {

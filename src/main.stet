@@ -30,6 +30,20 @@ data When {
 Options is cli.Cli { store as "-s --store DIR", command as "COMMAND" }
 When is cli.Cli { at as "--at VERSION" }
 
+// Only a checked commit is added to the journal, and only a torn end is taken from it.
+claim never uses journal.Journal.append except [store.Store.commit]
+
+claim never uses files except [
+  files.read,
+  io.File.lock,
+  journal.Journal.open,
+  journal.Journal.append,
+  journal.Journal.discard_torn_end,
+  io.open_appender,
+  io.Appender.sync,
+  io.Appender.into_bookmark,
+]
+
 const exit_refused: u8 = 1
 const exit_bad_input: u8 = 2
 const exit_trouble: u8 = 3

@@ -71,6 +71,15 @@ fn Runner.begin(edit self, name: Str) -> Text {
 }
 
 fn Runner.commit(edit self, name: Str) -> Text {
+  // A session's changes are only answered for once they're saved, and can't be committed twice.
+  claim not @sessions.has(name)
+  claim if succeeds and (old @sessions).get(name) is some(session) and session.changes.size > 0 {
+    any Store.commit(_, saved) returned outcome {
+      identical(saved, session)
+        and result.starts_with("committed version {outcome.snapshot.version}\n")
+    }
+  }
+
   session = @end(name)
   if session.changes.is_empty() and not session.is_spoiled { return "nothing to commit\n" }
 

@@ -1,5 +1,5 @@
 // The engine: the latest snapshot in memory, kept in step with the journal on disk.
-import ./changes { Event, Version }
+import ./changes { Event, Refusal, Version }
 import ./journal { Journal }
 import ./records { Commit }
 import ./session { Outcome, Session }
@@ -21,8 +21,30 @@ pub fn Store.begin(edit self, name: Str) -> Session {
 
 // Saves a session's changes as the next version, or fails with a Refusal and saves nothing.
 pub fn Store.commit(edit self, session: Session) -> Outcome {
-  claim before Journal.append(_, _, _) { Session.commit returned _ }
-  claim if succeeds { Journal.append returned _ }
+  // What's written is the session that was checked. `redo` makes the same version from it.
+  claim before Journal.append(_, _, commit) {
+    last Session.commit(checked, latest) returned outcome
+      and identical(checked, session)
+      and commit.session == session.name
+      and commit.changes == session.changes
+      and commit.version == latest.version + 1
+      and identical(latest.next().after_all(commit.changes), some(outcome.snapshot))
+  }
+
+  // No other run can get in between the check and the write.
+  claim before Session.commit(_, _) { Journal.take_turn returned _ }
+  claim before Journal.append(_, _, _) { Journal.end_turn never called }
+  claim Journal.take_turn.calls.size <= 1
+
+  // It's written once, or not at all if it's refused, and that version is the one reported.
+  claim Journal.append.calls.size <= 1
+  claim if fails Refusal { Journal.append never called }
+  claim if succeeds {
+    Journal.append returned _
+      and identical(@latest, result.snapshot)
+      and last Session.commit returned outcome
+      and identical(outcome, result)
+  }
 
   var turn = @journal.take_turn(commit => redo(edit @latest, commit, (_, _) => {}))
   outcome = session.commit(@latest) catch refusal {
