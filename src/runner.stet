@@ -2,7 +2,7 @@
 import ./changes { Refusal }
 import ./report
 import ./script { Command, Mistake, Statement }
-import ./session { Session }
+import ./session { Session, only_pledges }
 import ./store { Store }
 
 pub unique type Runner {
@@ -10,6 +10,7 @@ pub unique type Runner {
   sessions: Map<Text, Session> = Map(),
   pub readonly has_refused: Bool = false,
 }
+  claim every _, session in @sessions { @store.follows(session) }
 
 pub fn Runner.open(folder: Path) -> Runner { Runner { store: Store.open(folder) } }
 
@@ -78,6 +79,13 @@ fn Runner.commit(edit self, name: Str) -> Text {
       identical(saved, session)
         and result.starts_with("committed version {outcome.snapshot.version}\n")
     }
+  }
+
+  // Pledges that were accepted as they were entered are never refused now.
+  claim if (old @sessions).get(name) is some(session)
+      and not session.is_spoiled
+      and only_pledges(session.changes) {
+    never fails Refusal
   }
 
   session = @end(name)

@@ -9,19 +9,49 @@ pub type Session {
   pub readonly view: Snapshot,
   pub readonly changes: List<Change> = [],
   pub readonly is_spoiled: Bool = false,
+  pub readonly start: ProofOnly<Snapshot>,  // its view before it made any change
+}
+  // A session sees the store as it was when it began, and its own changes, and nothing else.
+  claim @start.version == @began + 1
+  claim identical(@start.after_all(@changes), some(@view))
+
+  // If it has only entered pledges, they're to identities that existed when it began.
+  claim if only_pledges(@changes) {
+    (every id: Text { @view.identities.has(id) == @start.identities.has(id) })
+      and every change in @changes { change is :pledge(id, _) and @start.identities.has(id) }
+  }
+
+  claim every method { identical(@start, old @start) }
+
+pub spec fn only_pledges(changes: [Change]) -> Bool {
+  every change in changes { change is :pledge(_, _) }
 }
 
 // The version that a commit would make, and what each of its changes did.
 pub data Outcome { snapshot: Snapshot, events: List<Event> }
 
 pub fn Session.begin(name: Str, latest: Snapshot) -> Session {
-  Session { name, began: latest.version, view: latest.next() }
+  claim identical(result.start, latest.next())
+    and result.changes.is_empty()
+    and not result.is_spoiled
+
+  view = latest.next()
+  Session { name, began: latest.version, view, start: proof_only(view) }
 }
 
 // Makes a change that only this session sees until it commits. If the change is refused, the
 // commit will be too, since the changes after it may count on it: a pledge that follows a refused
 // `add` would go to whoever already has that id.
 pub fn Session.stage(edit self, change: Change) {
+  claim if succeeds {
+    @changes == old @changes + [change] and @is_spoiled == old @is_spoiled
+  }
+
+  claim if fails { @changes == old @changes and @is_spoiled }
+
+  // A pledge is accepted just if its donor is live as far as this session can see.
+  claim if change is :pledge(id, _) { succeeds == (old @view).identities.is_live(id) }
+
   apply_as_seen(edit @view, change) catch refusal {
     @is_spoiled = true
     fail refusal
@@ -104,6 +134,10 @@ pub fn Session.commit(self, latest: Snapshot) -> Outcome {
     succeeds
   }
 
+  // Those identities exist in every version that follows the one that it saw.
+  claim if not @is_spoiled and only_pledges(@changes) and latest.keeps(@start) { succeeds }
+  claim if @is_spoiled { fails }
+
   // Each identity keeps the pledges that were entered under it, and gains just the session's.
   claim every id: Text {
     if succeeds {
@@ -118,6 +152,8 @@ pub fn Session.commit(self, latest: Snapshot) -> Outcome {
   claim if succeeds {
     result.snapshot.ledger == latest.ledger + ledger_of(@changes, result.snapshot.version)
   }
+
+  claim if succeeds { result.snapshot.keeps(latest) }
 
   // The new version is the latest one with the session's changes, and nothing else.
   claim if succeeds {

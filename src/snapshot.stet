@@ -59,6 +59,13 @@ pub fn Snapshot.new() -> Snapshot {
 // Returns a copy to which the next version's changes can be applied.
 pub fn Snapshot.next(take self) -> Snapshot { Snapshot { ..self, version: @version + 1 } }
 
+// Whether this has all the identities and pledges that `earlier` had.
+pub spec fn Snapshot.keeps(self, earlier: Snapshot) -> Bool {
+  earlier.ledger.is_prefix_of(@ledger) and every id: Text {
+    if earlier.identities.has(id) { @identities.has(id) }
+  }
+}
+
 // Returns one of an identity's details, which is empty if it's blank.
 pub fn Snapshot.detail(self, id: Str, field: Field) -> Text {
   @details.get(id)?.value(field) else ""

@@ -1,11 +1,16 @@
 // The engine: the latest snapshot in memory, kept in step with the journal on disk.
 import ./changes { Event, Refusal, Version }
-import ./journal { Journal }
+import ./journal { Journal, Turn }
 import ./records { Commit }
-import ./session { Outcome, Session }
+import ./session { Outcome, Session, only_pledges }
 import ./snapshot { Snapshot }
 
 pub unique type Store { journal: Journal, latest: Snapshot }
+  // Whatever other runs have written, no identity or pledge is ever dropped.
+  claim every method { @latest.keeps(old @latest) }
+
+// Whether the store has all that this session began with.
+pub spec fn Store.follows(self, session: Session) -> Bool { @latest.keeps(session.start) }
 
 // Opens the store in this folder, and makes it if it's missing.
 pub fn Store.open(folder: Path) -> Store {
@@ -14,7 +19,11 @@ pub fn Store.open(folder: Path) -> Store {
 
 // Begins a session that sees all that any run has committed so far.
 pub fn Store.begin(edit self, name: Str) -> Session {
-  turn = @journal.take_turn(commit => redo(edit @latest, commit, (_, _) => {}))
+  claim if succeeds {
+    identical(result.start, @latest.next()) and result.changes.is_empty()
+  }
+
+  turn = @take_turn()
   @journal.end_turn(turn)
   Session.begin(name, @latest)
 }
@@ -46,7 +55,14 @@ pub fn Store.commit(edit self, session: Session) -> Outcome {
       and identical(outcome, result)
   }
 
-  var turn = @journal.take_turn(commit => redo(edit @latest, commit, (_, _) => {}))
+  // A session that only has pledges is never refused, whatever was committed after it began.
+  claim if (old self).follows(session)
+      and not session.is_spoiled
+      and only_pledges(session.changes) {
+    never fails Refusal
+  }
+
+  var turn = @take_turn()
   outcome = session.commit(@latest) catch refusal {
     @journal.end_turn(turn)
     fail refusal
@@ -64,6 +80,15 @@ pub fn Store.commit(edit self, session: Session) -> Outcome {
   outcome
 }
 
+// Waits for a turn at the journal, and catches up on what other runs have committed.
+fn Store.take_turn(edit self) -> Turn {
+  @journal.take_turn(commit => {
+    invariant @latest.keeps(old @latest)
+
+    redo(edit @latest, commit, (_, _) => {})
+  })
+}
+
 // Reads a store as it was at a version, or at the latest one if that's none or still to come.
 // `visit` gets each event on the way, with its session's name and the snapshot just after it.
 pub fn read(folder: Path, until: Version?, visit: fn(Snapshot, Str, Event)) -> Snapshot {
@@ -78,6 +103,7 @@ pub fn read(folder: Path, until: Version?, visit: fn(Snapshot, Str, Event)) -> S
 
 // Applies a saved commit, and returns false if it doesn't fit the commits before it.
 fn redo(edit snapshot: Snapshot, commit: Commit, visit: fn(Snapshot, Event)) -> Bool {
+  claim snapshot.keeps(old snapshot)
   claim result == ((old snapshot).next().after_all(commit.changes) is not none)
   claim if result {
     identical((old snapshot).next().after_all(commit.changes), some(snapshot))
@@ -85,6 +111,7 @@ fn redo(edit snapshot: Snapshot, commit: Commit, visit: fn(Snapshot, Event)) -> 
 
   snapshot = snapshot.next()
   for at, change in commit.changes {
+    invariant snapshot.keeps(old snapshot)
     invariant identical((old snapshot).next().after_all(commit.changes[..at]), some(snapshot))
 
     event = snapshot.apply(change) catch _ { return false }
