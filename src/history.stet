@@ -1,8 +1,9 @@
 // An identity's history, which is read straight from the journal. An undo adds to it, and erases
 // nothing.
-import ./changes { Event }
+import ./changes { Change, Event, Field }
 import ./identities { Identities }
 import ./report
+import ./snapshot { Snapshot }
 import ./store
 
 // Lists every committed event that concerned `id`, and then where it stands now.
@@ -30,4 +31,54 @@ fn concerns(event: Event, id: Str, after: Identities) -> Bool {
   }
 }
 
-fn reaches(identities: Identities, from: Str, to: Str) -> Bool { identities.route(from).has(to) }
+fn reaches(identities: Identities, from: Str, to: Str) -> Bool {
+  claim result == identities.leads_to(from, to)
+
+  identities.route(from).has(to)
+}
+
+// A history leaves out nothing that matters. If it skips a change, that change didn't add the
+// identity, give it another donor, or alter its details or the pledges that it holds.
+pub fn omits_nothing(before: Snapshot, change: Change, id: Text) -> ProofOnly<Bool> {
+  claim result
+
+  var after = copy before
+  event = after.apply(change) catch _ { return proof_only(true) }
+  if concerns(event, id, after.identities) { return proof_only(true) }
+  proof if event is :merged(_) { after.identities.passes_earlier_donor(before.identities, id) }
+  proof if event is :separated(duplicate, from, _) {
+    before.identities.along_route(from, duplicate)
+    prove after.identities.end_of(from) == before.identities.end_of(duplicate)
+    prove every other: Text {
+      if before.identities.leads_to(other, duplicate) {
+        before.identities.end_of(other) == after.identities.end_of(from)
+      }
+    } by {
+      before.identities.along_route(other, duplicate)
+    }
+  }
+
+  prove after.identities.leads_to(id, id)
+  prove after.identities.has(id) == before.identities.has(id)
+  prove after.identities.end_of(id) == before.identities.end_of(id)
+  prove every field: Field { after.detail(id, field) == before.detail(id, field) }
+  prove after.pledges_under(id) == before.pledges_under(id)
+  prove every other: Text {
+    (after.identities.end_of(other) == id) == (before.identities.end_of(other) == id)
+  }
+
+  proof_only(is_untouched(before, after, id))
+}
+
+spec fn is_untouched(before: Snapshot, after: Snapshot, id: Text) -> Bool {
+  after.identities.has(id) == before.identities.has(id)
+    and after.identities.end_of(id) == before.identities.end_of(id)
+    and (every field: Field { after.detail(id, field) == before.detail(id, field) })
+    and after.pledges_under(id) == before.pledges_under(id)
+    and every other: Text {
+      (after.identities.end_of(other) == id) == (before.identities.end_of(other) == id)
+        and if after.identities.end_of(other) == id {
+          after.pledges_under(other) == before.pledges_under(other)
+        }
+    }
+}

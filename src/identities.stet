@@ -115,6 +115,9 @@ pub fn Identities.add(edit self, id: Str) {
   proved require not @has(id)
   claim every other: Text { @has(other) == (other == id or (old self).has(other)) }
   claim every other: Text { @link(other) == (old self).link(other) }
+  claim every other: Text { @end_of(other) == (old self).end_of(other) } by {
+    links_kept(old self, self, other)
+  }
 
   @by_id.put(id, Identity {})
 }
@@ -210,6 +213,36 @@ proof fn Identities.reaches_all(self, found: Set<Text>, id: Text) {
   claim if found.has(@end_of(id)) { found.has(id) }
 
   if @link(id) is some(link) { @reaches_all(found, link.into) }
+}
+
+// Identities on one route have the same donor, and the route never turns back.
+pub proof fn Identities.along_route(self, id: Text, stop: Text) {
+  decreases @hops_left(id)
+  claim if @leads_to(id, stop) {
+    @end_of(stop) == @end_of(id) and @hops_left(stop) <= @hops_left(id)
+  }
+
+  if @link(id) is some(link) { @along_route(link.into, stop) }
+}
+
+// While links are only added, an identity's route still passes through its earlier donor.
+pub proof fn Identities.passes_earlier_donor(self, before: Identities, id: Text) {
+  require every other: Text {
+    before.link(other) is none or @link(other) == before.link(other)
+  }
+
+  decreases before.hops_left(id)
+  claim @leads_to(id, before.end_of(id))
+
+  if before.link(id) is some(link) { @passes_earlier_donor(before, link.into) }
+}
+
+proof fn links_kept(before: Identities, after: Identities, id: Text) {
+  require every other: Text { after.link(other) == before.link(other) }
+  decreases before.hops_left(id)
+  claim after.end_of(id) == before.end_of(id)
+
+  if before.link(id) is some(link) { links_kept(before, after, link.into) }
 }
 
 proof fn link_added(before: Identities, after: Identities, from: Text, to: Text, id: Text) {

@@ -103,7 +103,7 @@ pub spec fn Snapshot.may_write(self, event: Event, id: Text, field: Field) -> Bo
     :added(_) | :pledged(_, _, _) => false
     :edited(wanted, _) => wanted.field == field and @identities.leads_to(wanted.id, id)
     :merged(merged) => @identities.leads_to(merged.survivor, id) and takes(merged.choices, field)
-    :separated(_, _, restored) => lists(restored, id, field)
+    :separated(_, from, restored) => lists(restored, id, field) and @identities.leads_to(from, id)
   }
 }
 
@@ -209,6 +209,15 @@ pub fn Snapshot.apply(edit self, change: Change) -> Event {
 
   claim if succeeds and change is :undo(duplicate) { @identities.is_live(duplicate) }
 
+  // It moves all that was the duplicate's to the survivor. No other change moves anyone.
+  claim every id: Text {
+    spec was = (old self).identities.end_of(id)
+    if succeeds and change is not :undo(_) {
+      @identities.end_of(id)
+        == if result is :merged(merged) and was == merged.duplicate { merged.owner } else { was }
+    }
+  }
+
   // That record stays as it is until the merge is undone.
   claim every id: Text {
     (change is :merge(merge) and merge.duplicate == id)
@@ -218,7 +227,7 @@ pub fn Snapshot.apply(edit self, change: Change) -> Event {
 
   // No identity is ever removed, and no detail changes unless the event accounts for it.
   claim every id: Text {
-    if (old self).identities.has(id) { @identities.has(id) }
+    @identities.has(id) == ((old self).identities.has(id) or change == :add(id))
   }
 
   claim every id: Text, field: Field {
@@ -380,6 +389,7 @@ fn Snapshot.undo(edit self, duplicate: Str) -> Event {
 
 // Drops the details of `holder` that came from `leaving`, and returns what took their places.
 fn Snapshot.give_back(edit self, holder: Str, leaving: Set<Text>) -> List<Edit> {
+  claim every restored in result { restored.id == holder }
   claim every id: Text, field: Field {
     lists(result, id, field) or @detail(id, field) == (old self).detail(id, field)
   }
