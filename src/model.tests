@@ -1,10 +1,13 @@
 // A slow, plain model of the store, which shares no logic with the engine. It keeps flat lists,
 // and it really moves each pledge from donor to donor.
-import ./changes { Change, Field, Merge }
+import ./changes { Change, Edit, Field, Merge }
 
 pub data ModelPledge { under: Text, holder: Text, cents: Int }
 pub data ModelMerge { duplicate: Text, into: Text, version: Int, chosen: List<Field> }
 pub data ModelValue { holder: Text, field: Field, value: Text, source: Text }
+
+// What a change did, in words, and whose histories it belongs in.
+pub data ModelEvent { version: Int, session: Text, words: Text, concerned: List<Text> }
 
 pub data Model {
   version: Int = 0,
@@ -13,6 +16,8 @@ pub data Model {
   pledges: List<ModelPledge> = [],
   values: List<ModelValue> = [],
   changed: Map<(Text, Field), Int> = Map(),
+  session: Text = "",  // who is making this version
+  events: List<ModelEvent> = [],
 }
 
 pub data Refused {}
@@ -32,6 +37,28 @@ pub fn Model.line(self, id: Str) -> List<Text> {
 }
 
 pub fn Model.owner(self, id: Str) -> Text { @line(id).last() else panic("a line has its start") }
+
+// Lists `id` and all that has been merged into it.
+fn Model.family(self, id: Str) -> List<Text> { @ids.filter(other => @line(other).has(id)) }
+
+fn Model.note(edit self, words: Str, take concerned: List<Text>) {
+  @events.push(ModelEvent { version: @version, session: @session, words, concerned })
+}
+
+fn Model.forwarding(self, id: Str) -> Text {
+  if @is_live(id) { "" } else { ", forwarded to {@owner(id)}" }
+}
+
+fn decimal(cents: Int) -> Text { "{cents / 100}.{cents / 10 % 10}{cents % 10}" }
+
+pub fn Model.history(self, id: Str) -> Text {
+  lines = @events
+    .filter(event => event.concerned.has(id))
+    .map(event => "version {event.version}, {event.session}: {event.words}\n")
+  onward = @line(id)[1..].join(", and then to ")
+  lines.join("")
+    + if @is_live(id) { "{id} is a live donor\n" } else { "{id} forwards to {onward}\n" }
+}
 
 fn Model.in_use(self, id: Str, field: Field) -> ModelValue {
   @values.last_where(it => it.holder == id and it.field == field)
@@ -59,12 +86,19 @@ pub fn Model.apply(edit self, change: Change, others: Model, began: Int) {
     :add(id) => {
       refuse_if(@ids.has(id))
       @ids.push(id)
+      @note("added {id}", [id])
     }
-    :pledge(id, amount) =>
+    :pledge(id, amount) => {
       @pledges.push(ModelPledge { under: id, holder: @owner(id), cents: amount.units })
-    :set(wanted) => for holder in @line(wanted.id) {
-      refuse_if(others.has_news(holder, wanted.field, began))
-      @write(ModelValue { holder, field: wanted.field, value: wanted.value, source: wanted.id })
+      @note("pledged {decimal(amount.units)} under {id}{@forwarding(id)}", @line(id))
+    }
+    :set(Edit { id, field, value }) => {
+      for holder in @line(id) {
+        refuse_if(others.has_news(holder, field, began))
+        @write(ModelValue { holder, field, value, source: id })
+      }
+
+      @note("set {id}'s {field.name} to \"{value}\"{@forwarding(id)}", @line(id))
     }
     :merge(merge) => @merge(merge, others, began)
     :undo(duplicate) => @undo(duplicate, others, began)
@@ -77,6 +111,7 @@ fn Model.merge(edit self, merge: Merge, others: Model, began: Int) {
   refuse_if(not @is_live(duplicate) or into == duplicate)
 
   var chosen = List<Field>()
+  var words = "merged {duplicate} into {merge.survivor}{@forwarding(merge.survivor)}"
   for field in Field.all {
     offered = @in_use(duplicate, field)
     held = @value(into, field)
@@ -89,8 +124,13 @@ fn Model.merge(edit self, merge: Merge, others: Model, began: Int) {
     )
     if is_named or held != offered.value or @chose(duplicate, field, 0) { chosen.push(field) }
     if is_taken { @write(ModelValue { ..offered, holder: into }) }
+    if chosen.has(field) {
+      how = if is_taken { "taking" } else { "keeping" }
+      words.add(", {how} {field.name} \"{@value(into, field)}\"")
+    }
   }
 
+  @note(words, @family(duplicate) + @line(merge.survivor))
   @merges.push(ModelMerge { duplicate, into, version: @version, chosen })
   for edit pledge in @pledges {
     if pledge.holder == duplicate { pledge.holder = into }
@@ -102,7 +142,7 @@ fn Model.undo(edit self, duplicate: Str, others: Model, began: Int) {
   refuse_if(others.merges.any(merge => merge.duplicate == duplicate and merge.version > began))
 
   before = copy self
-  leaving = @ids.filter(id => before.line(id).has(duplicate))
+  leaving = @family(duplicate)
   @merges.retain(merge => merge.duplicate != duplicate)
   for edit pledge in @pledges {
     if leaving.has(pledge.under) { pledge.holder = duplicate }
@@ -110,11 +150,17 @@ fn Model.undo(edit self, duplicate: Str, others: Model, began: Int) {
 
   @values.retain(it => leaving.has(it.holder) or not leaving.has(it.source))
 
-  for id in before.ids {
+  // The words name the records that the duplicate leaves, nearest first.
+  left = before.line(duplicate)[1..]
+  var words = "separated {duplicate} from {left[0]}"
+  for id in copy left + @ids.filter(other => not left.has(other)) {
     for field in Field.all {
       if @value(id, field) == before.value(id, field) { continue }
       refuse_if(others.chose(id, field, began))
       @changed[(id, field)] = @version
+      words.add(", returning {id}'s {field.name} to \"{@value(id, field)}\"")
     }
   }
+
+  @note(words, leaving + left)
 }

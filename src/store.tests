@@ -3,6 +3,7 @@ import random
 import system { FakeDisk }
 import ./changes { Change, Edit, Field, Merge, Refusal }
 import ./examples { email, merge }
+import ./history
 import ./journal { Trouble }
 import ./model { Model }
 import ./money { Amount, Money }
@@ -90,7 +91,7 @@ fn staged_in(take view: Model, change: Change) -> Model? {
 }
 
 fn committed_in(latest: Model, session: Session) -> Model? {
-  var next = Model { ..latest, version: latest.version + 1 }
+  var next = Model { ..latest, version: latest.version + 1, session: session.name }
   for change in session.changes {
     next.apply(change, latest, session.began) catch _ { return none }
   }
@@ -160,9 +161,12 @@ fn play(seed: u64, step_count: Int) -> List<Model> {
   versions
 }
 
-test "sessions, commits and saved versions all match the model" (seed: u64) {
+test "sessions, commits, saved versions and histories all match the model" (seed: u64) {
   versions = play(seed, 300)
   for version in [versions.size / 2, versions.size - 1] {
     expect_same(saved(version), versions[version])
   }
+
+  latest = versions[versions.size - 1]
+  for id in latest.ids { expect history.of("store", id) == latest.history(id) }
 }
