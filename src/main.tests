@@ -4,6 +4,7 @@ import server/scenarios {
   CommandResult, HostProcess, becomes_true, check_all_or_nothing, check_concurrent, power_loss,
   read_file, run_command, start_command, write_file,
 }
+import ./appeals { Appeal }
 
 const two_donors = """
   sam begin
@@ -203,6 +204,41 @@ test "a history follows an identity through merges and undos, and leaves out the
     expect run_command("-s db history king").stdout == king + separated + "king is a live donor\n"
     expect run_command("-s db history bo")
       == CommandResult { exit_code: 1, stderr: "donors: there is no donor bo\n" }
+  })
+}
+
+// The model says whether something is refused, but not why.
+fn without_reasons(output: Str) -> Text {
+  output.lines()
+    .map(line => if line.cut_text(" refused") is (start, some(_)) {
+      "{start} refused\n"
+    } else {
+      "{line}\n"
+    })
+    .join("")
+}
+
+test "all that a random appeal prints matches the model, then and afterward" (seed: u64)
+    with scenarios {
+  appeal = Appeal.random(seed, 200)
+  scenarios.run(main, autostart: false, () => {
+    ran = run_lines(appeal.script)
+    expect without_reasons(ran.stdout) == appeal.output
+    expect ran.exit_code == if appeal.has_refusal { 1 } else { 0 }
+
+    latest = appeal.latest()
+    for model in [appeal.versions[latest.version / 2], latest] {
+      at = model.version
+      expect run_command("-s db list --at {at}").stdout == "version {at}: {model.listing()}"
+      for id in model.ids {
+        expect run_command("-s db show {id} --at {at}").stdout
+          == "version {at}: {model.profile(id, at)}"
+      }
+    }
+
+    for id in latest.ids {
+      expect run_command("-s db history {id}").stdout == latest.history(id)
+    }
   })
 }
 

@@ -2,7 +2,7 @@
 // and it really moves each pledge from donor to donor.
 import ./changes { Change, Edit, Field, Merge }
 
-pub data ModelPledge { under: Text, holder: Text, cents: Int }
+pub data ModelPledge { under: Text, holder: Text, cents: Int, version: Int }
 pub data ModelMerge { duplicate: Text, into: Text, version: Int, chosen: List<Field> }
 pub data ModelValue { holder: Text, field: Field, value: Text, source: Text }
 
@@ -49,7 +49,44 @@ fn Model.forwarding(self, id: Str) -> Text {
   if @is_live(id) { "" } else { ", forwarded to {@owner(id)}" }
 }
 
-fn decimal(cents: Int) -> Text { "{cents / 100}.{cents / 10 % 10}{cents % 10}" }
+pub fn decimal(cents: Int) -> Text { "{cents / 100}.{cents / 10 % 10}{cents % 10}" }
+
+fn total(pledges: [ModelPledge]) -> Text {
+  sum = decimal(pledges.sum(pledge => pledge.cents)).with_commas()
+  "{sum} in {pledges.size.with_noun("pledge")}"
+}
+
+fn Model.held_by(self, donor: Str) -> List<ModelPledge> {
+  @pledges.filter(it => it.holder == donor)
+}
+
+// What `list` prints.
+pub fn Model.listing(self) -> Text {
+  live = @ids.filter(id => @is_live(id)).sorted()
+  rows = live.map(id => "  {id} \"{@value(id, :name)}\": {total(@held_by(id))}\n")
+  "{live.size.with_noun("donor")}, {total(@pledges)}\n{rows.join("")}"
+}
+
+// What `show` prints, if `saved` is the last version that's committed.
+pub fn Model.profile(self, id: Str, saved: Int) -> Text {
+  donor = @owner(id)
+  var text: Text = if donor == id { id } else { "{id} is merged into {donor}, who" }
+  text.add(" has {total(@held_by(donor))}\n")
+  for field in Field.all {
+    if @value(donor, field) != "" { text.add("  {field.name} \"{@value(donor, field)}\"\n") }
+  }
+
+  for other in @family(donor).sorted() {
+    if other != donor { text.add("  also known as {other}\n") }
+  }
+
+  for pledge in @held_by(donor).sorted_by(it => it.under[..]) {
+    when = if pledge.version <= saved { "in version {pledge.version}" } else { "not yet committed" }
+    text.add("  pledge of {decimal(pledge.cents)} under {pledge.under}, {when}\n")
+  }
+
+  text
+}
 
 pub fn Model.history(self, id: Str) -> Text {
   lines = @events
@@ -89,7 +126,13 @@ pub fn Model.apply(edit self, change: Change, others: Model, began: Int) {
       @note("added {id}", [id])
     }
     :pledge(id, amount) => {
-      @pledges.push(ModelPledge { under: id, holder: @owner(id), cents: amount.units })
+      @pledges.push(ModelPledge {
+        under: id,
+        holder: @owner(id),
+        cents: amount.units,
+        version: @version,
+      })
+
       @note("pledged {decimal(amount.units)} under {id}{@forwarding(id)}", @line(id))
     }
     :set(Edit { id, field, value }) => {

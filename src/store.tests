@@ -1,12 +1,12 @@
 import io
 import random
 import system { FakeDisk }
-import ./changes { Change, Edit, Field, Merge, Refusal }
+import ./appeals { committed_in, random_change, staged_in }
+import ./changes { Change, Field, Refusal }
 import ./examples { email, merge }
 import ./history
 import ./journal { Trouble }
 import ./model { Model }
-import ./money { Amount, Money }
 import ./records
 
 with Fs, Disk, FileInfo, FileControl = FakeDisk.new()
@@ -58,47 +58,6 @@ test "a saved commit that makes no sense is damage" {
   expect saved() fails Trouble.damaged(1)
 }
 
-// There are few ids, fields and values, so that sessions often clash.
-const ids: List<Text> = ["a", "b", "c", "d", "e"]
-
-fn random_change(edit rng: random.Rng) -> Change {
-  id = ids[rng.below(ids.size)]
-  survivor = ids[rng.below(ids.size)]
-  field = Field.all[rng.below(2)]
-  match rng.below(10) {
-    0 => :add(id)
-    1 | 2 => :pledge(id, Amount(Money.units(1 + rng.below(999))))
-    3 | 4 => :set(Edit { id, field, value: ["", "x", "y"][rng.below(3)] })
-    5 => :merge(Merge { duplicate: id, survivor })
-    6 => :merge(Merge { duplicate: id, survivor, taken: [field] })
-    7 => :merge(Merge { duplicate: id, survivor, kept: [field] })
-    else => :undo(id)
-  }
-}
-
-// Returns what the model's session sees after a change, or none if it can't make that change.
-fn staged_in(take view: Model, change: Change) -> Model? {
-  is_aimed_well = match change {
-    :pledge(id, _) => view.is_live(id)
-    :set(wanted) => view.is_live(wanted.id)
-    :merge(wanted) => view.is_live(wanted.survivor)
-    else => true
-  }
-
-  if not is_aimed_well { return none }
-  view.apply(change, Model {}, 0) catch _ { return none }
-  view
-}
-
-fn committed_in(latest: Model, session: Session) -> Model? {
-  var next = Model { ..latest, version: latest.version + 1, session: session.name }
-  for change in session.changes {
-    next.apply(change, latest, session.began) catch _ { return none }
-  }
-
-  next
-}
-
 fn expect_same(snapshot: Snapshot, model: Model) {
   live = model.ids.filter(id => model.is_live(id)).sorted()
   expect snapshot.identities.live_donors() == live
@@ -143,7 +102,7 @@ fn play(seed: u64, step_count: Int) -> List<Model> {
       }
 
       open[who] = (session, base, view)
-    } else if committed_in(latest, session) is some(next) {
+    } else if committed_in(latest, session.name, session.began, session.changes) is some(next) {
       expect_same(run.commit(session).snapshot, next)
 
       // Whatever the rules above say, an edit only ever replaces the value that its author saw.

@@ -1,0 +1,149 @@
+// Makes up appeals at random, and works out from the model what should come of them.
+import random
+import ./changes { Change, Edit, Field, Merge }
+import ./model { Model, decimal }
+import ./money { Amount, Money }
+
+// There are few ids, fields and values, so that sessions often clash.
+const ids: List<Text> = ["a", "b", "c", "d", "e"]
+
+pub fn random_change(edit rng: random.Rng) -> Change {
+  id = ids[rng.below(ids.size)]
+  survivor = ids[rng.below(ids.size)]
+  field = Field.all[rng.below(2)]
+  match rng.below(10) {
+    0 => :add(id)
+    1 | 2 => :pledge(id, Amount(Money.units(1 + rng.below(999))))
+    3 | 4 => :set(Edit { id, field, value: ["", "x", "y"][rng.below(3)] })
+    5 => :merge(Merge { duplicate: id, survivor })
+    6 => :merge(Merge { duplicate: id, survivor, taken: [field] })
+    7 => :merge(Merge { duplicate: id, survivor, kept: [field] })
+    else => :undo(id)
+  }
+}
+
+// Returns what the model's session sees after a change, or none if it can't make that change.
+pub fn staged_in(take view: Model, change: Change) -> Model? {
+  is_aimed_well = match change {
+    :pledge(id, _) => view.is_live(id)
+    :set(wanted) => view.is_live(wanted.id)
+    :merge(wanted) => view.is_live(wanted.survivor)
+    else => true
+  }
+
+  if not is_aimed_well { return none }
+  view.apply(change, Model {}, 0) catch _ { return none }
+  view
+}
+
+pub fn committed_in(latest: Model, session: Str, began: Int, changes: [Change]) -> Model? {
+  var next = Model { ..latest, version: latest.version + 1, session }
+  for change in changes {
+    next.apply(change, latest, began) catch _ { return none }
+  }
+
+  next
+}
+
+// A script, what it should print apart from the reasons for refusals, and each version's model.
+pub data Appeal {
+  script: Text = "",
+  output: Text = "",
+  has_refusal: Bool = false,
+  versions: List<Model> = [Model {}],
+}
+
+data Sitting {
+  name: Text,
+  began: Int,
+  view: Model,
+  changes: List<Change> = [],
+  is_spoiled: Bool = false,
+}
+
+// Interleaves three sessions, which all commit in the end.
+pub fn Appeal.random(seed: u64, step_count: Int) -> Appeal {
+  var rng = random.new(seed), appeal = Appeal {}, open = Map<Text, Sitting>()
+  for _ in 0..step_count {
+    name = "s{rng.below(3)}"
+    var sitting = open.swap_remove(name) else appeal.begin(name)
+    match rng.below(8) {
+      0 | 1 => {
+        appeal.commit(sitting)
+        continue
+      }
+      2 => appeal.look(sitting, edit rng)
+      else => {
+        // Most changes that would be refused are skipped, so that most sessions can commit.
+        change = random_change(edit rng)
+        if staged_in(sitting.view, change) is not none or rng.below(10) == 0 {
+          appeal.stage(edit sitting, change)
+        }
+      }
+    }
+
+    open[name] = sitting
+  }
+
+  for _, sitting in open { appeal.commit(sitting) }
+  appeal
+}
+
+pub fn Appeal.latest(self) -> Model { @versions[@versions.size - 1] }
+
+fn Appeal.begin(edit self, name: Str) -> Sitting {
+  latest = @latest()
+  @script.add("{name} begin\n")
+  @output.add("{name}: began at version {latest.version}\n")
+  Sitting { name, began: latest.version, view: Model { ..latest, version: latest.version + 1 } }
+}
+
+fn Appeal.look(edit self, sitting: Sitting, edit rng: random.Rng) {
+  @script.add("{sitting.name} list\n")
+  @output.add("{sitting.name}: {sitting.view.listing()}")
+  id = rng.choice(sitting.view.ids) else return
+  @script.add("{sitting.name} show {id}\n")
+  @output.add("{sitting.name}: {sitting.view.profile(id, sitting.began)}")
+}
+
+fn Appeal.stage(edit self, edit sitting: Sitting, change: Change) {
+  @script.add("{sitting.name} {command_for(change)}\n")
+  if staged_in(sitting.view, change) is some(view) {
+    sitting.view = view
+    sitting.changes.push(change)
+  } else {
+    sitting.is_spoiled = true
+    @has_refusal = true
+    @output.add("{sitting.name}: line {@script.count("\n")} refused\n")
+  }
+}
+
+fn Appeal.commit(edit self, sitting: Sitting) {
+  Sitting { name, began, changes, is_spoiled, .. } = sitting
+  @script.add("{name} commit\n")
+  if changes.is_empty() and not is_spoiled {
+    @output.add("{name}: nothing to commit\n")
+  } else if not is_spoiled and committed_in(@latest(), name, began, changes) is some(next) {
+    @output.add("{name}: committed version {next.version}\n")
+    for event in next.events {
+      if event.version == next.version { @output.add("  {event.words}\n") }
+    }
+
+    @versions.push(next)
+  } else {
+    @has_refusal = true
+    @output.add("{name}: commit refused\n")
+  }
+}
+
+fn command_for(change: Change) -> Text {
+  match change {
+    :add(id) => "add {id}"
+    :set(wanted) => "set {wanted.id} {wanted.field.name}={wanted.value}"
+    :pledge(id, amount) => "pledge {id} {decimal(amount.units)}"
+    :merge(merge) => "merge {merge.duplicate} into {merge.survivor}"
+      + merge.taken.map(field => " take {field.name}").join("")
+      + merge.kept.map(field => " keep {field.name}").join("")
+    :undo(id) => "undo {id}"
+  }
+}
