@@ -92,13 +92,17 @@ fn Store.take_turn(edit self) -> Turn {
 // Reads a store as it was at a version, or at the latest one if that's none or still to come.
 // `visit` gets each event on the way, with its session's name and the snapshot just after it.
 pub fn read(folder: Path, until: Version?, visit: fn(Snapshot, Str, Event)) -> Snapshot {
-  var snapshot = Snapshot.new()
+  var snapshot = Snapshot.new(), wanted: Snapshot? = none
   journal.read(folder, commit => {
-    if until is some(last) and commit.version > last { return true }
-    redo(edit snapshot, commit, (after, event) => visit(after, commit.session, event))
+    if snapshot.version == until { wanted = snapshot }
+
+    // Later commits are still redone, since one that doesn't fit is damage.
+    redo(edit snapshot, commit, (after, event) => {
+      if wanted is none { visit(after, commit.session, event) }
+    })
   })
 
-  snapshot
+  wanted else snapshot
 }
 
 // Applies a saved commit, and returns false if it doesn't fit the commits before it.

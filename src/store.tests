@@ -58,6 +58,14 @@ test "a saved commit that makes no sense is damage" {
   expect saved() fails Trouble.damaged(1)
 }
 
+test "such a commit is damage to a reader of an earlier version too" {
+  var store = Store.open("store")
+  store.save([:add("a")])
+  commit = Commit { version: 2, session: "ann", changes: [:pledge("nobody", 5)] }
+  io.append_lines("store/donors.journal", records.encode(commit))
+  expect saved(each(0..4)) fails Trouble.damaged(2)
+}
+
 fn expect_same(snapshot: Snapshot, model: Model) {
   live = model.ids.filter(id => model.is_live(id)).sorted()
   expect snapshot.identities.live_donors() == live
