@@ -61,25 +61,27 @@ data Sitting {
   is_spoiled: Bool = false,
 }
 
-// Interleaves three sessions, which all commit in the end.
+// Adds some donors, and then interleaves four short sessions, which all commit in the end.
 pub fn Appeal.random(seed: u64, step_count: Int) -> Appeal {
   var rng = random.new(seed), appeal = Appeal {}, open = Map<Text, Sitting>()
+  var setup = appeal.begin("setup")
+  for id in ids[1..] { appeal.stage(edit setup, :add(id)) }
+  appeal.commit(setup)
+
   for _ in 0..step_count {
-    name = "s{rng.below(3)}"
+    name = "s{rng.below(4)}"
     var sitting = open.swap_remove(name) else appeal.begin(name)
-    match rng.below(8) {
-      0 | 1 => {
-        appeal.commit(sitting)
-        continue
-      }
-      2 => appeal.look(sitting, edit rng)
-      else => {
-        // Most changes that would be refused are skipped, so that most sessions can commit.
-        change = random_change(edit rng)
-        if staged_in(sitting.view, change) is not none or rng.below(10) == 0 {
-          appeal.stage(edit sitting, change)
-        }
-      }
+    if rng.below(3) < sitting.changes.size or (sitting.is_spoiled and rng.below(2) == 0) {
+      appeal.commit(sitting)
+      continue
+    }
+
+    // Most changes that would be refused give way to a look, so that most sessions can commit.
+    change = random_change(edit rng)
+    if staged_in(sitting.view, change) is not none or rng.below(20) == 0 {
+      appeal.stage(edit sitting, change)
+    } else if rng.below(4) == 0 {
+      appeal.look(sitting, edit rng)
     }
 
     open[name] = sitting
@@ -145,5 +147,18 @@ fn command_for(change: Change) -> Text {
       + merge.taken.map(field => " take {field.name}").join("")
       + merge.kept.map(field => " keep {field.name}").join("")
     :undo(id) => "undo {id}"
+  }
+}
+
+// A comparison with the model would still pass if its appeals never reached the hard cases.
+test "random appeals have late pledges, late edits, clashes and undos" {
+  output = [1, 2, 3].map(seed => Appeal.random(u64(seed), 500).output).join("")
+  forwarded = output.lines().filter(line => line.contains("forwarded to"))
+  for verb in ["pledged", "set", "merged"] {
+    expect forwarded.any(line => line.starts_with("  {verb} "))
+  }
+
+  for words in ["commit refused", "taking", "keeping", "returning", "not yet committed"] {
+    expect output.contains(words)
   }
 }

@@ -220,7 +220,7 @@ fn without_reasons(output: Str) -> Text {
 
 test "all that a random appeal prints matches the model, then and afterward" (seed: u64)
     with scenarios {
-  appeal = Appeal.random(seed, 200)
+  appeal = Appeal.random(seed, 500)
   scenarios.run(main, autostart: false, () => {
     ran = run_lines(appeal.script)
     expect without_reasons(ran.stdout) == appeal.output
