@@ -56,6 +56,27 @@ test "a commit that was cut short anywhere is set aside" {
   expect io.read_text("store/discarded") == torn.trim_end() + "\n"
 }
 
+test "a changed byte in the last line never reaches a reader, and the line is kept" {
+  var last = line_of(2).into_bytes()
+  last[each(0..last.size)] ^= 1
+  write_journal(concat([line_of(1), last]))
+
+  var journal = Journal.open("store")
+  expect versions() == [1]
+  expect journal.add(2) == [1] and versions() == [1, 2]
+  expect io.read("store/discarded") == concat([last.trim_end(), "\n"])
+}
+
+test "a last line that has a good checksum but isn't a commit is damage, and nothing is cut" {
+  body = `{"version":2,"session":"ann","changes":["from a later release"]}`
+  contents = "{line_of(1)}{Int(crc.crc32c(0, body)).hex(8)}\t{body}\n"
+  write_journal(contents)
+
+  var journal = Journal.open("store")
+  expect journal.add(2) fails Trouble.damaged(2)
+  expect io.read_text(file_name) == contents
+}
+
 test "a changed byte before the last line is damage, and nothing is cut" {
   var contents = (line_of(1) + line_of(2)).into_bytes()
   contents[each(0..line_of(1).size)] ^= 1

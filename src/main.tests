@@ -108,6 +108,34 @@ test "a mistake stops the script" with scenarios {
   })
 }
 
+test "a refusal says what stood in the way" with scenarios {
+  lines = """
+    sam begin
+    sam merge ada2 into ada
+    sam commit
+    vic begin
+    wes begin
+    sam begin
+    sam undo ada2
+    sam merge ada2 into ada
+    sam set ada phone=1
+    sam commit
+    vic set ada phone=2
+    vic commit
+    wes undo ada2
+    wes commit
+    pat begin
+    pat undo ada
+    """
+  with_store(() => {
+    expect run_lines(lines).stdout.lines().filter(line => line.contains("refused")) == [
+      "vic: commit refused, nothing saved: ada's phone was changed in version 3",
+      "wes: commit refused, nothing saved: ada2 was separated, and merged again in version 3",
+      "pat: line 16 refused: ada isn't merged into anyone",
+    ]
+  })
+}
+
 fn type_until(process: HostProcess, lines: Str, reply: Str) {
   process.type_text(lines)
   expect becomes_true(1s, () => process.stdout().ends_with(reply))
@@ -125,6 +153,21 @@ test "a session stays open in one run while another run merges its donor" with s
     )
     volunteer.close_input()
     expect volunteer.wait_for_exit(1s) == 0
+  })
+}
+
+test "a run stops, and writes nothing, if its journal is put back to an earlier one"
+    with scenarios {
+  with_store(() => {
+    backup = journal_text()
+    expect run_lines(eventful).exit_code == 0
+    volunteer = start_command("-s db run")
+    type_until(volunteer, "vic begin\nvic pledge bo 5\n", "began at version 2\n")
+    write_file("db/donors.journal", backup)
+    volunteer.type_text("vic commit\n")
+    expect volunteer.wait_for_exit(1s) == 3
+    expect volunteer.stderr() == "donors: the journal was replaced or cut short during this run\n"
+    expect journal_text() == backup
   })
 }
 
@@ -310,6 +353,13 @@ const eventful = """
 test "whatever fails, a commit is saved whole or not at all" with scenarios {
   with_store(() => {
     check_all_or_nothing("-s db run", input: eventful, reads: ["-s db list", "-s db show ada2"])
+  })
+}
+
+test "the same holds for a commit that spans several of the disk's blocks" with scenarios {
+  long = eventful.replace("sam commit", "sam set ada address={"x".repeat(9000)}\nsam commit")
+  with_store(() => {
+    check_all_or_nothing("-s db run", input: long, reads: ["-s db list", "-s db show ada"])
   })
 }
 
