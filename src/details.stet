@@ -35,8 +35,16 @@ pub fn Details.give_back(edit self, sources: Set<Text>, version: Version) -> Lis
     result.has(field) or @value(field) == (old self).value(field)
   }
 
+  claim every field: Field {
+    if @entry(field) is some(entry) { not sources.has(entry.source) }
+  }
+
   var changed = List<Field>()
-  for field in Field.all {
+  for at, field in Field.all {
+    invariant every done in Field.all[..at] {
+      if @entry(done) is some(entry) { not sources.has(entry.source) }
+    }
+
     edit detail = @by_field.get(field) else continue
     before: Text = detail.entries.last()?.value else ""
     detail.entries.retain(entry => not sources.has(entry.source))

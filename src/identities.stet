@@ -237,7 +237,8 @@ pub proof fn Identities.passes_earlier_donor(self, before: Identities, id: Text)
   if before.link(id) is some(link) { @passes_earlier_donor(before, link.into) }
 }
 
-proof fn links_kept(before: Identities, after: Identities, id: Text) {
+// The same links lead to the same donors.
+pub proof fn links_kept(before: Identities, after: Identities, id: Text) {
   require every other: Text { after.link(other) == before.link(other) }
   decreases before.hops_left(id)
   claim after.end_of(id) == before.end_of(id)

@@ -1,6 +1,6 @@
 // A transaction. It works on its own snapshot and takes no locks. To commit, it makes its changes
 // again on the latest snapshot, which forwards them through any merges made since it began.
-import ./changes { Change, Event, Field, Refusal, Version }
+import ./changes { Change, Event, Field, Merge, Refusal, Version }
 import ./snapshot { Snapshot, ledger_of }
 
 pub type Session {
@@ -193,6 +193,40 @@ pub fn Session.commit(self, latest: Snapshot) -> Outcome {
   }
 
   Outcome { snapshot, events }
+}
+
+// The harm, in words that don't depend on what a merge records: staff settle a detail by merging,
+// and then someone who began before that commits anything at all. The settled value is still there.
+pub proof fn late_commit_keeps_choice(
+  before: Snapshot,
+  staff: Session,
+  late: Session,
+  merge: Merge,
+  field: Field,
+) {
+  require staff.changes == [Change.merge(merge)], late.began <= before.version
+
+  spec survivor = before.identities.end_of(merge.survivor)
+
+  require merge.taken.has(field)
+    or merge.kept.has(field)
+    or before.detail(merge.duplicate, field) != before.detail(survivor, field)
+
+  claim if staff.commit(before) returns merged and late.commit(merged.snapshot) returns later {
+    later.snapshot.identities.end_of(merge.duplicate) == survivor
+      and later.snapshot.detail(survivor, field) == before.merged_detail(merge, field)
+  }
+
+  if staff.commit(before) returns merged and late.commit(merged.snapshot) returns later {
+    prove identical(before.next().after_all([]), some(before.next()))
+    prove identical(before.next().after(:merge(merge)), some(merged.snapshot))
+    prove merged.snapshot.shows_merge(before.next(), merge)
+    prove merged.snapshot.identities.link(survivor) is none
+    prove chosen_since(merged.snapshot, late.began, survivor, field)
+    prove merged_since(merged.snapshot, late.began, merge.duplicate)
+    prove later.snapshot.identities.link(survivor) is none
+    prove later.snapshot.identities.end_of(survivor) == survivor
+  }
 }
 
 // Fails if a change that has just been applied to `snapshot` clashes with what was committed after

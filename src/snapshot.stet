@@ -97,6 +97,19 @@ pub proof fn one_live_donor(snapshot: Snapshot, id: Text, donor: Text) {
   claim snapshot.holdings(donor).has(id) == (donor == snapshot.identities.owner(id))
 }
 
+// Undoing a merge straight away gives every pledge back to the donor that had it.
+pub proof fn undo_reverses_merge(before: Snapshot, merge: Merge, id: Text) {
+  claim if before.after(:merge(merge)) is some(merged)
+      and merged.after(:undo(merge.duplicate)) is some(undone) {
+    undone.ledger == before.ledger and undone.identities.end_of(id) == before.identities.end_of(id)
+  }
+
+  if before.after(:merge(merge)) is some(merged)
+      and merged.after(:undo(merge.duplicate)) is some(undone) {
+    identities.links_kept(before.identities, undone.identities, id)
+  }
+}
+
 // Whether the event that led to this snapshot could have written that detail.
 pub spec fn Snapshot.may_write(self, event: Event, id: Text, field: Field) -> Bool {
   match event {
