@@ -82,11 +82,7 @@ pub fn Store.commit(edit self, session: Session) -> Outcome {
 
 // Waits for a turn at the journal, and catches up on what other runs have committed.
 fn Store.take_turn(edit self) -> Turn {
-  @journal.take_turn(commit => {
-    invariant @latest.keeps(old @latest)
-
-    redo(edit @latest, commit, (_, _) => {})
-  })
+  @journal.take_turn(commit => redo(edit @latest, commit, (_, _) => {}))
 }
 
 // Reads a store as it was at a version, or at the latest one if that's none or still to come.
@@ -115,7 +111,6 @@ fn redo(edit snapshot: Snapshot, commit: Commit, visit: fn(Snapshot, Event)) -> 
 
   snapshot = snapshot.next()
   for at, change in commit.changes {
-    invariant snapshot.keeps(old snapshot)
     invariant identical((old snapshot).next().after_all(commit.changes[..at]), some(snapshot))
 
     event = snapshot.apply(change) catch _ { return false }
