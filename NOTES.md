@@ -10,6 +10,10 @@
   into the duplicate. A late edit of any other detail is forwarded.
 - **Does a refused edit take the session's pledges with it?** Here it does: a commit is all or
   nothing, and says that nothing was saved.
+- **Must a reported commit outlast a failing disk too?** Here it outlasts kills and power cuts, but
+  not two faults of the disk. Damage to the journal's last line looks like a torn write, so that
+  commit is set aside. And if a sync fails, and its run is killed before it can take the line back,
+  a later power cut can lose that line and the next 4 KB. Closing these would take a second copy.
 
 ## Rules that must always hold
 1. Every pledge belongs to exactly one live donor, in every snapshot.

@@ -59,23 +59,55 @@ Every command reads the whole journal into memory. With 100,000 donors and 1,000
 took 2 seconds and 290 MB.
 
 ## What's proved
+The proofs are about calls that return, so they don't rule out a panic or running out of memory.
+
+Pledges and totals
 - In every snapshot, each pledge belongs to exactly one live donor.
+- A commit keeps every earlier pledge, and adds just its session's, each with the identity and the
+  amount that it was entered with. No merge, undo or edit adds, removes or alters one.
+- `list` has one row for each live donor. The total in that row, and the one that `show` prints,
+  count just that donor's pledges. The rows add up to `list`'s total, which is all that was ever
+  pledged. Writing a total as digits, and `show`'s lines for single pledges, are only tested.
+
+Merges and undos
 - Merges never make a forwarding loop, and following them always ends at a live donor.
 - An undo gives the duplicate all the pledges that were entered under it, or under an identity
-  that's still merged into it. No other pledge changes hands.
-- No merge, undo or edit adds, removes or alters a pledge, so none changes what's been pledged.
-- No merge or undo can get a commit refused that only has pledges to existing identities. A commit
-  keeps every earlier pledge, and adds one for each that its session entered.
-- No commit changes a survivor's detail that's recorded as chosen by a standing merge made after the
-  session began. That a merge records the right details and version is only tested.
-- A commit is only written once it has passed those checks, and only succeeds once the journal has
-  been synced.
+  that's still merged into it. No other pledge changes hands. Which details it restores is only
+  tested.
+- A merge records its own version and just the details that NOTES.md says it chooses, and leaves the
+  survivor with the values that the table above gives. That record stays until the merge is undone.
+- While a merge stands, no session that began before it can change a detail of the survivor that it
+  chose, undo it, or merge away a survivor for whom it chose a detail.
+
+Sessions
+- A session's view is the version at which it began with its own changes, and nothing else.
+- A pledge is accepted if its donor is live in that view. A session that has only entered pledges,
+  and has had none refused, is never refused at its commit, whatever was committed meanwhile. When
+  other sessions are accepted or refused is only tested.
+
+The journal
+- Only a commit adds to the journal. It's checked and written in one turn, and what's written is one
+  line with the session that was checked. A refused commit writes no line.
+- That line passes its checksum and reads back as the same commit, and redoing it on the version
+  before gives the version that was reported. Finding the lines in the file, and redoing each one
+  once and in order, are only tested.
+- A commit is only reported once its line has been synced. That this outlasts a crash is only tested.
+
+Histories
+- The rule that picks a history's events skips no change that added the identity, gave it another
+  donor, or altered its details or the pledges that it holds. What else it picks, and reading and
+  printing the events, are only tested.
 
 ## What's only tested
-- What a session sees, which details a merge picks and an undo restores, and which other commits are
-  accepted or refused. Random interleaved sessions are compared with a plain model.
-- Reading the journal back, surviving kills, power cuts and disk errors, and sharing a store between
-  runs. These are simulated, and the sharing is also tried with real processes.
-- Parsing scripts, and all that's printed, including lists, totals and histories.
+Besides what's named above:
+- Random interleaved sessions are compared with a plain model, through the engine and through the
+  whole command. That covers which commits are refused, every detail, `list` and `show` in sessions
+  and at past versions, and every identity's history.
+- Parsing scripts, the reasons given for refusals, and exit codes.
+- Surviving kills, power cuts and disk errors, and sharing a store between runs. These are
+  simulated, and the sharing is also tried with real processes. NOTES.md's last open question names
+  two ways in which a reported commit can still be lost.
 
-Checksums, and that each saved commit fits those before it, are checked whenever the journal is read.
+## What's checked at run time
+- Whenever the journal is read: each line's checksum, and that each commit fits those before it.
+- At each write: that the commit's version is the next one in the journal.
