@@ -91,7 +91,8 @@ The journal
 - That line passes its checksum and reads back as the same commit, and redoing it on the version
   before gives the version that was reported. Finding the lines in the file, and redoing each one
   once and in order, are only tested.
-- A commit is only reported once its line has been synced. That this outlasts a crash is only tested.
+- A commit is only reported once its line has been synced. That this outlasts a crash is only
+  tested.
 
 Histories
 - The rule that picks a history's events skips no change that added the identity, gave it another
