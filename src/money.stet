@@ -30,6 +30,7 @@ pub fn parse_amount(text: Str) -> Amount? {
 
 expect parse_amount("25") == 25.00 and parse_amount("0.01") == 0.01
 expect parse_amount(each("", "0", "-5", "1.005", "1,000", "1e3", "92233720368547758.08")) is none
+expect parse_amount(each("1.000", "2.500")) is none
 
 test "a total can be larger than any amount" {
   var total = Total {}
