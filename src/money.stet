@@ -32,6 +32,13 @@ expect parse_amount("25") == 25.00 and parse_amount("0.01") == 0.01
 expect parse_amount(each("", "0", "-5", "1.005", "1,000", "1e3", "92233720368547758.08")) is none
 expect parse_amount(each("1.000", "2.500")) is none
 
+test "an amount is what was written, and has at most two decimal places" (whole: u16) {
+  fraction = each("", "0", "5", "05", "50") + "0".repeat(each(0..4))
+  cents = Int(whole) * 100 + ((fraction + "00")[..2].to_int() else panic("they're digits"))
+  expected: Int? = if fraction.size <= 2 and cents > 0 { cents } else { none }
+  expect parse_amount("{whole}.{fraction}")?.units == expected
+}
+
 test "a total can be larger than any amount" {
   var total = Total {}
   for _ in 0..3 { total.add(92233720368547758.07) }
