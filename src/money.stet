@@ -23,8 +23,9 @@ pub Total is Shown {
 
 // Reads an amount such as 25 or 12.50.
 pub fn parse_amount(text: Str) -> Amount? {
-  // `read` alone would take a slip such as 1e3 for a thousand.
+  // `read` alone would take a slip such as 1e3 for a thousand, and a thousand as 1.000 for one.
   if not text.bytes.all(byte => byte.is_digit() or byte == '.') { return none }
+  if text.cut('.') is (_, some(places)) and places.size > 2 { return none }
   Amount.of(try Money.read(text))
 }
 
