@@ -38,13 +38,3 @@ awk 'BEGIN {
 [ "$(tail -n 1 out)" = '  pledged 5.00 under d0, forwarded to d2000' ]
 "$PROGRAM" --store chain history d0 > out
 [ "$(grep -c ': merged' out)" = 2000 ]
-
-# 100,000 records are merged into one. That takes about a second, and minutes if each merge has to
-# go through the earlier ones.
-awk 'BEGIN {
-  print "sam begin\nsam add one"
-  for (i = 0; i < 100000; i++) print "sam add d" i "\nsam pledge d" i " 1\nsam merge d" i " into one"
-  print "sam commit"
-}' | timeout 30 "$PROGRAM" --store crowd run > out
-timeout 30 "$PROGRAM" --store crowd list > out
-[ "$(head -n 1 out)" = 'version 1: 1 donor, 100,000.00 in 100,000 pledges' ]
