@@ -8,7 +8,7 @@ import ./shared_map { SharedMap }
 // the details that it settled.
 pub data Link { into: Text, order: Size, version: Version, chosen: List<Field> }
 
-type Identity { link: Link? = none, absorbed: List<Text> = [] }
+type Identity { link: Link? = none, absorbed: Set<Text> = Set() }
 
 pub type Identities { by_id: SharedMap<Identity>, merge_count: Size }
   // A link leads to an identity that exists, and any link onward from there is a later one. So no
@@ -28,8 +28,10 @@ pub type Identities { by_id: SharedMap<Identity>, merge_count: Size }
 
 fn link_in(by_id: SharedMap<Identity>, id: Str) -> Link? { (try by_id.get(id)).link }
 
-fn absorbed_in(by_id: SharedMap<Identity>, id: Str) -> [Text] {
-  if by_id.get(id) is some(identity) { identity.absorbed } else { [] }
+const nobody: Set<Text> = Set()
+
+fn absorbed_in(by_id: SharedMap<Identity>, id: Str) -> read Set<Text> {
+  if by_id.get(id) is some(identity) { identity.absorbed } else { nobody }
 }
 
 pub fn Identities.new() -> Identities {
@@ -44,8 +46,14 @@ pub fn Identities.link(self, id: Str) -> Link? { link_in(@by_id, id) }
 
 pub fn Identities.is_live(self, id: Str) -> Bool { @has(id) and @link(id) is none }
 
-// Returns the identities that were merged straight into this one, oldest first.
-pub fn Identities.absorbed(self, id: Str) -> [Text] { absorbed_in(@by_id, id) }
+// Returns the identities that were merged straight into this one.
+pub fn Identities.absorbed(self, id: Str) -> read Set<Text> {
+  claim every other: Text {
+    result.has(other) == (@link(other) is some(link) and link.into == id)
+  }
+
+  absorbed_in(@by_id, id)
+}
 
 pub fn Identities.live_donors(self) -> List<Text> {
   claim every id: Text { result.has(id) == @is_live(id) }
@@ -145,11 +153,9 @@ pub fn Identities.merge(
   claim every id: Text { id == duplicate or @link(id) == (old self).link(id) }
   claim every id: Text { @has(id) == (old self).has(id) }
 
-  var retired = @identity(duplicate), kept = @identity(survivor)
-  retired.link = Link { into: survivor, order: @merge_count, version, chosen }
-  kept.absorbed.push(duplicate)
-  @by_id.put(duplicate, retired)
-  @by_id.put(survivor, kept)
+  link = Link { into: survivor, order: @merge_count, version, chosen }
+  @by_id.update(duplicate, Identity {}, retired => retired.link = link)
+  @by_id.update(survivor, Identity {}, kept => kept.absorbed.add(duplicate))
   @merge_count += 1
 }
 
@@ -169,15 +175,8 @@ pub fn Identities.undo(edit self, duplicate: Str) {
   claim every id: Text { @has(id) == (old self).has(id) }
 
   link = @link(duplicate) else panic("the duplicate is merged")
-  var restored = @identity(duplicate), kept = @identity(link.into)
-  restored.link = none
-  kept.absorbed.retain(id => id != duplicate)
-  @by_id.put(duplicate, restored)
-  @by_id.put(link.into, kept)
-}
-
-fn Identities.identity(self, id: Str) -> Identity {
-  @by_id.get(id) else panic("the identity exists")
+  @by_id.update(duplicate, Identity {}, restored => restored.link = none)
+  @by_id.update(link.into, Identity {}, kept => kept.absorbed.swap_remove(duplicate))
 }
 
 // Returns a live donor's own identity, and every one that forwards to it.
@@ -196,7 +195,7 @@ pub fn Identities.members(self, donor: Str) -> Set<Text> {
 
     next = waiting.remove(waiting.size - 1)
     _ = found.add(next)
-    waiting.extend(@absorbed(next))
+    waiting.append(@absorbed(next).keys())
   }
 
   prove every id: Text { found.has(id) or @end_of(id) != donor } by { @reaches_all(found, id) }
