@@ -203,6 +203,14 @@ test "what isn't there is reported" with scenarios {
   })
 }
 
+test "a script with no sessions still makes a missing store" with scenarios {
+  scenarios.run(main, autostart: false, () => {
+    expect run_lines("# Nothing yet.") == CommandResult {}
+    expect run_command("-s db list")
+      == CommandResult { stdout: "version 0: 0 donors, 0.00 in 0 pledges\n" }
+  })
+}
+
 test "a history follows an identity through merges and undos, and leaves out the rest"
     with scenarios {
   lines = """
@@ -384,5 +392,13 @@ test "a damaged journal is refused, and left alone" with scenarios {
     expect run_command("-s db " + each("list", "history ada", "run setup"))
       == CommandResult { exit_code: 3, stderr: "donors: the journal is damaged at line 1\n" }
     expect journal_text() == damaged
+  })
+}
+
+test "a script with no sessions fails on a damaged journal too" with scenarios {
+  with_store(() => {
+    write_file("db/donors.journal", "bad\n" + journal_text())
+    expect run_lines("")
+      == CommandResult { exit_code: 3, stderr: "donors: the journal is damaged at line 1\n" }
   })
 }
