@@ -14,6 +14,9 @@ pub spec fn Store.follows(self, session: Session) -> Bool { @latest.keeps(sessio
 
 // Opens the store in this folder, and makes it if it's missing.
 pub fn Store.open(folder: Path) -> Store {
+  // Whoever holds a store has read its journal to the end, whatever they go on to do.
+  claim if succeeds { Journal.take_turn returned _ }
+
   Store { journal: Journal.open(folder), latest: Snapshot.new() }
 }
 
