@@ -17,7 +17,9 @@ pub fn Store.open(folder: Path) -> Store {
   // Whoever holds a store has read its journal to the end, whatever they go on to do.
   claim if succeeds { Journal.take_turn returned _ }
 
-  Store { journal: Journal.open(folder), latest: Snapshot.new() }
+  var store = Store { journal: Journal.open(folder), latest: Snapshot.new() }
+  store.catch_up()
+  store
 }
 
 // Begins a session that sees all that any run has committed so far.
@@ -26,9 +28,13 @@ pub fn Store.begin(edit self, name: Str) -> Session {
     identical(result.start, @latest.next()) and result.changes.is_empty()
   }
 
+  @catch_up()
+  Session.begin(name, @latest)
+}
+
+fn Store.catch_up(edit self) {
   turn = @take_turn()
   @journal.end_turn(turn)
-  Session.begin(name, @latest)
 }
 
 // Saves a session's changes as the next version, or fails with a Refusal and saves nothing.
