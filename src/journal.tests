@@ -46,6 +46,17 @@ test "each run reads what the others have added, once" {
   expect versions() == [1, 2, 3, 4]
 }
 
+test "a commit that has been read outlasts a power cut, though its run was killed before its sync" {
+  write_journal(line_of(1))
+  var killed = io.open_appender(file_name)
+  killed.add(line_of(2))
+  _ = take killed
+
+  expect versions() == [1, 2]
+  Disk.restart(each(0..10))
+  expect versions() == [1, 2]
+}
+
 test "a commit that was cut short anywhere is set aside" {
   torn = line_of(2).first_bytes(each(1..line_of(2).size))
   write_journal(line_of(1) + torn)
