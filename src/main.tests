@@ -380,6 +380,19 @@ test "the same holds for a commit that follows a torn one" with scenarios {
   })
 }
 
+test "whatever became of a run, all that a command shows afterward outlasts a power cut"
+    with scenarios {
+  look = "-s db " + each("list", "show ada2", "history ada2", "run look")
+  with_store(() => {
+    write_file("look", "pat begin\npat list")
+    _ = simulate(() => run_lines(eventful))
+    shown = run_command(look)
+    expect shown.exit_code == 0
+    power_loss()
+    expect run_command(look).stdout == shown.stdout
+  })
+}
+
 fn journal_text() -> Text {
   read_file("db/donors.journal") else panic("the store has a journal")
 }
