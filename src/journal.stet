@@ -55,6 +55,10 @@ pub fn read(folder: Path, apply: fn(Commit) -> Bool) {
   file = io.open(path_in(folder))
   file.lock(shared: true)
 
+  // A run may have been killed before its sync, and nobody may rely on its commit until it's safe.
+  // A disk that can't be written to has nothing to sync.
+  file.sync() catch io.Error { reason: :read_only | :unsupported | :invalid, .. } {}
+
   var progress = Progress {}
   progress.read_on(file, apply)
   if progress.end < file.size() {
@@ -69,6 +73,7 @@ pub unique type Turn { file: io.Appender }
 
 pub fn Journal.open(folder: Path) -> Journal {
   io.make_private_folders(folder)
+  _ = io.open_to_write(path_in(folder))  // This syncs its name, so readers only sync its bytes.
   Journal { folder, progress: Progress {}, bookmark: none }
 }
 

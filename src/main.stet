@@ -36,7 +36,9 @@ claim never uses journal.Journal.append except [store.Store.commit]
 claim never uses files except [
   files.read,
   io.File.lock,
-  journal.Journal.open,
+  io.File.sync,
+  io.make_private_folders,
+  io.open_to_write,
   journal.Journal.append,
   journal.Journal.discard_torn_end,
   io.open_appender,

@@ -393,6 +393,15 @@ test "whatever became of a run, all that a command shows afterward outlasts a po
   })
 }
 
+test "the same holds for a store's first commit" with scenarios {
+  scenarios.run(main, autostart: false, () => {
+    _ = simulate(() => run_lines(two_donors))
+    shown = run_command("-s db show ada2")
+    power_loss()
+    expect run_command("-s db show ada2").stdout == shown.stdout
+  })
+}
+
 fn journal_text() -> Text {
   read_file("db/donors.journal") else panic("the store has a journal")
 }
