@@ -46,6 +46,22 @@ test "each run reads what the others have added, once" {
   expect versions() == [1, 2, 3, 4]
 }
 
+test "another run can commit while a reader goes through the journal" {
+  write_journal(line_of(1) + line_of(2) + each("", "torn"))
+  var journal = Journal.open("store"), seen = List<Version>()
+  read("store", commit => {
+    if commit.version == 1 {
+      _ = io.lock(file_name, wait: 1s)
+      _ = journal.add(3)
+    }
+
+    seen.push(commit.version)
+    true
+  })
+
+  expect seen == [1, 2] and versions() == [1, 2, 3]
+}
+
 test "a commit that has been read outlasts a power cut, though its run was killed before its sync" {
   write_journal(line_of(1))
   var killed = io.open_appender(file_name)
