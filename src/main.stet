@@ -46,6 +46,11 @@ claim never uses files except [
   io.Appender.into_bookmark,
 ]
 
+// Redoing a journal is slow, so no reader keeps other runs waiting meanwhile.
+claim before store.redo(_, _, _) {
+  if io.File.lock(shared: true) called { io.File.unlock returned _ }
+}
+
 const exit_refused: u8 = 1
 const exit_bad_input: u8 = 2
 const exit_trouble: u8 = 3
