@@ -22,23 +22,21 @@ fn Progress.pass(edit self, line: [u8]) {
   @checksum = crc.crc32c(crc.crc32c(@checksum, line), "\n")
 }
 
-// Passes on each whole commit that hasn't been read yet. `apply` returns whether it made sense.
-fn Progress.read_on(edit self, file: io.File, apply: fn(Commit) -> Bool) {
-  size = file.size()
-  var reader = file.reader(@end)
-  while reader.read_until('\n') is some(line) {
+// Passes on each whole commit in the part that hasn't been read yet. `apply` returns whether it
+// made sense.
+fn Progress.read_on(edit self, unread: [u8], apply: fn(Commit) -> Bool) {
+  var rest = unread
+  while rest.cut('\n') is (line, some(after)) {
     damage = Trouble.damaged(@version + 1)
-    has_newline = @end + line.size < size
-    if not has_newline { return }
-
     body = records.checked_body(line) else {
-      if reader.position() < size or records.ends_with_record(line) { fail damage }
+      if not after.is_empty() or records.ends_with_record(line) { fail damage }
       return
     }
 
     commit = records.decode(body) else fail damage
     if commit.version != @version + 1 or not apply(commit) { fail damage }
     @pass(line)
+    rest = after
   }
 }
 
@@ -50,18 +48,25 @@ fn Progress.is_start_of(self, file: io.File) -> Bool {
 
 fn path_in(folder: Path) -> Path { "{folder}/donors.journal" }
 
-// Passes on every commit, and changes nothing.
-pub fn read(folder: Path, apply: fn(Commit) -> Bool) {
+// Returns what the journal holds between two turns. Other runs only wait while it's copied.
+fn contents_of(folder: Path) -> List<u8> {
   file = io.open(path_in(folder))
   file.lock(shared: true)
 
   // A run may have been killed before its sync, and nobody may rely on its commit until it's safe.
   // A disk that can't be written to has nothing to sync.
   file.sync() catch io.Error { reason: :read_only | :unsupported | :invalid, .. } {}
+  contents = file.read_all()
+  file.unlock()
+  contents
+}
 
+// Passes on every commit, and changes nothing.
+pub fn read(folder: Path, apply: fn(Commit) -> Bool) {
+  contents = contents_of(folder)
   var progress = Progress {}
-  progress.read_on(file, apply)
-  if progress.end < file.size() {
+  progress.read_on(contents, apply)
+  if progress.end < contents.size {
     io.print_error("donors: ignoring an incomplete commit after version {progress.version}")
   }
 }
@@ -77,13 +82,20 @@ pub fn Journal.open(folder: Path) -> Journal {
   Journal { folder, progress: Progress {}, bookmark: none }
 }
 
+// Passes on the commits that are there already, so that this run's first turn is short too.
+pub fn Journal.read_ahead(edit self, apply: fn(Commit) -> Bool) {
+  require @progress.end == 0
+
+  @progress.read_on(contents_of(@folder), apply)
+}
+
 // Waits for a turn, and passes on the commits that this run hasn't seen.
 pub fn Journal.take_turn(edit self, apply: fn(Commit) -> Bool) -> Turn {
   var file = io.open_appender(path_in(@folder), @bookmark.take())
   if file.change is :other and not @progress.is_start_of(file.file) { fail Trouble.replaced }
 
   has_news = file.size > @progress.end
-  @progress.read_on(file.file, apply)
+  @progress.read_on(file.file.reader(@progress.end).read_all(), apply)
   if file.size > @progress.end { @discard_torn_end(edit file) }
 
   // Another run may have been killed before its sync, and nothing may be built on that until it's

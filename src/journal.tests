@@ -62,6 +62,18 @@ test "another run can commit while a reader goes through the journal" {
   expect seen == [1, 2] and versions() == [1, 2, 3]
 }
 
+test "another run can commit while a new one reads ahead, and the new one then catches up" {
+  write_journal(line_of(1) + each("", "torn"))
+  var starting = Journal.open("store"), other = Journal.open("store")
+  starting.read_ahead(commit => {
+    _ = io.lock(file_name, wait: 1s)
+    _ = other.add(2)
+    commit.version == 1
+  })
+
+  expect starting.add(3) == [2] and versions() == [1, 2, 3]
+}
+
 test "a commit that has been read outlasts a power cut, though its run was killed before its sync" {
   write_journal(line_of(1))
   var killed = io.open_appender(file_name)

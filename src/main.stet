@@ -36,6 +36,7 @@ claim never uses journal.Journal.append except [store.Store.commit]
 claim never uses files except [
   files.read,
   io.File.lock,
+  io.File.unlock,
   io.File.sync,
   io.make_private_folders,
   io.open_to_write,

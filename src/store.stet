@@ -17,7 +17,13 @@ pub fn Store.open(folder: Path) -> Store {
   // Whoever holds a store has read its journal to the end, whatever they go on to do.
   claim if succeeds { Journal.take_turn returned _ }
 
-  var store = Store { journal: Journal.open(folder), latest: Snapshot.new() }
+  // Other runs wait during a turn, so most of that is done beforehand.
+  claim before Journal.take_turn(_, _) { Journal.read_ahead returned _ }
+
+  var journal = Journal.open(folder), latest = Snapshot.new()
+  journal.read_ahead(commit => redo(edit latest, commit, (_, _) => {}))
+
+  var store = Store { journal, latest }
   store.catch_up()
   store
 }
