@@ -28,8 +28,10 @@ expect_listed() {
   repeat 'sam merge dN into one keep name'
   echo 'sam commit'
   repeat 'vic pledge dN 1'
-  echo 'vic commit'
-} | expect_listed 'version 3: 1 donor, 200,000.00 in 200,000 pledges'
+  printf 'sam begin\nvic commit\n'
+  repeat 'sam set one phone=N'
+  echo 'sam commit'
+} | expect_listed 'version 4: 1 donor, 200,000.00 in 200,000 pledges'
 
 timeout 30 "$PROGRAM" --store db show one > out
 [ "$(grep -c 'also known as' out)" = 100000 ]
@@ -40,4 +42,4 @@ timeout 30 "$PROGRAM" --store db history one > out
   echo 'sam begin'
   repeat 'sam undo dN'
   echo 'sam commit'
-} | expect_listed 'version 4: 100,001 donors, 200,000.00 in 200,000 pledges'
+} | expect_listed 'version 5: 100,001 donors, 200,000.00 in 200,000 pledges'
