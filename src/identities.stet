@@ -8,7 +8,7 @@ import ./shared_map { SharedMap }
 // the details that it settled.
 pub data Link { into: Text, order: Size, version: Version, chosen: List<Field> }
 
-type Identity { link: Link? = none, absorbed: Set<Text> = Set() }
+type Identity { link: Link? = none, absorbed: Set<Text> = Set(), last_merge: Version = 0 }
 
 pub type Identities { by_id: SharedMap<Identity>, merge_count: Size }
   // A link leads to an identity that exists, and any link onward from there is a later one. So no
@@ -25,6 +25,15 @@ pub type Identities { by_id: SharedMap<Identity>, merge_count: Size }
   claim every id: Text, other: Text {
     absorbed_in(@by_id, id).has(other) == (link_in(@by_id, other) is some(link) and link.into == id)
   }
+
+  // No merge into an identity is later than its `last_merge`.
+  claim every id: Text {
+    if link_in(@by_id, id) is some(link) { link.version <= last_merge_in(@by_id, link.into) }
+  }
+
+fn last_merge_in(by_id: SharedMap<Identity>, id: Str) -> Version {
+  by_id.get(id)?.last_merge else 0
+}
 
 fn link_in(by_id: SharedMap<Identity>, id: Str) -> Link? { (try by_id.get(id)).link }
 
@@ -54,6 +63,9 @@ pub fn Identities.absorbed(self, id: Str) -> read Set<Text> {
 
   absorbed_in(@by_id, id)
 }
+
+// Returns the last version in which anything was merged straight into this one, or else 0.
+pub fn Identities.last_merge(self, id: Str) -> Version { last_merge_in(@by_id, id) }
 
 pub fn Identities.live_donors(self) -> List<Text> {
   claim every id: Text { result.has(id) == @is_live(id) }
@@ -155,7 +167,11 @@ pub fn Identities.merge(
 
   link = Link { into: survivor, order: @merge_count, version, chosen }
   @by_id.update(duplicate, Identity {}, retired => retired.link = link)
-  @by_id.update(survivor, Identity {}, kept => kept.absorbed.add(duplicate))
+  @by_id.update(survivor, Identity {}, kept => {
+    kept.absorbed.add(duplicate)
+    kept.last_merge = max(kept.last_merge, version)
+  })
+
   @merge_count += 1
 }
 

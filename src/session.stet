@@ -296,6 +296,7 @@ fn check_as_seen(latest: Snapshot, id: Str, field: Field, began: Version) {
 fn check_not_chosen(latest: Snapshot, id: Str, field: Field, began: Version) {
   claim fails == chosen_since(latest, began, id, field)
 
+  if latest.identities.last_merge(id) <= began { return }
   for duplicate in latest.identities.absorbed(id) {
     link = latest.identities.link(duplicate) else panic("an absorbed identity has a link")
     if link.version > began and link.chosen.has(field) {
