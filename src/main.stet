@@ -47,6 +47,9 @@ claim never uses files except [
   io.Appender.into_bookmark,
 ]
 
+// A writer's turn is never unlocked early.
+claim never uses io.File.unlock except [journal.contents_of]
+
 // Redoing a journal is slow, so no reader keeps other runs waiting meanwhile.
 claim before store.redo(_, _, _) {
   if io.File.lock(shared: true) called { io.File.unlock returned _ }
