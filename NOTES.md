@@ -9,21 +9,34 @@
   records differ (a blank differs from a value), and each one that was chosen in an earlier merge
   into the duplicate. A late edit of any other detail is forwarded.
 - **Does a refused edit take the session's pledges with it?** Here it does: a commit is all or
-  nothing, and says that nothing was saved.
+  nothing, and says that nothing was saved. The spec can also be read as forwarding the pledges and
+  refusing just the edit.
+- **Should a forwarded merge go back on an undo, as a forwarded pledge does?** Here it doesn't. If
+  `x` is merged into `b` just after `b` went into `c`, and `b` is then separated, `x` and its
+  pledges stay with `c`, though nobody said that `x` was `c`. Such a merge could be refused instead.
+- **Should an undo settle later merges again?** Here it doesn't. If `b` took `a`'s email, and `c`
+  then took it from `b`, undoing `a` gives `c` its own earlier email, even a blank, and not `b`'s.
 - **Must a reported commit outlast a failing disk too?** Here it outlasts kills and power cuts, but
-  not two faults of the disk. Damage to the journal's last line looks like a torn write, so that
-  commit is set aside. And if a sync fails, and its run is killed before it can take the line back,
-  a later power cut can lose that line and the next 4 KB. Closing these would take a second copy.
+  not these faults. Surviving them would take a second copy.
+  - Damage that runs to the journal's end looks like one torn write. All the commits in it are set
+    aside with a warning, which can be dozens if a block is zeroed. If whole lines are lost from the
+    end, nothing warns. A separate record of the last reported version would detect both.
+  - If a run is killed with a line unsynced, and a sync of that line fails, a later power cut can
+    lose it and the commits in the next 4 KB.
+- **Should a store reopen by itself if a power cut leaves garbage in a torn write?** Here it does
+  unless the garbage has a newline. Then every command fails until someone cuts the journal at the
+  line that it names. Cutting it unasked could drop reported commits that were damaged.
 
 ## Rules that must always hold
 1. Every pledge belongs to exactly one live donor, in every snapshot.
 2. Merges never make a forwarding loop, however they overlap.
 3. Undoing a merge returns each earlier pledge to the identity that it was entered under, and the
    total pledged doesn't change.
-4. A pledge is never refused or lost because its donor was merged while it was being entered.
+4. A pledge is never refused or lost because its donor was merged while it was being entered, unless
+   another change in its session is refused.
 5. A detail that was chosen in a merge is never overwritten by someone who hadn't seen that merge.
 6. A session sees the donors as they were when it began, and its own changes, and nothing else.
-7. A commit is saved whole or not at all, and once it's reported, a crash doesn't lose it.
+7. A commit is saved whole or not at all, and once it's reported or shown, a crash doesn't lose it.
 
 ## Other rules
 Sessions
@@ -56,6 +69,8 @@ Undoing
 - A merge that has been undone no longer protects the details that it chose.
 
 The journal
+- `list`, `show` and `history` give the store as it was when they started, and hold up commits only
+  while they copy the journal.
 - `run` makes a missing store, in a folder that only its user can read. The other commands don't.
 - An incomplete last line is taken for a commit that a crash cut short. `run` moves it to the file
   `discarded`, and the other commands ignore it. Both warn, since damage to that line looks the same.

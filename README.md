@@ -56,7 +56,9 @@ a cheap copy of the store, and commits by making its changes again on the latest
 (src/journal.stet).
 
 Every command reads the whole journal into memory. With 100,000 donors and 1,000,000 pledges, that
-took 2 seconds and 290 MB.
+took 2 seconds and 290 MB. Two odd shapes take time that grows with the square of their size: the
+history of a chain of merges (20 seconds for 20,000), and undoing merges that all took a detail for
+one survivor (1 second for 20,000, in every later command too).
 
 ## What's proved
 The proofs are about calls that return, so they don't rule out a panic or running out of memory.
@@ -80,7 +82,9 @@ Merges and undos
   chose, undo it, or merge away a survivor for whom it chose a detail.
 
 Sessions
-- A session's view is the version at which it began with its own changes, and nothing else.
+- A session's view is the version at which it began with its own changes, and nothing else. That
+  this version is the latest, that each line of a script reaches its session, and the value that an
+  edit leaves, are only tested.
 - A pledge is accepted if its donor is live in that view. A session that has only entered pledges,
   and has had none refused, is never refused at its commit, whatever was committed meanwhile. When
   other sessions are accepted or refused is only tested.
@@ -92,7 +96,8 @@ The journal
   before gives the version that was reported. Finding the lines in the file, and redoing each one
   once and in order, are only tested.
 - A commit is only reported once its line has been synced. That this outlasts a crash is only
-  tested.
+  tested, and so is syncing what `list`, `show` and `history` read.
+- Those three commands give up their lock before they redo any commit.
 
 Histories
 - The rule that picks a history's events skips no change that added the identity, gave it another
@@ -106,8 +111,9 @@ Besides what's named above:
   and at past versions, and every identity's history.
 - Parsing scripts, the reasons given for refusals, and exit codes.
 - Surviving kills, power cuts and disk errors, and sharing a store between runs. These are
-  simulated, and the sharing is also tried with real processes. NOTES.md's last open question names
-  two ways in which a reported commit can still be lost.
+  simulated, and the sharing is also tried with real processes. NOTES.md's last two open questions
+  name the faults that can still lose a reported commit, or keep the store from opening.
+- Speed, with a million pledges, and with 100,000 of each kind of change to one donor.
 
 ## What's checked at run time
 - Whenever the journal is read: each line's checksum, and that each commit fits those before it.
