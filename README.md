@@ -97,7 +97,7 @@ The journal
   once and in order, are only tested.
 - A commit is only reported once its line has been synced. That this outlasts a crash is only
   tested, and so is syncing what `list`, `show` and `history` read.
-- Those three commands give up their lock before they redo any commit.
+- Those three commands give up their shared lock before they redo any commit.
 
 Histories
 - The rule that picks a history's events skips no change that added the identity, gave it another
