@@ -21,8 +21,9 @@
   - Damage that runs to the journal's end looks like one torn write. All the commits in it are set
     aside with a warning, which can be dozens if a block is zeroed. If whole lines are lost from the
     end, nothing warns. A separate record of the last reported version would detect both.
-  - If a run is killed with a line unsynced, and a sync of that line fails, a later power cut can
-    lose it and the commits in the next 4 KB.
+  - If a line's sync fails and the line isn't taken back, because its run was killed or the disk
+    failed again, it still reads back. A later power cut can lose it and the commits in the next
+    4 KB.
 - **Should a store reopen by itself if a power cut leaves garbage in a torn write?** Here it does
   unless the garbage has a newline. Then every command fails until someone cuts the journal at the
   line that it names. Cutting it unasked could drop reported commits that were damaged.

@@ -112,7 +112,8 @@ Besides what's named above:
 - Parsing scripts, the reasons given for refusals, and exit codes.
 - Surviving kills, power cuts and disk errors, and sharing a store between runs. These are
   simulated, and the sharing is also tried with real processes. NOTES.md's last two open questions
-  name the faults that can still lose a reported commit, or keep the store from opening.
+  name the faults that can still lose a reported commit, or keep the store from opening. The long
+  search of `stet test --for`, which combines faults, can reach the one about a failed sync.
 - Speed, with a million pledges, and with 100,000 of each kind of change to one donor.
 
 ## What's checked at run time
