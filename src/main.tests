@@ -60,6 +60,170 @@ test "a merge forwards a late pledge and a harmless edit, and refuses the other 
   })
 }
 
+const one_clashing_edit = """
+  sam begin
+  sam add ada name=Ada email=old@a.example
+  sam add ada2 name=Ada email=new@a.example
+  sam add bo name=Bo
+  sam commit
+  vic begin
+  vic pledge ada2 25
+  vic set ada2 email=typed@a.example phone=555-0100
+  vic pledge bo 10
+  sam begin
+  sam merge ada2 into ada take email
+  sam commit
+  vic commit
+  sam begin
+  sam show ada
+  sam list
+  sam rollback
+  """
+
+test "an edit that clashes with a merge is refused alone, and is in no history" with scenarios {
+  stdout = """
+    sam: began at version 0
+    sam: committed version 1
+      added ada
+      set ada's name to "Ada"
+      set ada's email to "old@a.example"
+      added ada2
+      set ada2's name to "Ada"
+      set ada2's email to "new@a.example"
+      added bo
+      set bo's name to "Bo"
+    vic: began at version 1
+    sam: began at version 1
+    sam: committed version 2
+      merged ada2 into ada, taking email "new@a.example"
+    vic: committed version 3, with 1 edit refused
+      pledged 25.00 under ada2, forwarded to ada
+      refused to set ada2's email to "typed@a.example": ada's email was chosen when ada2 was merged into it, in version 2
+      set ada2's phone to "555-0100", forwarded to ada
+      pledged 10.00 under bo
+    sam: began at version 3
+    sam: ada has 25.00 in 1 pledge
+      name "Ada"
+      email "new@a.example"
+      phone "555-0100"
+      also known as ada2
+      pledge of 25.00 under ada2, in version 3
+    sam: 2 donors, 35.00 in 2 pledges
+      ada "Ada": 25.00 in 1 pledge
+      bo "Bo": 10.00 in 1 pledge
+    sam: rolled back
+
+    """
+  history = """
+    version 1, sam: added ada2
+    version 1, sam: set ada2's name to "Ada"
+    version 1, sam: set ada2's email to "new@a.example"
+    version 2, sam: merged ada2 into ada, taking email "new@a.example"
+    version 3, vic: pledged 25.00 under ada2, forwarded to ada
+    version 3, vic: set ada2's phone to "555-0100", forwarded to ada
+    ada2 forwards to ada
+
+    """
+  scenarios.run(main, autostart: false, () => {
+    expect run_lines(one_clashing_edit) == CommandResult { exit_code: 1, stdout }
+    expect run_command("-s db history ada2") == CommandResult { stdout: history }
+  })
+}
+
+test "each edit is refused by itself, and a commit of nothing else makes no version"
+    with scenarios {
+  lines = """
+    s begin
+    s add a
+    s add d
+    s commit
+    t begin
+    t set a email=t@x phone=2
+    t add n
+    t pledge n 5
+    t merge d into n
+    u begin
+    u set a phone=3 email=u@x
+    s begin
+    s set a email=s@x phone=1
+    s commit
+    t commit
+    u commit
+    s begin
+    s show a
+    s rollback
+    """
+  stdout = """
+    s: began at version 0
+    s: committed version 1
+      added a
+      added d
+    t: began at version 1
+    u: began at version 1
+    s: began at version 1
+    s: committed version 2
+      set a's email to "s@x"
+      set a's phone to "1"
+    t: committed version 3, with 2 edits refused
+      refused to set a's email to "t@x": a's email was changed in version 2
+      refused to set a's phone to "2": a's phone was changed in version 2
+      added n
+      pledged 5.00 under n
+      merged d into n
+    u: commit refused, nothing saved: a's phone was changed in version 2
+    s: began at version 3
+    s: a has 0.00 in 0 pledges
+      email "s@x"
+      phone "1"
+    s: rolled back
+
+    """
+  scenarios.run(main, autostart: false, () => {
+    expect run_lines(lines) == CommandResult { exit_code: 1, stdout }
+  })
+}
+
+test "an add that clashes refuses the whole commit, and gives the reason" with scenarios {
+  lines = """
+    s begin
+    s add a
+    s commit
+    t begin
+    t set a email=t@x
+    t add n
+    t pledge n 5
+    t pledge a 7
+    s begin
+    s set a email=s@x
+    s add n
+    s commit
+    t commit
+    s begin
+    s list
+    s rollback
+    """
+  stdout = """
+    s: began at version 0
+    s: committed version 1
+      added a
+    t: began at version 1
+    s: began at version 1
+    s: committed version 2
+      set a's email to "s@x"
+      added n
+    t: commit refused, nothing saved: the id n is taken
+    s: began at version 2
+    s: 2 donors, 0.00 in 0 pledges
+      a "": 0.00 in 0 pledges
+      n "": 0.00 in 0 pledges
+    s: rolled back
+
+    """
+  scenarios.run(main, autostart: false, () => {
+    expect run_lines(lines) == CommandResult { exit_code: 1, stdout }
+  })
+}
+
 test "a refused change spoils its session, but a failed look doesn't" with scenarios {
   spoiled = """
     vic: began at version 1
