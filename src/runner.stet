@@ -2,7 +2,7 @@
 import ./changes { Refusal }
 import ./report
 import ./script { Command, Mistake, Statement }
-import ./session { Session, only_pledges }
+import ./session { Session, is_pledge_batch }
 import ./store { Store }
 
 pub unique type Runner {
@@ -81,10 +81,10 @@ fn Runner.commit(edit self, name: Str) -> Text {
     }
   }
 
-  // Pledges that were accepted as they were entered are never refused now.
+  // Pledges that were accepted as they were entered are never refused now, even beside edits.
   claim if (old @sessions).get(name) is some(session)
       and not session.is_spoiled
-      and only_pledges(session.changes) {
+      and is_pledge_batch(session.changes) {
     never fails Refusal
   }
 

@@ -15,16 +15,28 @@ pub type Session {
   claim @start.version == @began + 1
   claim identical(@start.after_all(@changes), some(@view))
 
-  // If it has only entered pledges, they're to identities that existed when it began.
-  claim if only_pledges(@changes) {
+  // If it has only entered pledges and edits, they're for identities that existed when it began.
+  claim if only_entries(@changes) {
     (every id: Text { @view.identities.has(id) == @start.identities.has(id) })
-      and every change in @changes { change is :pledge(id, _) and @start.identities.has(id) }
+      and every change in @changes { is_entry_for(change, @start) }
   }
 
   claim every method { identical(@start, old @start) }
 
-pub spec fn only_pledges(changes: [Change]) -> Bool {
-  every change in changes { change is :pledge(_, _) }
+spec fn only_entries(changes: [Change]) -> Bool {
+  every change in changes { change is :pledge(_, _) | :set(_) }
+}
+
+// Whether this is a pledge or an edit, for an identity that `snapshot` has.
+spec fn is_entry_for(change: Change, snapshot: Snapshot) -> Bool {
+  (change is :pledge(id, _) and snapshot.identities.has(id))
+    or (change is :set(wanted) and snapshot.identities.has(wanted.id))
+}
+
+// Whether these changes are pledges, with any edits among them, and nothing else.
+pub spec fn is_pledge_batch(changes: [Change]) -> Bool {
+  only_entries(changes)
+    and (changes.is_empty() or any change in changes { change is :pledge(_, _) })
 }
 
 // The version that a commit would make, and what each of its changes did.
@@ -128,14 +140,15 @@ pub fn Session.commit(self, latest: Snapshot) -> Outcome {
     result.snapshot.version == latest.version + 1 and dates_new_links(latest, result.snapshot)
   }
 
-  // A session that only enters pledges can always commit, whatever has been merged or undone.
+  // A batch of pledges can always commit, whatever has been merged, undone or edited.
   claim if not @is_spoiled
-      and every change in @changes { change is :pledge(id, _) and latest.identities.has(id) } {
+      and is_pledge_batch(@changes)
+      and every change in @changes { is_entry_for(change, latest) } {
     succeeds
   }
 
   // Those identities exist in every version that follows the one that it saw.
-  claim if not @is_spoiled and only_pledges(@changes) and latest.keeps(@start) { succeeds }
+  claim if not @is_spoiled and is_pledge_batch(@changes) and latest.keeps(@start) { succeeds }
   claim if @is_spoiled { fails }
 
   // Each identity keeps the pledges that were entered under it, and gains just the session's.

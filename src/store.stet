@@ -2,7 +2,7 @@
 import ./changes { Event, Refusal, Version }
 import ./journal { Journal, Turn }
 import ./records { Commit }
-import ./session { Outcome, Session, only_pledges }
+import ./session { Outcome, Session, is_pledge_batch }
 import ./snapshot { Snapshot }
 
 pub unique type Store { journal: Journal, latest: Snapshot }
@@ -70,10 +70,10 @@ pub fn Store.commit(edit self, session: Session) -> Outcome {
       and identical(outcome, result)
   }
 
-  // A session that only has pledges is never refused, whatever was committed after it began.
+  // A batch of pledges is never refused, whatever was committed after it began.
   claim if (old self).follows(session)
       and not session.is_spoiled
-      and only_pledges(session.changes) {
+      and is_pledge_batch(session.changes) {
     never fails Refusal
   }
 
