@@ -8,9 +8,6 @@
 - **Which details does a merge "choose"?** Here, each one that it names, each one on which the two
   records differ (a blank differs from a value), and each one that was chosen in an earlier merge
   into the duplicate. A late edit of any other detail is forwarded.
-- **Does a refused edit take the session's pledges with it?** Here it does: a commit is all or
-  nothing, and says that nothing was saved. The spec can also be read as forwarding the pledges and
-  refusing just the edit.
 - **Should a forwarded merge go back on an undo, as a forwarded pledge does?** Here it doesn't. If
   `x` is merged into `b` just after `b` went into `c`, and `b` is then separated, `x` and its
   pledges stay with `c`, though nobody said that `x` was `c`. Such a merge could be refused instead.
@@ -33,18 +30,19 @@
 2. Merges never make a forwarding loop, however they overlap.
 3. Undoing a merge returns each earlier pledge to the identity that it was entered under, and the
    total pledged doesn't change.
-4. A pledge is never refused or lost because its donor was merged while it was being entered, unless
-   another change in its session is refused.
+4. A pledge is never refused or lost because its donor was merged while it was being entered, or
+   because an edit in its session clashed. The one exception is a commit that's refused whole.
 5. A detail that was chosen in a merge is never overwritten by someone who hadn't seen that merge.
 6. A session sees the donors as they were when it began, and its own changes, and nothing else.
-7. A commit is saved whole or not at all, and once it's reported or shown, a crash doesn't lose it.
+7. A refused edit changes nothing, and all that a commit reports as saved is saved together.
+8. Once a commit is reported or shown, a crash doesn't lose it.
 
 ## Other rules
 Sessions
 - A session can't write to an identity that was already merged when it began. The refusal names the
   survivor. `show` and `history` accept any identity.
-- Once one of a session's changes has been refused, its commit is refused too, since later lines may
-  have counted on that change. The script itself goes on.
+- Once a change has been refused as it was entered, its session's commit is refused whole, since
+  later lines may have counted on that change. The script itself goes on.
 - A line that can't be parsed, or that uses a session that hasn't begun or begins one twice, stops
   the script. Earlier commits stay, and open sessions are dropped.
 - A commit with no changes makes no version.
@@ -52,6 +50,12 @@ Sessions
 - A pledge is above zero, has at most two decimal places, and can't be changed or withdrawn.
 
 Clashes at commit
+- An edit that clashes is refused alone, and each `FIELD=VALUE` is one edit. The rest commits as one
+  version, as if that edit had never been entered, so it's in no version and no history. The reply
+  counts the refused edits, and gives each a line in its place, with the id as it was entered.
+- If every change is a refused edit, the commit is refused with the first one's reason.
+- An add, a merge or an undo that clashes refuses the whole commit, with the reason for the first of
+  those.
 - Of two sessions that edit one detail, or add one id, the first to commit wins. A forwarded edit
   clashes with a change to that detail in any record that it passes through.
 - A merge follows its survivor, if that has been merged since. The duplicate is then merged into the

@@ -3,6 +3,7 @@
 A versioned store of a charity's donors and pledges. Staff can merge duplicate donors, and separate
 them again, while volunteers' sessions still use the old records. When such a session commits, its
 pledges are forwarded, and an edit that would overwrite a detail chosen in the merge is refused.
+The rest of the session is still saved.
 
 ## Try it
 Build it with `stet build`, and then:
@@ -44,7 +45,8 @@ a comment. The fields are `name`, `email`, `phone` and `address`.
 | `merge ID into ID [take FIELD \| keep FIELD]...` | Merges a duplicate into a survivor. `take` uses the duplicate's detail, and `keep` the survivor's. Otherwise the survivor's stays, unless it's blank |
 | `undo ID` | Undoes the merge in which ID was the duplicate |
 | `show ID`, `list` | Prints what the session sees |
-| `commit`, `rollback` | Saves all of the session's changes, or none |
+| `commit` | Saves the session's changes as one version. An edit that clashes is refused alone, and any other clash refuses them all |
+| `rollback` | Drops the session's changes |
 
 [NOTES.md](NOTES.md) has the finer rules.
 

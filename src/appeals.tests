@@ -36,13 +36,26 @@ pub fn staged_in(take view: Model, change: Change) -> Model? {
   view
 }
 
-pub fn committed_in(latest: Model, session: Str, began: Int, changes: [Change]) -> Model? {
-  var next = Model { ..latest, version: latest.version + 1, session }
+// The version that a commit makes, and its reply's line for each change, apart from any reason.
+pub data Committed { next: Model, lines: List<Text> = [], refused_count: Int = 0 }
+
+// Returns none if the whole commit is refused.
+pub fn committed_in(latest: Model, session: Str, began: Int, changes: [Change]) -> Committed? {
+  var done = Committed { next: Model { ..latest, version: latest.version + 1, session } }
   for change in changes {
-    next.apply(change, latest, began) catch _ { return none }
+    var tried = copy done.next
+    tried.apply(change, latest, began) catch _ {
+      :set(Edit { id, field, value }) = change else return none
+      done.lines.push("refused to set {id}'s {field.name} to \"{value}\"")
+      done.refused_count += 1
+      continue
+    }
+
+    done.lines.push(tried.events[tried.events.size - 1].words)
+    done.next = tried
   }
 
-  next
+  if done.refused_count == changes.size { none } else { done }
 }
 
 // A script, what it should print apart from the reasons for refusals, and each version's model.
@@ -125,13 +138,17 @@ fn Appeal.commit(edit self, sitting: Sitting) {
   @script.add("{name} commit\n")
   if changes.is_empty() and not is_spoiled {
     @output.add("{name}: nothing to commit\n")
-  } else if not is_spoiled and committed_in(@latest(), name, began, changes) is some(next) {
-    @output.add("{name}: committed version {next.version}\n")
-    for event in next.events {
-      if event.version == next.version { @output.add("  {event.words}\n") }
-    }
+  } else if not is_spoiled and committed_in(@latest(), name, began, changes) is some(done) {
+    @output.add("{name}: committed version {done.next.version}")
+    @output.add(match done.refused_count {
+      0 => "\n"
+      1 => ", with 1 edit refused\n"
+      else => ", with {done.refused_count} edits refused\n"
+    })
 
-    @versions.push(next)
+    for line in done.lines { @output.add("  {line}\n") }
+    if done.refused_count > 0 { @has_refusal = true }
+    @versions.push(done.next)
   } else {
     @has_refusal = true
     @output.add("{name}: commit refused\n")
@@ -158,7 +175,9 @@ test "random appeals have late pledges, late edits, clashes and undos" {
     expect forwarded.any(line => line.starts_with("  {verb} "))
   }
 
-  for words in ["commit refused", "taking", "keeping", "returning", "not yet committed"] {
+  for words in [
+    "commit refused", "edit refused", "taking", "keeping", "returning", "not yet committed",
+  ] {
     expect output.contains(words)
   }
 }

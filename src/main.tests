@@ -425,7 +425,9 @@ test "a history follows an identity through merges and undos, and leaves out the
 // The model says whether something is refused, but not why.
 fn without_reasons(output: Str) -> Text {
   output.lines()
-    .map(line => if line.cut_text(" refused") is (start, some(_)) {
+    .map(line => if line.starts_with("  refused to ") {
+      "{line.cut(':').0}\n"
+    } else if line.cut_text(" refused") is (start, some(_)) {
       "{start} refused\n"
     } else {
       "{line}\n"

@@ -1,5 +1,6 @@
 // Puts snapshots, events and refusals into words.
-import ./changes { Event, Field, Merged, Refusal, Version }
+import ./changes { Edit, Event, Field, Merged, Refusal, Version }
+import ./session { Outcome, Verdict }
 import ./snapshot { Snapshot }
 import ./totals { Listing, Row }
 
@@ -70,10 +71,28 @@ fn subject(id: Str, owner: Str) -> Text {
   if owner == id { id } else { "{id} is merged into {owner}, who" }
 }
 
+// The first line of the reply to a commit that made a version.
+pub fn heading(outcome: Outcome) -> Text {
+  claim result == "committed version {outcome.snapshot.version}\n"
+    or (outcome.refused_count() > 0
+      and result.starts_with("committed version {outcome.snapshot.version}, "))
+
+  count = outcome.refused_count()
+  refusals = if count > 0 { ", with {count.with_noun("edit", "edits")} refused" } else { "" }
+  "committed version {outcome.snapshot.version}{refusals}\n"
+}
+
+pub fn verdict(verdict: Verdict) -> Text {
+  match verdict {
+    :made(made) => event(made)
+    :refused(wanted, reason) => "refused to {setting(wanted)}: {refusal(reason)}"
+  }
+}
+
 pub fn event(event: Event) -> Text {
   match event {
     :added(id) => "added {id}"
-    :edited(wanted, owner) => "set {wanted.id}'s {wanted.field.name} to {quoted(wanted.value)}{forwarding(wanted.id, owner)}"
+    :edited(wanted, owner) => setting(wanted) + forwarding(wanted.id, owner)
     :pledged(id, amount, owner) => "pledged {amount} under {id}{forwarding(id, owner)}"
     :merged(merged) => merge(merged)
     :separated(duplicate, from, restored) => {
@@ -85,6 +104,10 @@ pub fn event(event: Event) -> Text {
       text
     }
   }
+}
+
+fn setting(wanted: Edit) -> Text {
+  "set {wanted.id}'s {wanted.field.name} to {quoted(wanted.value)}"
 }
 
 fn merge(merged: Merged) -> Text {

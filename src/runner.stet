@@ -77,7 +77,8 @@ fn Runner.commit(edit self, name: Str) -> Text {
   claim if succeeds and (old @sessions).get(name) is some(session) and session.changes.size > 0 {
     any Store.commit(_, saved) returned outcome {
       identical(saved, session)
-        and result.starts_with("committed version {outcome.snapshot.version}\n")
+        and result.starts_with(report.heading(outcome))
+        and (outcome.refused_count() == 0 or @has_refused)
     }
   }
 
@@ -92,8 +93,10 @@ fn Runner.commit(edit self, name: Str) -> Text {
   if session.changes.is_empty() and not session.is_spoiled { return "nothing to commit\n" }
 
   outcome = @store.commit(session)
-  var text = "committed version {outcome.snapshot.version}\n"
-  for event in outcome.events { text.add("  {report.event(event)}\n") }
+  if outcome.refused_count() > 0 { @has_refused = true }
+
+  var text = report.heading(outcome)
+  for verdict in outcome.verdicts { text.add("  {report.verdict(verdict)}\n") }
   text
 }
 

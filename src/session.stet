@@ -1,6 +1,6 @@
 // A transaction. It works on its own snapshot and takes no locks. To commit, it makes its changes
 // again on the latest snapshot, which forwards them through any merges made since it began.
-import ./changes { Change, Event, Field, Merge, Refusal, Version }
+import ./changes { Change, Edit, Event, Field, Merge, Refusal, Version }
 import ./snapshot { Snapshot, ledger_of }
 
 pub type Session {
@@ -39,8 +39,22 @@ pub spec fn is_pledge_batch(changes: [Change]) -> Bool {
     and (changes.is_empty() or any change in changes { change is :pledge(_, _) })
 }
 
-// The version that a commit would make, and what each of its changes did.
-pub data Outcome { snapshot: Snapshot, events: List<Event> }
+// What came of one change at its commit. Only an edit can be refused alone.
+pub type Verdict = made(Event) | refused(Edit, Refusal)
+
+// The version that a commit would make, the changes that make it, and a verdict on each change that
+// was entered.
+pub data Outcome { snapshot: Snapshot, saved: List<Change>, verdicts: List<Verdict> }
+
+pub fn Outcome.refused_count(self) -> Int { @verdicts.size - @saved.size }
+
+// The changes whose verdict, at the same position, is that they were made.
+pub spec fn made_of(changes: [Change], verdicts: [Verdict]) -> [Change] {
+  change = changes.last() else return []
+  verdict = verdicts.last() else return []
+  earlier = made_of(changes[..changes.size - 1], verdicts[..verdicts.size - 1])
+  if verdict is :made(_) { earlier + [change] } else { earlier }
+}
 
 pub fn Session.begin(name: Str, latest: Snapshot) -> Session {
   claim identical(result.start, latest.next())
@@ -123,7 +137,8 @@ spec fn dates_new_links(latest: Snapshot, next: Snapshot) -> Bool {
   }
 }
 
-// Works out the version that follows `latest`, or refuses the whole session.
+// Works out the version that follows `latest`, leaving out each edit that clashes. Any other clash
+// refuses the whole session, and so does having nothing left to save.
 pub fn Session.commit(self, latest: Snapshot) -> Outcome {
   // No commit overwrites a detail that was chosen in a merge which its session hadn't seen.
   claim every id: Text, field: Field {
@@ -168,16 +183,26 @@ pub fn Session.commit(self, latest: Snapshot) -> Outcome {
 
   claim if succeeds { result.snapshot.keeps(latest) }
 
-  // The new version is the latest one with the session's changes, and nothing else.
+  // Each change has a verdict, and only edits are left out.
   claim if succeeds {
-    identical(latest.next().after_all(@changes), some(result.snapshot))
+    result.verdicts.size == @changes.size
+      and result.saved == made_of(@changes, result.verdicts)
+      and every at, verdict in result.verdicts {
+        if verdict is :refused(wanted, _) { @changes[at] == :set(wanted) }
+      }
+  }
+
+  // The new version is the latest one with the other changes, and nothing else.
+  claim if succeeds {
+    identical(latest.next().after_all(result.saved), some(result.snapshot))
+      and result.saved.is_empty() == @changes.is_empty()
   }
 
   if @is_spoiled { fail Refusal.spoiled }
 
-  var snapshot = latest.next(), events = List<Event>()
+  var snapshot = latest.next(), saved = List<Change>(), verdicts = List<Verdict>()
   for at, change in @changes {
-    // `apply` writes only what its event says, and `check_clash` refuses that if it was chosen.
+    // `apply` writes only what its event says, and the checks refuse that if it was chosen.
     invariant every id: Text, field: Field {
       if chosen_since(latest, @began, id, field) {
         snapshot.detail(id, field) == latest.detail(id, field)
@@ -198,14 +223,24 @@ pub fn Session.commit(self, latest: Snapshot) -> Outcome {
     }
 
     invariant snapshot.ledger == latest.ledger + ledger_of(@changes[..at], snapshot.version)
-    invariant identical(latest.next().after_all(@changes[..at]), some(snapshot))
+    invariant identical(latest.next().after_all(saved), some(snapshot))
+    invariant verdicts.size == at and saved == made_of(@changes[..at], verdicts)
+
+    if change is :set(wanted) {
+      check_route(latest, snapshot.identities.route(wanted.id), wanted.field, @began) catch reason {
+        verdicts.push(:refused(wanted, reason))
+        continue
+      }
+    }
 
     event = snapshot.apply(change)
     check_clash(snapshot, change, event, latest, @began)
-    events.push(event)
+    saved.push(change)
+    verdicts.push(:made(event))
   }
 
-  Outcome { snapshot, events }
+  if saved.is_empty() and verdicts is [:refused(_, reason), ..] { fail reason }
+  Outcome { snapshot, saved, verdicts }
 }
 
 // The harm, in words that don't depend on what a merge records: staff settle a detail by merging,
@@ -242,12 +277,13 @@ pub proof fn late_commit_keeps_choice(
   }
 }
 
-// Fails if a change that has just been applied to `snapshot` clashes with what was committed after
-// `began`. That's judged from `latest`, so that the session's own changes can't hide a clash.
+// Fails if a merge or an undo that has just been applied to `snapshot` clashes with what was
+// committed after `began`. That's judged from `latest`, so that the session's own changes can't
+// hide a clash.
 fn check_clash(snapshot: Snapshot, change: Change, event: Event, latest: Snapshot, began: Version) {
-  claim if event is :pledged(_, _, _) { succeeds }
+  claim if event is :pledged(_, _, _) | :edited(_, _) { succeeds }
   claim every id: Text, field: Field {
-    if succeeds and snapshot.may_write(event, id, field) {
+    if succeeds and event is not :edited(_, _) and snapshot.may_write(event, id, field) {
       not chosen_since(latest, began, id, field)
     }
   }
@@ -263,9 +299,7 @@ fn check_clash(snapshot: Snapshot, change: Change, event: Event, latest: Snapsho
   }
 
   match event {
-    :added(_) | :pledged(_, _, _) => {}
-    :edited(wanted, _) =>
-      check_route(latest, snapshot.identities.route(wanted.id), wanted.field, began)
+    :added(_) | :edited(_, _) | :pledged(_, _, _) => {}
     :merged(merged) => {
       // The duplicate's details may be dropped, so the session has to have seen them all.
       for field in Field.all { check_as_seen(latest, merged.duplicate, field, began) }

@@ -58,6 +58,20 @@ test "of two edits of one detail, the first to commit wins" {
   expect race([phone("a", "1")], [email("a", "2")]).detail("a", :phone) == "1"
 }
 
+test "a merge goes on as if a refused edit before it had never been entered" {
+  merged = race([phone("b", "1")], [phone("b", "2"), merge("a", "b")])
+  expect merged.identities.owner("a") == "b" and merged.detail("b", :phone) == "1"
+}
+
+test "a merge that clashes refuses the whole commit, for its own reason" {
+  late = [email("c", "late"), Change.pledge("c", 5), merge("a", "b"), :add("d")]
+  expect race([email("c", "new"), phone("a", "1"), :add("d")], late) fails Refusal.changed(
+    "a",
+    :phone,
+    2,
+  )
+}
+
 test "merges that would close a loop are refused" {
   expect race([merge("a", "b")], [merge("b", "a")]) fails Refusal.same_donor("b", "a")
   expect race([merge("a", "b"), merge("b", "c")], [merge("c", "a")]) fails Refusal.same_donor(

@@ -43,14 +43,15 @@ fn Store.catch_up(edit self) {
   @journal.end_turn(turn)
 }
 
-// Saves a session's changes as the next version, or fails with a Refusal and saves nothing.
+// Saves a session's changes as the next version, apart from any edits that clash, or fails with a
+// Refusal and saves nothing.
 pub fn Store.commit(edit self, session: Session) -> Outcome {
-  // What's written is the session that was checked. `redo` makes the same version from it.
+  // What's written is what the check let through. `redo` makes the same version from it.
   claim before Journal.append(_, _, commit) {
     last Session.commit(checked, latest) returned outcome
       and identical(checked, session)
       and commit.session == session.name
-      and commit.changes == session.changes
+      and commit.changes == outcome.saved
       and commit.version == latest.version + 1
       and identical(latest.next().after_all(commit.changes), some(outcome.snapshot))
   }
@@ -86,7 +87,7 @@ pub fn Store.commit(edit self, session: Session) -> Outcome {
   commit = Commit {
     version: outcome.snapshot.version,
     session: session.name,
-    changes: session.changes,
+    changes: outcome.saved,
   }
 
   @journal.append(edit turn, commit)

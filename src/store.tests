@@ -8,6 +8,7 @@ import ./history
 import ./journal { Trouble }
 import ./model { Model }
 import ./records
+import ./session { Verdict }
 
 with Fs, Disk, FileInfo, FileControl = FakeDisk.new()
 
@@ -31,7 +32,7 @@ test "a commit follows a merge that another run made, and outlasts a power cut" 
   staff.save([:add("a"), :add("b")])
   pledging = volunteers.staged([:pledge("a", 5)])
   staff.save([merge("a", "b")])
-  expect volunteers.commit(pledging).events == [Event.pledged("a", 5, "b")]
+  expect volunteers.commit(pledging).verdicts == [Verdict.made(:pledged("a", 5, "b"))]
 
   _ = take staff
   _ = take volunteers
@@ -43,12 +44,24 @@ test "a commit follows a merge that another run made, and outlasts a power cut" 
 test "a refused commit saves nothing, and the store carries on" {
   var store = Store.open("store")
   store.save([:add("a"), :add("b"), email("a", "A")])
-  late = store.staged([:pledge("a", 5), email("a", "late")])
-  store.save([merge("a", "b")])
-  expect store.commit(late) fails Refusal.chosen("b", :email, "a", 2)
+  late = store.staged([:pledge("a", 5), email("a", "late"), :add("d")])
+  store.save([merge("a", "b"), :add("d")])
+  expect store.commit(late) fails Refusal.taken("d")
 
   store.save([:add("c")])
   expect saved().version == 3 and saved().pledges_under("a").is_empty()
+}
+
+test "a refused edit isn't saved, even at the stops before its clash, and blocks nobody" {
+  var store = Store.open("store")
+  store.save([:add("a"), :add("b"), email("a", "A")])
+  late = store.staged([:pledge("a", 5), email("a", "late")])
+  store.save([merge("a", "b")])
+  next = store.staged([email("b", "next")])
+  expect store.commit(late).verdicts[1] is :refused(_, :chosen("b", :email, "a", 2))
+  expect saved().pledges_under("a").size == 1
+  expect saved().detail("a", :email) == "A" and saved().detail("b", :email) == "A"
+  expect store.commit(next).snapshot.detail("b", :email) == "next"
 }
 
 test "a saved commit that makes no sense is damage" {
@@ -110,16 +123,18 @@ fn play(seed: u64, step_count: Int) -> List<Model> {
       }
 
       open[who] = (session, base, view)
-    } else if committed_in(latest, session.name, session.began, session.changes) is some(next) {
-      expect_same(run.commit(session).snapshot, next)
+    } else if committed_in(latest, session.name, session.began, session.changes) is some(done) {
+      outcome = run.commit(session)
+      expect_same(outcome.snapshot, done.next)
+      expect outcome.refused_count() == done.refused_count
 
       // Whatever the rules above say, an edit only ever replaces the value that its author saw.
-      if session.changes is [:set(wanted), ..] {
+      if outcome.saved is [:set(wanted), ..] {
         expect latest.value(latest.owner(wanted.id), wanted.field)
           == base.value(wanted.id, wanted.field)
       }
 
-      versions.push(next)
+      versions.push(done.next)
     } else {
       expect run.commit(session) fails Refusal(_)
     }
