@@ -224,6 +224,80 @@ test "an add that clashes refuses the whole commit, and gives the reason" with s
   })
 }
 
+test "a merge is refused if its survivor has been merged away meanwhile" with scenarios {
+  lines = """
+    s begin
+    s add b name=Bea
+    s add c name=Cy
+    s add x name=Bea
+    s pledge x 40
+    s commit
+    t begin
+    t merge x into b
+    s begin
+    s merge b into c
+    s commit
+    t commit
+    s begin
+    s undo b
+    s commit
+    s begin
+    s list
+    s rollback
+    """
+  stdout = """
+    s: began at version 0
+    s: committed version 1
+      added b
+      set b's name to "Bea"
+      added c
+      set c's name to "Cy"
+      added x
+      set x's name to "Bea"
+      pledged 40.00 under x
+    t: began at version 1
+    s: began at version 1
+    s: committed version 2
+      merged b into c, keeping name "Cy"
+    t: commit refused, nothing saved: b is merged into c
+    s: began at version 2
+    s: committed version 3
+      separated b from c
+    s: began at version 3
+    s: 3 donors, 40.00 in 1 pledge
+      b "Bea": 0.00 in 0 pledges
+      c "Cy": 0.00 in 0 pledges
+      x "Bea": 40.00 in 1 pledge
+    s: rolled back
+
+    """
+  scenarios.run(main, autostart: false, () => {
+    expect run_lines(lines) == CommandResult { exit_code: 1, stdout }
+  })
+}
+
+test "a merge that an earlier release forwarded keeps its meaning" with scenarios {
+  contents = """
+    93669d6f\t\{"version":1,"session":"s","changes":[\{"add":"b"},\{"set":\{"id":"b","field":"name","value":"Bea"}},\{"add":"c"},\{"set":\{"id":"c","field":"name","value":"Cy"}},\{"add":"x"},\{"set":\{"id":"x","field":"name","value":"Bea"}},\{"pledge":["x",40.00]}]}
+    22e304f4\t\{"version":2,"session":"s","changes":[\{"merge":\{"duplicate":"b","survivor":"c","taken":[],"kept":[]}}]}
+    4a7eb15f\t\{"version":3,"session":"t","changes":[\{"merge":\{"duplicate":"x","survivor":"b","taken":[],"kept":[]}}]}
+    28780294\t\{"version":4,"session":"s","changes":[\{"undo":"b"}]}
+
+    """
+  stdout = """
+    version 4: 2 donors, 40.00 in 1 pledge
+      b "Bea": 0.00 in 0 pledges
+      c "Cy": 40.00 in 1 pledge
+
+    """
+  scenarios.run(main, autostart: false, files: [("db/donors.journal", contents)], () => {
+    expect run_command("-s db list") == CommandResult { stdout }
+    expect run_command("-s db history x").stdout.ends_with(
+      "version 3, t: merged x into b, forwarded to c, keeping name \"Cy\"\nx forwards to c\n"
+    )
+  })
+}
+
 test "a refused change spoils its session, but a failed look doesn't" with scenarios {
   spoiled = """
     vic: began at version 1
