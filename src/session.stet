@@ -137,6 +137,18 @@ spec fn dates_new_links(latest: Snapshot, next: Snapshot) -> Bool {
   }
 }
 
+// Whether each link in `next` is as `latest` has it, or else joins the very two identities that one
+// of these merges names.
+spec fn links_as_asked(latest: Snapshot, changes: [Change], next: Snapshot) -> Bool {
+  every id: Text {
+    if next.identities.link(id) is some(link) and latest.identities.link(id) != link {
+      any change in changes {
+        change is :merge(merge) and merge.duplicate == id and merge.survivor == link.into
+      }
+    }
+  }
+}
+
 // Works out the version that follows `latest`, leaving out each edit that clashes. Any other clash
 // refuses the whole session, and so does having nothing left to save.
 pub fn Session.commit(self, latest: Snapshot) -> Outcome {
@@ -154,6 +166,9 @@ pub fn Session.commit(self, latest: Snapshot) -> Outcome {
   claim if succeeds {
     result.snapshot.version == latest.version + 1 and dates_new_links(latest, result.snapshot)
   }
+
+  // Nobody is merged into a donor whom the session didn't name as their survivor.
+  claim if succeeds { links_as_asked(latest, @changes, result.snapshot) }
 
   // A batch of pledges can always commit, whatever has been merged, undone or edited.
   claim if not @is_spoiled
@@ -211,6 +226,7 @@ pub fn Session.commit(self, latest: Snapshot) -> Outcome {
 
     invariant keeps_unseen_merges(latest, @began, snapshot)
     invariant snapshot.version == latest.version + 1 and dates_new_links(latest, snapshot)
+    invariant links_as_asked(latest, @changes, snapshot)
     invariant every id: Text {
       if latest.identities.has(id) { snapshot.identities.has(id) }
     }
