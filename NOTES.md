@@ -8,9 +8,6 @@
 - **Which details does a merge "choose"?** Here, each one that it names, each one on which the two
   records differ (a blank differs from a value), and each one that was chosen in an earlier merge
   into the duplicate. A late edit of any other detail is forwarded.
-- **Should a forwarded merge go back on an undo, as a forwarded pledge does?** Here it doesn't. If
-  `x` is merged into `b` just after `b` went into `c`, and `b` is then separated, `x` and its
-  pledges stay with `c`, though nobody said that `x` was `c`. Such a merge could be refused instead.
 - **Should an undo settle later merges again?** Here it doesn't. If `b` took `a`'s email, and `c`
   then took it from `b`, undoing `a` gives `c` its own earlier email, even a blank, and not `b`'s.
 - **Must a reported commit outlast a failing disk too?** Here it outlasts kills and power cuts, but
@@ -58,9 +55,8 @@ Clashes at commit
   those.
 - Of two sessions that edit one detail, or add one id, the first to commit wins. A forwarded edit
   clashes with a change to that detail in any record that it passes through.
-- A merge follows its survivor, if that has been merged since. The duplicate is then merged into the
-  new survivor, and stays there even if the other merge is undone.
-- A merge is refused if its duplicate has been merged since, or the two are already one donor.
+- A merge is refused if its duplicate or its survivor is no longer live, or the two are already one
+  donor. The reason names the live donor, as the session's earlier changes would have left it.
 - A merge is refused if any of the duplicate's details has been changed or chosen since, or one of
   the survivor's that the merge takes or names.
 - An undo is refused if that merge has been undone since, even if it was then made again, or if it
@@ -84,3 +80,5 @@ The journal
   reported. Look before repeating it, or its pledges could be entered twice.
 - A journal holds changes as they were asked for, so the way that a merge settles details can't
   change without changing what old journals mean.
+- An older journal may hold a merge that was forwarded, because its survivor had just been merged.
+  Its duplicate went into the new survivor, and stays there even if the other merge is undone.

@@ -27,7 +27,6 @@ pub fn staged_in(take view: Model, change: Change) -> Model? {
   is_aimed_well = match change {
     :pledge(id, _) => view.is_live(id)
     :set(wanted) => view.is_live(wanted.id)
-    :merge(wanted) => view.is_live(wanted.survivor)
     else => true
   }
 
@@ -171,9 +170,7 @@ fn command_for(change: Change) -> Text {
 test "random appeals have late pledges, late edits, clashes and undos" {
   output = [1, 2, 3].map(seed => Appeal.random(u64(seed), 500).output).join("")
   forwarded = output.lines().filter(line => line.contains("forwarded to"))
-  for verb in ["pledged", "set", "merged"] {
-    expect forwarded.any(line => line.starts_with("  {verb} "))
-  }
+  for verb in ["pledged", "set"] { expect forwarded.any(line => line.starts_with("  {verb} ")) }
 
   for words in [
     "commit refused", "edit refused", "taking", "keeping", "returning", "not yet committed",

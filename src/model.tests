@@ -150,11 +150,11 @@ pub fn Model.apply(edit self, change: Change, others: Model, began: Int) {
 
 fn Model.merge(edit self, merge: Merge, others: Model, began: Int) {
   duplicate = merge.duplicate
-  into = @owner(merge.survivor)
-  refuse_if(not @is_live(duplicate) or into == duplicate)
+  into = merge.survivor
+  refuse_if(not @is_live(duplicate) or not @is_live(into) or into == duplicate)
 
   var chosen = List<Field>()
-  var words = "merged {duplicate} into {merge.survivor}{@forwarding(merge.survivor)}"
+  var words = "merged {duplicate} into {into}"
   for field in Field.all {
     offered = @in_use(duplicate, field)
     held = @value(into, field)
@@ -162,9 +162,7 @@ fn Model.merge(edit self, merge: Merge, others: Model, began: Int) {
     is_taken = if is_named { merge.taken.has(field) } else { held == "" and offered.value != "" }
 
     refuse_if(others.has_news(duplicate, field, began))
-    refuse_if(
-      (is_named or is_taken) and @line(merge.survivor).any(id => others.has_news(id, field, began))
-    )
+    refuse_if((is_named or is_taken) and others.has_news(into, field, began))
     if is_named or held != offered.value or @chose(duplicate, field, 0) { chosen.push(field) }
     if is_taken { @write(ModelValue { ..offered, holder: into }) }
     if chosen.has(field) {
@@ -173,7 +171,7 @@ fn Model.merge(edit self, merge: Merge, others: Model, began: Int) {
     }
   }
 
-  @note(words, @family(duplicate) + @line(merge.survivor))
+  @note(words, @family(duplicate) + [into])
   @merges.push(ModelMerge { duplicate, into, version: @version, chosen })
   for edit pledge in @pledges {
     if pledge.holder == duplicate { pledge.holder = into }

@@ -1,7 +1,8 @@
 // A transaction. It works on its own snapshot and takes no locks. To commit, it makes its changes
-// again on the latest snapshot, which forwards them through any merges made since it began.
+// again on the latest snapshot, which forwards its pledges and edits through any merges made since
+// it began.
 import ./changes { Change, Edit, Event, Field, Merge, Refusal, Version }
-import ./snapshot { Snapshot, ledger_of }
+import ./snapshot { Snapshot, ledger_of, lists, takes }
 
 pub type Session {
   pub readonly name: Text,
@@ -250,7 +251,7 @@ pub fn Session.commit(self, latest: Snapshot) -> Outcome {
     }
 
     event = snapshot.apply(change)
-    check_clash(snapshot, change, event, latest, @began)
+    check_clash(change, event, latest, @began)
     saved.push(change)
     verdicts.push(:made(event))
   }
@@ -293,20 +294,25 @@ pub proof fn late_commit_keeps_choice(
   }
 }
 
-// Fails if a merge or an undo that has just been applied to `snapshot` clashes with what was
-// committed after `began`. That's judged from `latest`, so that the session's own changes can't
-// hide a clash.
-fn check_clash(snapshot: Snapshot, change: Change, event: Event, latest: Snapshot, began: Version) {
+// Fails if a merge or an undo that has just been made clashes with what was committed after
+// `began`. That's judged from `latest`, so that the session's own changes can't hide a clash.
+fn check_clash(change: Change, event: Event, latest: Snapshot, began: Version) {
   claim if event is :pledged(_, _, _) | :edited(_, _) { succeeds }
   claim every id: Text, field: Field {
-    if succeeds and event is not :edited(_, _) and snapshot.may_write(event, id, field) {
+    if succeeds and event is :separated(_, _, restored) and lists(restored, id, field) {
       not chosen_since(latest, began, id, field)
     }
   }
 
   claim every field: Field {
+    if succeeds and event is :merged(merged) and takes(merged.choices, field) {
+      not chosen_since(latest, began, merged.owner, field)
+    }
+  }
+
+  claim every field: Field {
     if succeeds and event is :merged(merged) {
-      not chosen_since(latest, began, merged.duplicate, field)
+      merged.owner == merged.survivor and not chosen_since(latest, began, merged.duplicate, field)
     }
   }
 
@@ -317,13 +323,15 @@ fn check_clash(snapshot: Snapshot, change: Change, event: Event, latest: Snapsho
   match event {
     :added(_) | :edited(_, _) | :pledged(_, _, _) => {}
     :merged(merged) => {
+      // Nobody has said that the duplicate is the donor that its survivor went into.
+      if merged.owner != merged.survivor { fail Refusal.retired(merged.survivor, merged.owner) }
+
       // The duplicate's details may be dropped, so the session has to have seen them all.
       for field in Field.all { check_as_seen(latest, merged.duplicate, field, began) }
 
-      route = snapshot.identities.route(merged.survivor)
       for choice in merged.choices {
         if choice.is_taken or is_named_kept(change, choice.field) {
-          check_route(latest, route, choice.field, began)
+          check_as_seen(latest, merged.owner, choice.field, began)
         }
       }
     }

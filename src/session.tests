@@ -80,14 +80,26 @@ test "merges that would close a loop are refused" {
   )
 }
 
-test "a late merge follows its survivor, but doesn't overwrite what was chosen there" {
-  expect race([merge("b", "c")], [merge("a", "b")]).identities.owner("a") == "c"
+test "a late merge is refused if its survivor is no longer live, and names the live donor" {
+  late = each(merge("a", "b"), merge_taking_email("a", "b"))
+  expect race([merge("b", "c")], [late]) fails Refusal.retired("b", "c")
+  expect race([merge("b", "c"), :add("d"), merge("c", "d")], [late]) fails Refusal.retired("b", "d")
+}
 
+test "a survivor need only be live when its merge is made" {
+  expect race([merge("b", "c"), :undo("b")], [merge("a", "b")]).identities.owner("a") == "b"
+  expect race([], [merge("a", "b"), merge("b", "c")]).identities.route("a") == ["a", "b", "c"]
+
+  merged = committed(start(), [merge("b", "c")])
+  expect race([], [:undo("b"), merge("a", "b")], merged).identities.owner("a") == "b"
+}
+
+test "a late merge doesn't overwrite what was chosen for its survivor" {
   naming = each(
     merge_taking_email("a", "b"),
     :merge(Merge { duplicate: "a", survivor: "b", kept: [:email] }),
   )
-  expect race([merge("b", "c")], [naming]) fails Refusal.chosen("c", :email, "b", 2)
+  expect race([merge("c", "b")], [naming]) fails Refusal.chosen("b", :email, "c", 2)
 }
 
 test "a late merge doesn't drop a detail that it never saw" {

@@ -314,7 +314,7 @@ fn Snapshot.pledge(edit self, id: Str, amount: Amount) -> Event {
   :pledged(id, amount, owner)
 }
 
-// Only the survivor is forwarded. Forwarding the duplicate would retire a donor nobody had named.
+// No session can commit a merge whose survivor is forwarded, but an older journal may hold one.
 fn Snapshot.merge(edit self, merge: Merge) -> Event {
   claim if succeeds { @shows_merge(old self, merge) }
 

@@ -29,7 +29,7 @@ test "an undo returns forwarded pledges, and leaves those entered under the surv
   expect snapshot.totals() == "a=11 b=22 c=4"
 }
 
-test "a merge follows its survivor" {
+test "a merge in an older journal follows its survivor" {
   var snapshot = after([merge("b", "c")])
   expect snapshot.apply(merge("a", "b")) is :merged(Merged { owner: "c", .. })
 }
