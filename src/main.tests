@@ -664,3 +664,30 @@ test "a script with no sessions fails on a damaged journal too" with scenarios {
       == CommandResult { exit_code: 3, stderr: "donors: the journal is damaged at line 1\n" }
   })
 }
+
+fn missing(reached: Int, reported: Int) -> CommandResult {
+  CommandResult {
+    exit_code: 3,
+    stderr: "donors: commits are missing, as the journal is damaged, cut short or gone: "
+      + "it reaches version {reached}, but version {reported} was reported\n",
+  }
+}
+
+fn first_lines(text: Str, count: Size) -> Text { text.lines()[..count].join("\n") + "\n" }
+
+test "a store that has lost its last line is refused" with scenarios {
+  scenarios.run(main, autostart: false, () => {
+    expect run_lines(one_clashing_edit).exit_code == 1
+    write_file("db/donors.journal", first_lines(journal_text(), 2))
+    expect run_command("-s db list") == missing(2, 3)
+  })
+}
+
+test "so is one whose last block is zeroed" with scenarios {
+  with_store(() => {
+    expect run_lines("vic begin\nvic pledge ada 1\nvic commit\n".repeat(200)).exit_code == 0
+    left = journal_text().first_bytes(journal_text().size - 4096) + "\u{0}".repeat(4096)
+    write_file("db/donors.journal", left)
+    expect run_command("-s db list") == missing(left.count("\n"), 201)
+  })
+}
