@@ -1,8 +1,9 @@
 // These tests run the real main on a simulated machine.
+import random
 import tasks
 import server/scenarios {
   CommandResult, HostProcess, becomes_true, check_all_or_nothing, check_concurrent, power_loss,
-  read_file, run_command, start_command, write_file,
+  read_file, remove_file, run_command, start_command, write_file,
 }
 import ./appeals { Appeal }
 
@@ -689,5 +690,98 @@ test "so is one whose last block is zeroed" with scenarios {
     left = journal_text().first_bytes(journal_text().size - 4096) + "\u{0}".repeat(4096)
     write_file("db/donors.journal", left)
     expect run_command("-s db list") == missing(left.count("\n"), 201)
+  })
+}
+
+// What can become of the journal's last bytes. Garbling leaves their newlines.
+type Loss = cut | zeroed | garbled | all_newlines | file_gone
+
+// Returns the number of whole lines that come before the loss.
+fn lose(loss: Loss, count: Int) -> Int {
+  whole = journal_text()
+  start = whole.first_bytes(whole.size - count)
+  end = whole.last_bytes(count)
+  match loss {
+    :cut => write_file("db/donors.journal", start)
+    :zeroed => write_file("db/donors.journal", start + "\u{0}".repeat(count))
+    :garbled => write_file("db/donors.journal", concat([start, end.bytes.map(garble)]))
+    :all_newlines => write_file("db/donors.journal", start + "\n".repeat(count))
+    :file_gone => {
+      remove_file("db/donors.journal")
+      return 0
+    }
+  }
+
+  whole.lines().count(line => journal_text().contains(line + "\n"))
+}
+
+fn garble(byte: u8) -> u8 {
+  if byte == '\n' { byte } else { '~' }
+}
+
+const every_command: List<Text> = [
+  "list", "list --at 0", "show ada", "history ada", "run", "run setup",
+]
+
+test "however a journal's end is lost, every command says so and changes nothing" (
+  loss: Loss,
+  seed: u64,
+) with scenarios {
+  var rng = random.new(seed)
+  reported = 1 + rng.below(4)
+  with_store(() => {
+    for _ in 1..reported { expect run_lines(Rival.pledging.lines).exit_code == 0 }
+
+    // Garbling just the last byte, a newline, would be no loss.
+    reached = lose(loss, 2 + rng.below(journal_text().size - 1))
+    left = read_file("db/donors.journal")
+    for command in every_command {
+      expect run_command("-s db {command}") == missing(reached, reported)
+    }
+
+    expect read_file("db/donors.journal") == left and read_file("db/discarded") is none
+  })
+}
+
+test "a run that's already open stops at a loss too, whichever run reported the commit"
+    with scenarios {
+  (loss, next_line) = (each(Loss.all), each("vic commit\n", "wes begin\n"))
+  with_store(() => {
+    volunteer = start_command("-s db run")
+    type_until(volunteer, "vic begin\nvic pledge ada 5\n", "began at version 1\n")
+    first_size = journal_text().size
+    expect run_lines(eventful).exit_code == 0
+    if each(false, true) { type_until(volunteer, "pat begin\n", "began at version 2\n") }
+
+    reached = lose(loss, journal_text().size - first_size)
+    (left, printed) = (read_file("db/donors.journal"), volunteer.stdout())
+    volunteer.type_text(next_line)
+    expect volunteer.wait_for_exit(1s) == 3
+    expect volunteer.stderr() == missing(reached, 2).stderr and volunteer.stdout() == printed
+    expect read_file("db/donors.journal") == left
+  })
+}
+
+test "whatever else fails but the power, the loss of a reported commit is noticed"
+    with scenarios {
+  with_store(() => {
+    backup = journal_text()
+    ran = simulate(except: [:power_loss], () => run_lines(eventful))
+    write_file("db/donors.journal", backup)
+    if ran.stdout.contains("committed version") {
+      expect run_command("-s db list") == missing(1, 2)
+    }
+  })
+}
+
+test "no fault or race makes a new store seem to have lost a commit" with scenarios {
+  scripts = [two_donors, "pat begin\npat add bo\npat commit\npat begin\npat add cy\npat commit"]
+  scenarios.run(main, autostart: false, () => {
+    results = simulate(() => tasks.map_index(3, at => {
+      if scripts.get(at) is some(lines) { run_lines(lines) } else { run_command("-s db list") }
+    }))
+
+    expect results.all(result => not result.stderr.contains("missing"))
+    expect run_lines("").exit_code == 0
   })
 }
