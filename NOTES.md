@@ -10,14 +10,6 @@
   into the duplicate. A late edit of any other detail is forwarded.
 - **Should an undo settle later merges again?** Here it doesn't. If `b` took `a`'s email, and `c`
   then took it from `b`, undoing `a` gives `c` its own earlier email, even a blank, and not `b`'s.
-- **Must a reported commit outlast a failing disk too?** Here it outlasts kills and power cuts, but
-  not these faults. Surviving them would take a second copy.
-  - Damage that runs to the journal's end looks like one torn write. All the commits in it are set
-    aside with a warning, which can be dozens if a block is zeroed. If whole lines are lost from the
-    end, nothing warns. A separate record of the last reported version would detect both.
-  - If a line's sync fails and the line isn't taken back, because its run was killed or the disk
-    failed again, it still reads back. A later power cut can lose it and the commits in the next
-    4 KB.
 - **Should a store reopen by itself if a power cut leaves garbage in a torn write?** Here it does
   unless the garbage has a newline. Then every command fails until someone cuts the journal at the
   line that it names. Cutting it unasked could drop reported commits that were damaged.
@@ -33,6 +25,8 @@
 6. A session sees the donors as they were when it began, and its own changes, and nothing else.
 7. A refused edit changes nothing, and all that a commit reports as saved is saved together.
 8. Once a commit is reported or shown, a crash doesn't lose it.
+9. Within the limit that README.md gives, no command succeeds on a store that has lost a reported
+   commit. A kill, a power cut or another run never makes a store seem to have lost one.
 
 ## Other rules
 Sessions
@@ -73,9 +67,17 @@ The journal
 - `list`, `show` and `history` give the store as it was when they started, and hold up commits only
   while they copy the journal.
 - `run` makes a missing store, in a folder that only its user can read. The other commands don't.
-- An incomplete last line is taken for a commit that a crash cut short. `run` moves it to the file
-  `discarded`, and the other commands ignore it. Both warn, since damage to that line looks the same.
-- A bad line anywhere else makes every command fail, and the journal is left as it is.
+- An incomplete last line, after the last reported commit, is taken for one that a crash cut short.
+  `run` moves it to the file `discarded`, and the other commands ignore it. Both warn.
+- A bad line anywhere else makes every command fail, and the journal is left as it is. The message
+  names the line, unless the last reported commit is lost too, when it says that commits are missing.
+- A run that's already open stops at its next `begin`, or its next commit of changes, if reported
+  commits have gone missing. What it had printed by then stays.
+- Only a commit records its version as reported. One that was saved by a killed run, and has only
+  been shown since, is protected from the next commit on.
+- Surviving a failing disk is for backups. For example, if a line's sync fails and the line isn't
+  taken back, because its run was killed or the disk failed again, a later power cut can lose it and
+  the commits in the next 4 KB.
 - A commit whose run was killed, or failed with exit code 3, may have been saved without being
   reported. Look before repeating it, or its pledges could be entered twice.
 - A journal holds changes as they were asked for, so the way that a merge settles details can't

@@ -50,6 +50,31 @@ a comment. The fields are `name`, `email`, `phone` and `address`.
 
 [NOTES.md](NOTES.md) has the finer rules.
 
+## If commits are missing
+Each commit notes its version in the file `reported`, beside the journal, before it's reported. If
+the journal no longer reaches that version, every command fails with exit code 3 and leaves the
+journal as it is:
+
+    donors: commits are missing, as the journal is damaged, cut short or gone: it reaches version 145, but version 201 was reported
+
+A kill or a power cut alone never causes this. A store that has no `reported` yet opens as before,
+and is protected from its next commit on.
+
+**The limit.** `reported` isn't synced, so a power cut can leave it behind, torn or gone. If the disk
+also loses the journal's end, and no commit comes between the two, that loss may be missed. So may
+one that takes `reported` with it, as restoring the whole folder from a backup does. A damaged
+`reported` brings a warning. It holds only a version, so it doesn't notice a different journal that
+has as many commits.
+
+**To go on,** stop any runs and copy the store's folder somewhere safe. Then either put back a
+`donors.journal` that reaches the reported version, or accept the loss:
+
+1. Remove the file `reported` from the store's folder.
+2. Run `tmp/main --store DIR run < /dev/null`. It moves a damaged last line to the file `discarded`,
+   and starts an empty journal if there's none.
+3. If that says that the journal is damaged at a line, cut off that line and all that follow it.
+4. Enter the lost commits again. Their version numbers will be used afresh.
+
 ## How it works
 A pledge stays under the identity that it was entered under. A merge only links the duplicate to the
 survivor, and an undo removes the link (src/identities.stet, src/snapshot.stet). A session works on

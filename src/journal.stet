@@ -2,14 +2,17 @@
 // short turn, in which it reads what the others have added, and may then add a commit.
 //
 // A commit is synced before the next is written, so a crash can only tear the last line. A bad line
-// anywhere else is damage, and the journal is then refused and left as it is.
+// anywhere else is damage, and the journal is then refused and left as it is. So is a journal that
+// stops short of the last commit that was reported.
 import crc
 import io
 import ./changes { Version }
 import ./records { Commit }
+import ./reported
 
 pub type Trouble =
   | damaged(line: Int)
+  | missing(reached: Version, last_reported: Version)
   | replaced               // by something that doesn't begin with what this run has read
   | unconfirmed(io.Error)  // a commit was being written, and may or may not have been saved
 
@@ -22,9 +25,22 @@ fn Progress.pass(edit self, line: [u8]) {
   @checksum = crc.crc32c(crc.crc32c(@checksum, line), "\n")
 }
 
-// Passes on each whole commit in the part that hasn't been read yet. `apply` returns whether it
-// made sense.
-fn Progress.read_on(edit self, unread: [u8], apply: fn(Commit) -> Bool) {
+// Passes on each whole commit in the part that hasn't been read yet, which has to reach the last
+// one that was reported. `apply` returns whether a commit made sense.
+fn Progress.read_on(edit self, unread: [u8], last_reported: Version, apply: fn(Commit) -> Bool) {
+  claim if succeeds { @version >= last_reported }
+
+  @read_lines(unread, apply) catch Trouble.damaged(line) {
+    // Damage that takes in the last reported commit is a lost end, whatever newlines it has.
+    if @version >= last_reported or records.has_version(unread, last_reported) {
+      fail Trouble.damaged(line)
+    }
+  }
+
+  if @version < last_reported { fail Trouble.missing(@version, last_reported) }
+}
+
+fn Progress.read_lines(edit self, unread: [u8], apply: fn(Commit) -> Bool) {
   var rest = unread
   while rest.cut('\n') is (line, some(after)) {
     damage = Trouble.damaged(@version + 1)
@@ -48,8 +64,22 @@ fn Progress.is_start_of(self, file: io.File) -> Bool {
 
 fn path_in(folder: Path) -> Path { "{folder}/donors.journal" }
 
-// Returns what the journal holds between two turns. Other runs only wait while it's copied.
-fn contents_of(folder: Path) -> List<u8> {
+// Fails if the journal's file is gone, and reported commits with it. This comes before opening it,
+// which may make an empty one.
+fn check_not_gone(folder: Path) {
+  if io.stat(path_in(folder)) is not none { return }
+
+  // No lock is held, so another run may make the store and commit between the two looks.
+  last_reported = reported.read(folder) else 0
+  if last_reported > 0 and io.stat(path_in(folder)) is none {
+    fail Trouble.missing(0, last_reported)
+  }
+}
+
+// Returns what the journal holds between two turns, and the last version that had been reported by
+// then. Other runs only wait while it's copied.
+fn contents_of(folder: Path) -> (List<u8>, Version) {
+  check_not_gone(folder)
   file = io.open(path_in(folder))
   file.lock(shared: true)
 
@@ -57,15 +87,22 @@ fn contents_of(folder: Path) -> List<u8> {
   // A disk that can't be written to has nothing to sync.
   file.sync() catch io.Error { reason: :read_only | :unsupported | :invalid, .. } {}
   contents = file.read_all()
+  last_reported = reported.read(folder)
   file.unlock()
-  contents
+  if last_reported is none {
+    io.print_error(
+      "donors: the file `reported` is damaged, so a loss can't be noticed until the next commit"
+    )
+  }
+
+  (contents, last_reported else 0)
 }
 
 // Passes on every commit, and changes nothing.
 pub fn read(folder: Path, apply: fn(Commit) -> Bool) {
-  contents = contents_of(folder)
+  (contents, last_reported) = contents_of(folder)
   var progress = Progress {}
-  progress.read_on(contents, apply)
+  progress.read_on(contents, last_reported, apply)
   if progress.end < contents.size {
     io.print_error("donors: ignoring an incomplete commit after version {progress.version}")
   }
@@ -78,6 +115,7 @@ pub unique type Turn { file: io.Appender }
 
 pub fn Journal.open(folder: Path) -> Journal {
   io.make_private_folders(folder)
+  check_not_gone(folder)
   _ = io.open_to_write(path_in(folder))  // This syncs its name, so readers only sync its bytes.
   Journal { folder, progress: Progress {}, bookmark: none }
 }
@@ -86,16 +124,24 @@ pub fn Journal.open(folder: Path) -> Journal {
 pub fn Journal.read_ahead(edit self, apply: fn(Commit) -> Bool) {
   require @progress.end == 0
 
-  @progress.read_on(contents_of(@folder), apply)
+  (contents, last_reported) = contents_of(@folder)
+  @progress.read_on(contents, last_reported, apply)
 }
 
 // Waits for a turn, and passes on the commits that this run hasn't seen.
 pub fn Journal.take_turn(edit self, apply: fn(Commit) -> Bool) -> Turn {
+  check_not_gone(@folder)
   var file = io.open_appender(path_in(@folder), @bookmark.take())
-  if file.change is :other and not @progress.is_start_of(file.file) { fail Trouble.replaced }
+  last_reported = reported.read(@folder) else 0
+  if file.change is :other and not @progress.is_start_of(file.file) {
+    // If the journal has lost reported commits, that's the trouble to tell of.
+    var afresh = Progress {}
+    afresh.read_on(file.file.read_all(), last_reported, _ => true) catch Trouble.damaged(_) {}
+    fail Trouble.replaced
+  }
 
   has_news = file.size > @progress.end
-  @progress.read_on(file.file.reader(@progress.end).read_all(), apply)
+  @progress.read_on(file.file.reader(@progress.end).read_all(), last_reported, apply)
   if file.size > @progress.end { @discard_torn_end(edit file) }
 
   // Another run may have been killed before its sync, and nothing may be built on that until it's
@@ -104,8 +150,8 @@ pub fn Journal.take_turn(edit self, apply: fn(Commit) -> Bool) -> Turn {
   Turn { file }
 }
 
-// A torn commit was never reported as saved. But decay in the last line looks the same, so the
-// bytes are kept for someone to look at.
+// A torn commit was never reported as saved. But if `reported` is behind, decay in the last line
+// looks the same, so the bytes are kept for someone to look at.
 fn Journal.discard_torn_end(self, edit file: io.Appender) {
   claim before io.Appender.cut_to(_, size) { size == @progress.end and io.append_lines returned _ }
 
@@ -117,7 +163,7 @@ fn Journal.discard_torn_end(self, edit file: io.Appender) {
   )
 }
 
-// Returns once the commit would survive a power cut.
+// Returns once the commit would survive a power cut, and its loss would be noticed.
 pub fn Journal.append(edit self, edit turn: Turn, commit: Commit) {
   require commit.version == @progress.version + 1
   claim if succeeds { io.Appender.sync returned _ }
@@ -126,10 +172,13 @@ pub fn Journal.append(edit self, edit turn: Turn, commit: Commit) {
       and turn.file.synced_size == turn.file.size
   }
 
+  // This is opened first, so that nothing is saved if it can't be.
+  reported_file = reported.open(@folder)
   line = records.encode(commit)
   {
     turn.file.add(line)
     turn.file.sync()
+    reported.write(reported_file, commit.version)
   } catch error {
     fail Trouble.unconfirmed(error)
   }

@@ -138,6 +138,43 @@ test "a run notices when its journal is swapped for another, but not for a copy"
   write_journal(line_of(1) + line_of(2))
   expect journal.add(3) == [2]
 
-  write_journal(each(line_of(1), (line_of(1) + line_of(2) + line_of(3)).replace("ann", "bob")))
+  other = each(records.encode(Commit { ..commit_of(1), session: "bob" }), "bad\n")
+  write_journal(other + line_of(2) + line_of(3))
   expect journal.add(4) fails Trouble.replaced
+
+  write_journal(line_of(1))
+  expect journal.add(4) fails Trouble.missing(1, 3)
+
+  write_journal((line_of(1) + line_of(2) + line_of(3)).replace("ann", "bob"))
+  expect journal.add(4) fails Trouble.missing(0, 3)
+}
+
+test "a changed byte in a last line that was reported is a loss, and nothing is cut" {
+  var journal = Journal.open("store")
+  _ = journal.add(1)
+  var contents = line_of(1).into_bytes()
+  contents[each(0..contents.size)] ^= 1
+  write_journal(contents)
+
+  expect versions() fails Trouble.missing(0, 1)
+  expect journal.add(2) fails Trouble.missing(0, 1)
+  expect io.read(file_name) == contents
+}
+
+test "what follows the last reported commit is no loss" {
+  var journal = Journal.open("store")
+  _ = journal.add(1)
+  write_journal(line_of(1) + "garbage\nwith a newline")
+  expect versions() fails Trouble.damaged(2)
+
+  write_journal(line_of(1) + line_of(2) + "torn")
+  expect versions() == [1, 2] and journal.add(3) == [2]
+}
+
+test "nothing is saved if `reported` can't be written" {
+  var journal = Journal.open("store")
+  var turn = journal.take_turn(_ => true)
+  Fs.denied = ["store/reported"]
+  expect journal.append(edit turn, commit_of(1)) fails io.Error { reason: :denied, .. }
+  expect io.read(file_name).is_empty()
 }

@@ -114,6 +114,9 @@ fn run(options: Options) -> u8 {
 fn trouble_message(trouble: Trouble) -> Text {
   match trouble {
     :damaged(line) => "the journal is damaged at line {line}"
+    :missing(reached, last_reported) =>
+      "commits are missing, as the journal is damaged, cut short or gone: "
+        + "it reaches version {reached}, but version {last_reported} was reported"
     :replaced => "the journal was replaced or cut short during this run"
     :unconfirmed(error) => "a commit may not have been saved, so look before repeating it: {error}"
   }

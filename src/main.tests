@@ -395,14 +395,15 @@ test "a session stays open in one run while another run merges its donor" with s
   })
 }
 
-test "a run stops, and writes nothing, if its journal is put back to an earlier one"
-    with scenarios {
+test "a run stops, and writes nothing, if its store is put back to an earlier one" with scenarios {
   with_store(() => {
     backup = journal_text()
+    reported_backup = read_file("db/reported") else panic("a commit was reported")
     expect run_lines(eventful).exit_code == 0
     volunteer = start_command("-s db run")
     type_until(volunteer, "vic begin\nvic pledge bo 5\n", "began at version 2\n")
     write_file("db/donors.journal", backup)
+    write_file("db/reported", reported_backup)
     volunteer.type_text("vic commit\n")
     expect volunteer.wait_for_exit(1s) == 3
     expect volunteer.stderr() == "donors: the journal was replaced or cut short during this run\n"
@@ -599,16 +600,21 @@ const eventful = """
   sam commit
   """
 
+// A kill or a power cut may leave this a version behind the journal.
+const may_lag: List<Text> = ["db/reported"]
+
 test "whatever fails, a commit is saved whole or not at all" with scenarios {
+  reads: List<Text> = ["-s db list", "-s db show ada2"]
   with_store(() => {
-    check_all_or_nothing("-s db run", input: eventful, reads: ["-s db list", "-s db show ada2"])
+    check_all_or_nothing("-s db run", input: eventful, reads: reads, ignored_files: may_lag)
   })
 }
 
 test "the same holds for a commit that spans several of the disk's blocks" with scenarios {
   long = eventful.replace("sam commit", "sam set ada address={"x".repeat(9000)}\nsam commit")
+  reads: List<Text> = ["-s db list", "-s db show ada"]
   with_store(() => {
-    check_all_or_nothing("-s db run", input: long, reads: ["-s db list", "-s db show ada"])
+    check_all_or_nothing("-s db run", input: long, reads: reads, ignored_files: may_lag)
   })
 }
 
@@ -617,6 +623,7 @@ test "the same holds for a commit that follows a torn one" with scenarios {
     write_file("db/donors.journal", journal_text() + "1234abcd\t\{\"vers")
     check_all_or_nothing("-s db run", input: eventful, reads: ["-s db list"], ignored_files: [
       "db/discarded",
+      "db/reported",
     ])
   })
 }
@@ -762,8 +769,7 @@ test "a run that's already open stops at a loss too, whichever run reported the 
   })
 }
 
-test "whatever else fails but the power, the loss of a reported commit is noticed"
-    with scenarios {
+test "whatever else fails but the power, the loss of a reported commit is noticed" with scenarios {
   with_store(() => {
     backup = journal_text()
     ran = simulate(except: [:power_loss], () => run_lines(eventful))
@@ -783,5 +789,35 @@ test "no fault or race makes a new store seem to have lost a commit" with scenar
 
     expect results.all(result => not result.stderr.contains("missing"))
     expect run_lines("").exit_code == 0
+  })
+}
+
+test "removing the file `reported` accepts a loss, and the next commit is protected again"
+    with scenarios {
+  with_store(() => {
+    backup = journal_text()
+    expect run_lines(eventful).exit_code == 0
+    _ = lose(each(Loss.cut, :zeroed), 10)
+    remove_file("db/reported")
+    expect run_command("-s db list").stdout.starts_with("version 1: ")
+    expect run_lines(eventful).exit_code == 0 and read_file("db/discarded") is not none
+
+    write_file("db/donors.journal", backup)
+    expect run_command("-s db list") == missing(1, 2)
+  })
+}
+
+test "a torn `reported` brings a warning, until the next commit mends it" with scenarios {
+  with_store(() => {
+    listed = run_command("-s db list")
+    write_file("db/reported", each("\u{0}".repeat(4096), "00000000\t9\n", "9"))
+    expect run_command("-s db list") == CommandResult {
+      ..listed,
+      stderr: "donors: the file `reported` is damaged, so a loss can't be noticed until the next commit\n",
+    }
+
+    expect run_lines(eventful).exit_code == 0
+    _ = lose(:cut, 1)
+    expect run_command("-s db list") == missing(1, 2)
   })
 }

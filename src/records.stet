@@ -12,10 +12,9 @@ const checksum_digits = 8
 
 fn checksum(body: [u8]) -> Text { Int(crc.crc32c(0, body)).hex(checksum_digits) }
 
-pub fn encode(commit: Commit) -> Text {
-  body = json.encode(commit)
-  "{checksum(body)}\t{body}\n"
-}
+fn checked_line(body: Str) -> Text { "{checksum(body)}\t{body}\n" }
+
+pub fn encode(commit: Commit) -> Text { checked_line(json.encode(commit)) }
 
 // Returns the JSON in a line that has had its newline removed, if its checksum is right.
 pub fn checked_body(line: [u8]) -> [u8]? {
@@ -33,6 +32,22 @@ pub fn ends_with_record(line: [u8]) -> Bool {
 }
 
 pub fn decode(body: [u8]) -> Commit? { json.try_decode<Commit>(try body.utf8()) }
+
+// Returns whether any of these lines is a good record of this version.
+pub fn has_version(lines: [u8], version: Version) -> Bool {
+  lines.split('\n')
+    .any(line => checked_body(line) is some(body) and decode(body)?.version == version)
+}
+
+// A version by itself is a line of the same kind.
+pub fn encode_version(version: Version) -> Text { checked_line("{version}") }
+
+// Ignores what follows the line, which may be the rest of something longer that it was written
+// over.
+pub fn decode_version(contents: [u8]) -> Version? {
+  body = try checked_body(contents.cut('\n').0)
+  Version.of(try body.to_int())
+}
 
 // What `encode` writes is one line, which passes its checksum and reads back as the same commit.
 pub proof fn reads_back(commit: Commit) {

@@ -37,6 +37,21 @@ printf 'ann begin\nann add ada\nann commit\n' > script
 expect_exit 1 "$PROGRAM" --store db run < script
 expect_text out 'the id ada is taken'
 
+# A lost last line, and the README's way to accept that and go on.
+head -n 3 db/donors.journal > shorter
+cp shorter db/donors.journal
+for command in list 'history ada' 'run script'; do
+  expect_exit 3 "$PROGRAM" --store db $command
+  expect_text err 'commits are missing'
+  expect_text err 'it reaches version 3, but version 4 was reported'
+  [ ! -s out ]
+done
+cmp shorter db/donors.journal
+rm db/reported
+expect_exit 0 "$PROGRAM" --store db run < /dev/null
+expect_exit 0 "$PROGRAM" --store db list
+expect_text out 'version 3: 1 donor'
+
 expect_exit 2 "$PROGRAM" --store db run missing
 expect_text err 'no such file or folder'
 
