@@ -1,6 +1,6 @@
 // Puts snapshots, events and refusals into words.
 import ./changes { Edit, Event, Field, Merged, Refusal, Version }
-import ./session { Outcome, Verdict }
+import ./session { Outcome }
 import ./snapshot { Snapshot }
 import ./totals { Listing, Row }
 
@@ -71,22 +71,31 @@ fn subject(id: Str, owner: Str) -> Text {
   if owner == id { id } else { "{id} is merged into {owner}, who" }
 }
 
-// The first line of the reply to a commit that made a version.
-pub fn heading(outcome: Outcome) -> Text {
-  claim result == "committed version {outcome.snapshot.version}\n"
-    or (outcome.refused_count() > 0
-      and result.starts_with("committed version {outcome.snapshot.version}, "))
+// Whether a reply begins with the outcome's version, and adds to that line just if edits were
+// refused.
+pub spec fn announces(reply: Text, outcome: Outcome) -> Bool {
+  if outcome.saved.size < outcome.verdicts.size {
+    reply.starts_with("committed version {outcome.snapshot.version}, with ")
+  } else {
+    reply.starts_with("committed version {outcome.snapshot.version}\n")
+  }
+}
+
+// The reply to a commit that made a version.
+pub fn commit(outcome: Outcome) -> Text {
+  claim announces(result, outcome)
 
   count = outcome.refused_count()
   refusals = if count > 0 { ", with {count.with_noun("edit", "edits")} refused" } else { "" }
-  "committed version {outcome.snapshot.version}{refusals}\n"
-}
-
-pub fn verdict(verdict: Verdict) -> Text {
-  match verdict {
-    :made(made) => event(made)
-    :refused(wanted, reason) => "refused to {setting(wanted)}: {refusal(reason)}"
+  var text = "committed version {outcome.snapshot.version}{refusals}\n"
+  for verdict in outcome.verdicts {
+    text.add(match verdict {
+      :made(made) => "  {event(made)}\n"
+      :refused(wanted, reason) => "  refused to {setting(wanted)}: {refusal(reason)}\n"
+    })
   }
+
+  text
 }
 
 pub fn event(event: Event) -> Text {

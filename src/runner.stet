@@ -77,8 +77,8 @@ fn Runner.commit(edit self, name: Str) -> Text {
   claim if succeeds and (old @sessions).get(name) is some(session) and session.changes.size > 0 {
     any Store.commit(_, saved) returned outcome {
       identical(saved, session)
-        and result.starts_with(report.heading(outcome))
-        and (outcome.refused_count() == 0 or @has_refused)
+        and report.announces(result, outcome)
+        and (outcome.saved.size >= outcome.verdicts.size or @has_refused)
     }
   }
 
@@ -94,10 +94,7 @@ fn Runner.commit(edit self, name: Str) -> Text {
 
   outcome = @store.commit(session)
   if outcome.refused_count() > 0 { @has_refused = true }
-
-  var text = report.heading(outcome)
-  for verdict in outcome.verdicts { text.add("  {report.verdict(verdict)}\n") }
-  text
+  report.commit(outcome)
 }
 
 fn Runner.end(edit self, name: Str) -> Session {
