@@ -100,6 +100,11 @@ fn contents_of(folder: Path) -> (List<u8>, Version) {
 
 // Passes on every commit, and changes nothing.
 pub fn read(folder: Path, apply: fn(Commit) -> Bool) {
+  claim if succeeds {
+    last reported.read returned found
+      and any Progress.read_on(_, _, wanted, _) returned _ { wanted == (found else 0) }
+  }
+
   (contents, last_reported) = contents_of(folder)
   var progress = Progress {}
   progress.read_on(contents, last_reported, apply)
@@ -130,6 +135,13 @@ pub fn Journal.read_ahead(edit self, apply: fn(Commit) -> Bool) {
 
 // Waits for a turn, and passes on the commits that this run hasn't seen.
 pub fn Journal.take_turn(edit self, apply: fn(Commit) -> Bool) -> Turn {
+  // Nobody gets a turn at a journal that falls short of `reported`, and nothing is cut from one.
+  claim if succeeds {
+    last reported.read returned found and @progress.version >= (found else 0)
+  }
+
+  claim before Journal.discard_torn_end(_, _) { Progress.read_on returned _ }
+
   check_not_gone(@folder)
   var file = io.open_appender(path_in(@folder), @bookmark.take())
   last_reported = reported.read(@folder) else 0
@@ -167,6 +179,13 @@ fn Journal.discard_torn_end(self, edit file: io.Appender) {
 pub fn Journal.append(edit self, edit turn: Turn, commit: Commit) {
   require commit.version == @progress.version + 1
   claim if succeeds { io.Appender.sync returned _ }
+
+  // Its version is noted before anyone hears of it, and never before its line is safe.
+  claim if succeeds { reported.write returned _ }
+  claim before reported.write(_, version) {
+    version == commit.version and io.Appender.sync returned _
+  }
+
   claim if succeeds {
     turn.file.added == old turn.file.added + records.encode(commit).bytes
       and turn.file.synced_size == turn.file.size

@@ -6,6 +6,7 @@ import ./changes { Refusal, Version }
 import ./history
 import ./journal { Trouble }
 import ./report
+import ./reported
 import ./runner { Runner }
 import ./script { Mistake }
 import ./snapshot { Snapshot }
@@ -32,6 +33,7 @@ When is cli.Cli { at as "--at VERSION" }
 
 // Only a checked commit is added to the journal, and only a torn end is taken from it.
 claim never uses journal.Journal.append except [store.Store.commit]
+claim never uses reported.write except [journal.Journal.append]
 
 claim never uses files except [
   files.read,

@@ -54,3 +54,7 @@ pub proof fn reads_back(commit: Commit) {
   claim encode(commit).cut('\n').1 == ""
   claim checked_body(encode(commit).cut('\n').0) is some(body) and decode(body) == commit
 }
+
+pub proof fn version_reads_back(version: Version) {
+  claim decode_version(encode_version(version)) == version
+}

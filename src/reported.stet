@@ -17,4 +17,12 @@ pub fn read(folder: Path) -> Version? {
 
 pub fn open(folder: Path) -> io.File { io.open_to_write(path_in(folder), durable: false) }
 
-pub fn write(file: io.File, version: Version) { file.write_at(0, records.encode_version(version)) }
+pub fn write(file: io.File, version: Version) {
+  claim if succeeds {
+    any io.File.write_at(_, at, line) returned _ {
+      at == 0 and line == records.encode_version(version).bytes
+    }
+  }
+
+  file.write_at(0, records.encode_version(version))
+}
