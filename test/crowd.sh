@@ -43,3 +43,16 @@ timeout 30 "$PROGRAM" --store db history one > out
   repeat 'sam undo dN'
   echo 'sam commit'
 } | expect_listed 'version 5: 100,001 donors, 200,000.00 in 200,000 pledges'
+
+# Each of 100,000 edits is refused alone, and the pledges between them are saved.
+code=0
+{
+  printf 'vic begin\nsam begin\n'
+  repeat 'sam merge dN into one keep name'
+  echo 'sam commit'
+  repeat 'vic set dN name=Late\nvic pledge dN 1'
+  echo 'vic commit'
+} | timeout 30 "$PROGRAM" --store db run > out || code=$?
+[ "$code" = 1 ]
+grep -qx 'vic: committed version 7, with 100,000 edits refused' out
+expect_listed 'version 7: 1 donor, 300,000.00 in 300,000 pledges' < /dev/null
