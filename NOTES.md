@@ -1,18 +1,7 @@
 # Notes
 
 ## Open questions about the spec
-- **Does undoing one merge undo the merges beneath it?** Here it doesn't. If `a` was merged into
-  `b` and then `b` into `c`, undoing the second merge gives `b` back its own pledges and `a`'s,
-  since `a` is still merged into `b`. Undoing the first one too returns `a`'s to `a`. Merges can be
-  undone in any order.
-- **Which details does a merge "choose"?** Here, each one that it names, each one on which the two
-  records differ (a blank differs from a value), and each one that was chosen in an earlier merge
-  into the duplicate. A late edit of any other detail is forwarded.
-- **Should an undo settle later merges again?** Here it doesn't. If `b` took `a`'s email, and `c`
-  then took it from `b`, undoing `a` gives `c` its own earlier email, even a blank, and not `b`'s.
-- **Should a store reopen by itself if a power cut leaves garbage in a torn write?** Here it does
-  unless the garbage has a newline. Then every command fails until someone cuts the journal at the
-  line that it names. Cutting it unasked could drop reported commits that were damaged.
+None.
 
 ## Rules that must always hold
 1. Every pledge belongs to exactly one live donor, in every snapshot.
@@ -26,7 +15,7 @@
 7. A refused edit changes nothing, and all that a commit reports as saved is saved together.
 8. Once a commit is reported or shown, a crash doesn't lose it.
 9. Within the limit that README.md gives, no command succeeds on a store that has lost a reported
-   commit. A kill, a power cut or another run never makes a store seem to have lost one.
+   commit. No kill, power cut or other run, by itself, makes a store seem to have lost one.
 
 ## Other rules
 Sessions
@@ -39,6 +28,11 @@ Sessions
 - A commit with no changes makes no version.
 - An id or a session's name is one word with no `=`, and case matters. An id is never reused.
 - A pledge is above zero, has at most two decimal places, and can't be changed or withdrawn.
+
+Merging
+- A merge chooses each detail that it names, each one on which the two records differ (a blank
+  differs from a value), and each one that was chosen in an earlier merge into the duplicate. A late
+  edit of any other detail is forwarded.
 
 Clashes at commit
 - An edit that clashes is refused alone, and each `FIELD=VALUE` is one edit. The rest commits as one
@@ -57,6 +51,11 @@ Clashes at commit
   would change a detail that has been chosen since.
 
 Undoing
+- An undo leaves the merges beneath it standing. If `a` was merged into `b` and then `b` into `c`,
+  undoing the second merge gives `b` back its own pledges and `a`'s, and undoing the first one too
+  returns `a`'s to `a`. Merges can be undone in any order.
+- An undo doesn't settle later merges again. If `b` took `a`'s email, and `c` then took it from `b`,
+  undoing `a` gives `c` its own earlier email, even a blank, and not `b`'s.
 - A pledge that was forwarded goes back with the duplicate. One that was entered under the survivor
   stays there.
 - Details do the same: a value that was taken or forwarded from the duplicate leaves each record
@@ -70,7 +69,9 @@ The journal
 - An incomplete last line, after the last reported commit, is taken for one that a crash cut short.
   `run` moves it to the file `discarded`, and the other commands ignore it. Both warn.
 - A bad line anywhere else makes every command fail, and the journal is left as it is. The message
-  names the line, unless the last reported commit is lost too, when it says that commits are missing.
+  names the line, or says that commits are missing if the last reported one is lost too.
+- So garbage with a newline in a torn write stops the store, until someone cuts the journal at the
+  line that's named.
 - A run that's already open stops at its next `begin`, or its next commit of changes, if reported
   commits have gone missing. What it had printed by then stays.
 - Only a commit records its version as reported. One that was saved by a killed run, and has only

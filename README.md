@@ -60,11 +60,12 @@ journal as it is:
 A kill or a power cut alone never causes this. A store that has no `reported` yet opens as before,
 and is protected from its next commit on.
 
-**The limit.** `reported` isn't synced, so a power cut can leave it behind, torn or gone. If the disk
-also loses the journal's end, and no commit comes between the two, that loss may be missed. So may
-one that takes `reported` with it, as restoring the whole folder from a backup does. A damaged
+**The limit.** `reported` isn't synced, so a power cut can leave it behind, torn or gone. If the
+disk also loses the journal's end, and no commit comes between the two, that loss may be missed. So
+may one that takes `reported` with it, as restoring the whole folder from a backup does. A damaged
 `reported` brings a warning. It holds only a version, so it doesn't notice a different journal that
-has as many commits.
+has as many commits. A run that's already open only reads the journal again if its size or times
+have changed.
 
 **To go on,** stop any runs and copy the store's folder somewhere safe. Then either put back a
 `donors.journal` that reaches the reported version, or accept the loss:
@@ -80,12 +81,13 @@ A pledge stays under the identity that it was entered under. A merge only links 
 survivor, and an undo removes the link (src/identities.stet, src/snapshot.stet). A session works on
 a cheap copy of the store, and commits by making its changes again on the latest version
 (src/session.stet). Each commit is one checksummed line of `donors.journal` in the store's folder
-(src/journal.stet).
+(src/journal.stet), and the file `reported` says how far that has to reach (src/reported.stet).
 
 Every command reads the whole journal into memory. With 100,000 donors and 1,000,000 pledges, that
-took 2 seconds and 290 MB. Two odd shapes take time that grows with the square of their size: the
-history of a chain of merges (20 seconds for 20,000), and undoing merges that all took a detail for
-one survivor (1 second for 20,000, in every later command too).
+took 2 seconds and 290 MB. Three odd shapes take time that grows with the square of their size: the
+history of a chain of merges (20 seconds for 20,000), undoing merges that all took a detail for one
+survivor (1 second for 20,000, in every later command too), and committing edits past unseen merges
+into one survivor that didn't choose that detail (4 seconds for 10,000 of each).
 
 ## What's proved
 The proofs are about calls that return, so they don't rule out a panic or running out of memory.
@@ -100,6 +102,8 @@ Pledges and totals
 
 Merges and undos
 - Merges never make a forwarding loop, and following them always ends at a live donor.
+- A commit merges a duplicate only into the survivor that its session named, and never into a donor
+  that the survivor has gone into since.
 - An undo gives the duplicate all the pledges that were entered under it, or under an identity
   that's still merged into it. No other pledge changes hands. Which details it restores is only
   tested.
@@ -112,19 +116,28 @@ Sessions
 - A session's view is the version at which it began with its own changes, and nothing else. That
   this version is the latest, that each line of a script reaches its session, and the value that an
   edit leaves, are only tested.
-- A pledge is accepted if its donor is live in that view. A session that has only entered pledges,
-  and has had none refused, is never refused at its commit, whatever was committed meanwhile. When
-  other sessions are accepted or refused is only tested.
+- A pledge is accepted if its donor is live in that view. A session that has entered a pledge, and
+  nothing but pledges and edits, with none refused as it was entered, always has its pledges saved,
+  whatever was committed meanwhile, unless there's trouble with the store. When other sessions are
+  accepted or refused is only tested.
+- A commit's version is the one before it with all of the session's changes except its refused
+  edits, and nothing else. That an edit is refused only if it clashes, and the reply's lines and its
+  count of refused edits, are only tested.
 
 The journal
 - Only a commit adds to the journal. It's checked and written in one turn, and what's written is one
-  line with the session that was checked. A refused commit writes no line.
+  line with the changes that passed the check, so with no refused edit. A refused commit writes no
+  line.
 - That line passes its checksum and reads back as the same commit, and redoing it on the version
   before gives the version that was reported. Finding the lines in the file, and redoing each one
   once and in order, are only tested.
 - A commit is only reported once its line has been synced. That this outlasts a crash is only
   tested, and so is syncing what `list`, `show` and `history` read.
 - Those three commands give up their shared lock before they redo any commit.
+- A commit's version is written to `reported` after its line has been synced and before it's
+  reported, in a form that reads back. No reading of the journal, and no turn at it, succeeds unless
+  it reaches the version that was read from `reported`. Reading that file, leaving the journal
+  untouched, and that kills, power cuts and other runs raise no false alarm, are only tested.
 
 Histories
 - The rule that picks a history's events skips no change that added the identity, gave it another
@@ -134,15 +147,18 @@ Histories
 ## What's only tested
 Besides what's named above:
 - Random interleaved sessions are compared with a plain model, through the engine and through the
-  whole command. That covers which commits are refused, every detail, `list` and `show` in sessions
-  and at past versions, and every identity's history.
+  whole command. That covers which commits and edits are refused, every detail, `list` and `show` in
+  sessions and at past versions, and every identity's history.
 - Parsing scripts, the reasons given for refusals, and exit codes.
 - Surviving kills, power cuts and disk errors, and sharing a store between runs. These are
-  simulated, and the sharing is also tried with real processes. NOTES.md's last two open questions
+  simulated, and the sharing is also tried with real processes. NOTES.md's rules for the journal
   name the faults that can still lose a reported commit, or keep the store from opening. The long
   search of `stet test --for`, which combines faults, can reach the one about a failed sync.
+- A journal whose end is cut, zeroed or garbled, or whose file is gone, against every command.
+- That a forwarded merge in an older journal keeps its meaning.
 - Speed, with a million pledges, and with 100,000 of each kind of change to one donor.
 
 ## What's checked at run time
-- Whenever the journal is read: each line's checksum, and that each commit fits those before it.
+- Whenever the journal is read: each line's checksum, that each commit fits those before it, and
+  that the last reported one is there.
 - At each write: that the commit's version is the next one in the journal.
