@@ -4,18 +4,24 @@
 None.
 
 ## Rules that must always hold
-1. Every pledge belongs to exactly one live donor, in every snapshot.
+1. Every pledge that isn't withdrawn belongs to exactly one live donor, at its present amount, in
+   every snapshot. No merge, undo or move changes the total.
 2. Merges never make a forwarding loop, however they overlap.
-3. Undoing a merge returns each earlier pledge to the identity that it was entered under, and the
-   total pledged doesn't change.
+3. Undoing a merge returns each earlier pledge to the identity that it was entered under. A moved
+   pledge counts as entered under the identity that it was last moved to.
 4. A pledge is never refused or lost because its donor was merged while it was being entered, or
-   because an edit in its session clashed. The one exception is a commit that's refused whole.
+   because an edit or a correction in its session clashed. The one exception is a commit that's
+   refused whole.
 5. A detail that was chosen in a merge is never overwritten by someone who hadn't seen that merge.
 6. A session sees the donors as they were when it began, and its own changes, and nothing else.
-7. A refused edit changes nothing, and all that a commit reports as saved is saved together.
+7. A refused edit or correction changes nothing, and all that a commit reports as saved is saved
+   together.
 8. Once a commit is reported or shown, a crash doesn't lose it.
 9. Within the limit that README.md gives, no command succeeds on a store that has lost a reported
    commit. No kill, power cut or other run, by itself, makes a store seem to have lost one.
+10. A reference is counted at most once, however many sessions or runs enter it.
+11. No correction overwrites one that its session hadn't seen.
+12. A pledge's name never changes, and is never given to another.
 
 ## Other rules
 Sessions
@@ -27,7 +33,27 @@ Sessions
   the script. Earlier commits stay, and open sessions are dropped.
 - A commit with no changes makes no version.
 - An id or a session's name is one word with no `=`, and case matters. An id is never reused.
-- A pledge is above zero, has at most two decimal places, and can't be changed or withdrawn.
+- A pledge is above zero and has at most two decimal places, even when it's amended.
+
+Names and repeats
+- A reference is a word like an id, with no `@`. One that has an `@` stops the script.
+- A pledge with no reference is `ID@N` once it's committed: the Nth such pledge first entered under
+  ID. Until then it has no name, so its own session can't correct it. `a@01` isn't `a@1`.
+- `show` lists each identity's pledges in the order first entered, even those that were moved there.
+- A pledge is a repeat if its reference, id and amount match one as it was first entered, on entry
+  or at commit. It's accepted even if its id is merged, or that pledge was corrected or withdrawn.
+- A repeat is in no version and no history. Its line in the reply is `already had pledge REF`, and
+  with only repeats, those lines follow `nothing to commit`.
+- Any other use of a taken reference is refused for that reason, even if its id is merged or unknown.
+- A session that's left open is reported as never committed, even if it has only repeats.
+
+Corrections
+- A correction works whoever holds the pledge, and is recorded even if it changes nothing.
+- It's refused on entry if the session sees no such pledge, or sees it withdrawn. After that, a move
+  is refused unless its id is live. If that id is merged meanwhile, the move is forwarded.
+- A withdrawal is final, and the pledge keeps its name.
+- A correction is in the history of the identity that the pledge is under, before and after it, and
+  of each one that those then forward to.
 
 Merging
 - A merge chooses each detail that it names, each one on which the two records differ (a blank
@@ -38,9 +64,13 @@ Clashes at commit
 - An edit that clashes is refused alone, and each `FIELD=VALUE` is one edit. The rest commits as one
   version, as if that edit had never been entered, so it's in no version and no history. The reply
   counts the refused edits, and gives each a line in its place, with the id as it was entered.
-- If every change is a refused edit, the commit is refused with the first one's reason.
-- An add, a merge or an undo that clashes refuses the whole commit, with the reason for the first of
-  those.
+- A correction clashes just if another session has corrected that pledge since this one began, and
+  then counts as a refused edit. The reason gives the latest such version.
+- If a session's pledge turns out to be a repeat, its corrections go to the pledge that was there.
+- If there are refused edits, and nothing else but repeats, the commit is refused with the first
+  such edit's reason.
+- An add, a merge or an undo that clashes, or a reference that was taken meanwhile, refuses the whole
+  commit, with the reason for the first of those.
 - Of two sessions that edit one detail, or add one id, the first to commit wins. A forwarded edit
   clashes with a change to that detail in any record that it passes through.
 - A merge is refused if its duplicate or its survivor is no longer live, or the two are already one
@@ -75,12 +105,12 @@ The journal
 - A run that's already open stops at its next `begin`, or its next commit of changes, if reported
   commits have gone missing. What it had printed by then stays.
 - Only a commit records its version as reported. One that was saved by a killed run, and has only
-  been shown since, is protected from the next commit on.
+  been shown or repeated since, is protected from the next commit on.
 - Surviving a failing disk is for backups. For example, if a line's sync fails and the line isn't
   taken back, because its run was killed or the disk failed again, a later power cut can lose it and
   the commits in the next 4 KB.
 - A commit whose run was killed, or failed with exit code 3, may have been saved without being
-  reported. Look before repeating it, or its pledges could be entered twice.
+  reported. Look before repeating it, or pledges with no reference could be entered twice.
 - A journal holds changes as they were asked for, so the way that a merge settles details can't
   change without changing what old journals mean.
 - An older journal may hold a merge that was forwarded, because its survivor had just been merged.
