@@ -54,6 +54,7 @@ pub fn committed_in(latest: Model, session: Str, began: Int, changes: [Change]) 
     done.next = tried
   }
 
+  done.next.name_pledges()
   if done.refused_count == changes.size { none } else { done }
 }
 

@@ -108,7 +108,7 @@ test "an edit that clashes with a merge is refused alone, and is in no history" 
       email "new@a.example"
       phone "555-0100"
       also known as ada2
-      pledge of 25.00 under ada2, in version 3
+      pledge ada2@1 of 25.00 under ada2, in version 3
     sam: 2 donors, 35.00 in 2 pledges
       ada "Ada": 25.00 in 1 pledge
       bo "Bo": 10.00 in 1 pledge
@@ -417,7 +417,7 @@ test "list and show read the latest version, or any earlier one" with scenarios 
       name "Ada"
       email "ada@old.example"
       also known as ada2
-      pledge of 10.00 under ada2, in version 1
+      pledge ada2@1 of 10.00 under ada2, in version 1
 
     """
   with_store(() => {

@@ -2,7 +2,8 @@
 // and it really moves each pledge from donor to donor.
 import ./changes { Change, Edit, Field, Merge }
 
-pub data ModelPledge { under: Text, holder: Text, cents: Int, version: Int }
+// `name` is empty until the pledge has one.
+pub data ModelPledge { name: Text, under: Text, holder: Text, cents: Int, version: Int }
 pub data ModelMerge { duplicate: Text, into: Text, version: Int, chosen: List<Field> }
 pub data ModelValue { holder: Text, field: Field, value: Text, source: Text }
 
@@ -82,7 +83,8 @@ pub fn Model.profile(self, id: Str, saved: Int) -> Text {
 
   for pledge in @held_by(donor).sorted_by(it => it.under[..]) {
     when = if pledge.version <= saved { "in version {pledge.version}" } else { "not yet committed" }
-    text.add("  pledge of {decimal(pledge.cents)} under {pledge.under}, {when}\n")
+    title: Text = if pledge.name == "" { "pledge" } else { "pledge {pledge.name}" }
+    text.add("  {title} of {decimal(pledge.cents)} under {pledge.under}, {when}\n")
   }
 
   text
@@ -117,6 +119,16 @@ fn Model.has_news(self, id: Str, field: Field, since: Int) -> Bool {
   @chose(id, field, since) or (@changed.get((id, field)) else 0) > since
 }
 
+// A commit gives each pledge that has no name the first free one for its identity.
+pub fn Model.name_pledges(edit self) {
+  for at in 0..@pledges.size {
+    if @pledges[at].name != "" { continue }
+    var number = 1
+    while @pledges.any(it => it.name == "{@pledges[at].under}@{number}") { number += 1 }
+    @pledges[at].name = "{@pledges[at].under}@{number}"
+  }
+}
+
 // Makes a change for a session that hasn't seen what `others` got after version `began`.
 pub fn Model.apply(edit self, change: Change, others: Model, began: Int) {
   match change {
@@ -127,6 +139,7 @@ pub fn Model.apply(edit self, change: Change, others: Model, began: Int) {
     }
     :pledge(id, amount) => {
       @pledges.push(ModelPledge {
+        name: "",
         under: id,
         holder: @owner(id),
         cents: amount.units,

@@ -1,5 +1,6 @@
 // Puts snapshots, events and refusals into words.
 import ./changes { Edit, Event, Field, Merged, Refusal, Version }
+import ./ledger { Pledge }
 import ./session { Outcome }
 import ./snapshot { Snapshot }
 import ./totals { Listing, Row }
@@ -53,18 +54,21 @@ pub fn donor(snapshot: Snapshot, id: Str, saved: Version) -> Text {
   }
 
   for member in members {
-    for pledge in holdings[member] {
-      when = if pledge.version > saved {
-        "not yet committed"
-      } else {
-        "in version {pledge.version}"
-      }
-
-      text.add("  pledge of {pledge.amount} under {member}, {when}\n")
-    }
+    for pledge in holdings[member] { text.add(pledge_row(pledge, saved)) }
   }
 
   text
+}
+
+fn pledge_row(pledge: Pledge, saved: Version) -> Text {
+  name = if pledge.is_named(saved + 1) { " {pledge.name()}" } else { "" }
+  when = if pledge.version() > saved {
+    "not yet committed"
+  } else {
+    "in version {pledge.version()}"
+  }
+
+  "  pledge{name} of {pledge.amount()} under {pledge.under()}, {when}\n"
 }
 
 fn subject(id: Str, owner: Str) -> Text {

@@ -33,7 +33,7 @@ test "a donor is shown with all that was merged into it" {
       email "A"
       also known as a
       pledge of 2.00 under a, not yet committed
-      pledge of 1.05 under b, in version 6
+      pledge b@1 of 1.05 under b, in version 6
 
     """
   expect donors(snapshot) == """

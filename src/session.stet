@@ -2,7 +2,7 @@
 // again on the latest snapshot, which forwards its pledges and edits through any merges made since
 // it began.
 import ./changes { Change, Edit, Event, Field, Merge, Refusal, Version }
-import ./snapshot { Snapshot, ledger_of, lists, takes }
+import ./snapshot { Snapshot, entries_of, lists, takes }
 
 pub type Session {
   pub readonly name: Text,
@@ -109,8 +109,6 @@ spec fn chosen_since(latest: Snapshot, began: Version, id: Text, field: Field) -
   }
 }
 
-spec fn is_pledge_to(change: Change, id: Text) -> Bool { change is :pledge(to, _) and to == id }
-
 // Whether `id` is merged, by a merge that was committed after `began`.
 spec fn merged_since(latest: Snapshot, began: Version, id: Text) -> Bool {
   latest.identities.link(id) is some(link) and link.version > began
@@ -182,19 +180,15 @@ pub fn Session.commit(self, latest: Snapshot) -> Outcome {
   claim if not @is_spoiled and is_pledge_batch(@changes) and latest.keeps(@start) { succeeds }
   claim if @is_spoiled { fails }
 
-  // Each identity keeps the pledges that were entered under it, and gains just the session's.
-  claim every id: Text {
-    if succeeds {
-      spec pledges = result.snapshot.pledges_under(id)
-      spec earlier = latest.pledges_under(id)
-      pledges.size == earlier.size + @changes.count(change => is_pledge_to(change, id))
-        and pledges[..earlier.size] == earlier
-    }
+  // The earlier pledges stay as they were.
+  claim if succeeds {
+    latest.ledger.all().is_prefix_of(result.snapshot.ledger.all())
   }
 
   // The new pledges are the session's own, with their identities and amounts, in their order.
   claim if succeeds {
-    result.snapshot.ledger == latest.ledger + ledger_of(@changes, result.snapshot.version)
+    result.snapshot.ledger.entries()
+      == latest.ledger.entries() + entries_of(@changes, result.snapshot.version)
   }
 
   claim if succeeds { result.snapshot.keeps(latest) }
@@ -232,14 +226,9 @@ pub fn Session.commit(self, latest: Snapshot) -> Outcome {
       if latest.identities.has(id) { snapshot.identities.has(id) }
     }
 
-    invariant every id: Text {
-      spec pledges = snapshot.pledges_under(id)
-      spec earlier = latest.pledges_under(id)
-      pledges.size == earlier.size + @changes[..at].count(done => is_pledge_to(done, id))
-        and pledges[..earlier.size] == earlier
-    }
-
-    invariant snapshot.ledger == latest.ledger + ledger_of(@changes[..at], snapshot.version)
+    invariant latest.ledger.all().is_prefix_of(snapshot.ledger.all())
+    invariant snapshot.ledger.entries()
+      == latest.ledger.entries() + entries_of(@changes[..at], snapshot.version)
     invariant identical(latest.next().after_all(saved), some(snapshot))
     invariant verdicts.size == at and saved == made_of(@changes[..at], verdicts)
 

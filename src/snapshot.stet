@@ -6,52 +6,35 @@
 import ./changes { Change, Choice, Edit, Event, Field, Merge, Merged, Refusal, Version }
 import ./details { Details, Entry }
 import ./identities { Identities }
+import ./ledger { Entered, Ledger, Pledge, counted_under }
 import ./money { Amount }
 import ./shared_map { SharedMap }
-
-pub data Pledge { amount: Amount, version: Version }
-
-// One line of the ledger, which only proofs have. It lists every pledge as it was entered.
-pub data LedgerLine { id: Text, pledge: Pledge }
 
 pub type Snapshot {
   pub readonly version: Version,
   pub readonly identities: Identities,
-  pledges: SharedMap<List<Pledge>>,
+  pub readonly ledger: Ledger,
   details: SharedMap<Details>,
-  pub readonly ledger: ProofOnly<List<LedgerLine>> = proof_only([]),
 }
-  claim every id: Text { @pledges.get(id) is none or @identities.has(id) }
+  claim every pledge in @ledger.all() { @identities.has(pledge.under()) }
 
-  // The stored pledges are exactly the ledger's.
-  claim every id: Text { pledges_in(@pledges, id) == entered_under(@ledger, id) }
-  claim every line in @ledger { @identities.has(line.id) }
-
-fn pledges_in(by_id: SharedMap<List<Pledge>>, id: Str) -> [Pledge] {
-  if by_id.get(id) is some(pledges) { pledges } else { [] }
+// What some changes enter in the ledger, if they're made in this version.
+pub spec fn entries_of(changes: [Change], version: Version) -> [Entered] {
+  changes.flat_map(change => entry_of(change, version))
 }
 
-pub spec fn entered_under(ledger: [LedgerLine], id: Text) -> [Pledge] {
-  ledger.filter(line => line.id == id).map(line => line.pledge)
-}
-
-// What some changes add to the ledger, if they're made in this version.
-pub spec fn ledger_of(changes: [Change], version: Version) -> [LedgerLine] {
-  changes.flat_map(change => lines_of(change, version))
-}
-
-pub spec fn lines_of(change: Change, version: Version) -> [LedgerLine] {
+pub spec fn entry_of(change: Change, version: Version) -> [Entered] {
   :pledge(id, amount) = change else return []
-  [LedgerLine { id, pledge: Pledge { amount, version } }]
+  [Entered { id, amount, version }]
 }
 
 pub fn Snapshot.new() -> Snapshot {
-  claim result.version == 0 and result.ledger.is_empty()
+  claim result.version == 0 and result.ledger.all().is_empty()
 
   Snapshot {
     version: 0,
     identities: Identities.new(),
-    pledges: SharedMap.new(),
+    ledger: Ledger.new(),
     details: SharedMap.new(),
   }
 }
@@ -61,7 +44,7 @@ pub fn Snapshot.next(take self) -> Snapshot { Snapshot { ..self, version: @versi
 
 // Whether this has all the identities and pledges that `earlier` had.
 pub spec fn Snapshot.keeps(self, earlier: Snapshot) -> Bool {
-  earlier.ledger.is_prefix_of(@ledger) and every id: Text {
+  @ledger.keeps(earlier.ledger) and every id: Text {
     if earlier.identities.has(id) { @identities.has(id) }
   }
 }
@@ -77,16 +60,16 @@ pub fn Snapshot.detail_changed(self, id: Str, field: Field) -> Version {
 }
 
 // Returns the pledges that were entered under this identity, whoever holds them now.
-pub fn Snapshot.pledges_under(self, id: Str) -> [Pledge] { pledges_in(@pledges, id) }
+pub fn Snapshot.pledges_under(self, id: Str) -> List<Pledge> { @ledger.under(id) }
 
 // Returns a live donor's pledges, by the identity that each was entered under.
 pub fn Snapshot.holdings(self, donor: Str) -> Map<Text, List<Pledge>> {
   require @identities.is_live(donor)
   claim every id: Text { result.has(id) == (@identities.end_of(id) == donor) }
-  claim every id, pledges in result { pledges == @pledges_under(id) }
+  claim every id, pledges in result { pledges == counted_under(@ledger.all(), id) }
 
   var holdings = Map<Text, List<Pledge>>()
-  for id in @identities.members(donor) { holdings[id] = copy @pledges_under(id) }
+  for id in @identities.members(donor) { holdings[id] = @pledges_under(id) }
   holdings
 }
 
@@ -101,7 +84,8 @@ pub proof fn one_live_donor(snapshot: Snapshot, id: Text, donor: Text) {
 pub proof fn undo_reverses_merge(before: Snapshot, merge: Merge, id: Text) {
   claim if before.after(:merge(merge)) is some(merged)
       and merged.after(:undo(merge.duplicate)) is some(undone) {
-    undone.ledger == before.ledger and undone.identities.end_of(id) == before.identities.end_of(id)
+    identical(undone.ledger, before.ledger)
+      and undone.identities.end_of(id) == before.identities.end_of(id)
   }
 
   if before.after(:merge(merge)) is some(merged)
@@ -181,20 +165,14 @@ pub fn Snapshot.apply(edit self, change: Change) -> Event {
   claim if succeeds { describes(result, change, (old self).identities) }
 
   // A pledge to an identity that exists is never refused, and is recorded once.
-  claim if change is :pledge(id, amount) and (old self).identities.has(id) {
-    succeeds
-      and result is :pledged(_, _, _)
-      and @pledges_under(id)
-        == (old self).pledges_under(id) + [Pledge { amount, version: @version }]
+  claim if change is :pledge(id, _) and (old self).identities.has(id) { succeeds }
+  claim if succeeds {
+    @ledger.entries() == (old self).ledger.entries() + entry_of(change, @version)
   }
 
   // Nothing else adds, removes or alters a pledge, so nothing else changes the total.
-  claim every id: Text {
-    (change is :pledge(pledger, _) and pledger == id)
-      or @pledges_under(id) == (old self).pledges_under(id)
-  }
-
-  claim if succeeds { @ledger == old @ledger + lines_of(change, @version) }
+  claim (old self).ledger.all().is_prefix_of(@ledger.all())
+  claim change is :pledge(_, _) or identical(@ledger, old @ledger)
 
   // An undo gives the duplicate back all that it brought, and nothing else changes hands.
   claim if change is :undo(duplicate) {
@@ -309,8 +287,7 @@ fn Snapshot.write_detail(edit self, id: Str, field: Field, entry: Entry) {
 
 fn Snapshot.pledge(edit self, id: Str, amount: Amount) -> Event {
   owner = @owner(id)
-  @pledges.update(id, [], pledges => pledges.push(Pledge { amount, version: @version }))
-  @ledger = proof_only(@ledger + lines_of(:pledge(id, amount), @version))
+  @ledger.enter(Entered { id, amount, version: @version })
   :pledged(id, amount, owner)
 }
 

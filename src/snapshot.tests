@@ -14,7 +14,7 @@ fn after(changes: [Change]) -> Snapshot {
 fn Snapshot.totals(self) -> Text {
   @identities.live_donors()
     .map(donor => {
-      total = @holdings(donor).values().sum(pledges => pledges.sum(pledge => pledge.amount.units))
+      total = @holdings(donor).values().sum(pledges => pledges.sum(pledge => pledge.amount().units))
       "{donor}={total / 100}"
     })
     .join(" ")

@@ -90,7 +90,7 @@ fn expect_same(snapshot: Snapshot, model: Model) {
   var held = List<(Text, Text, Int)>()
   for donor in live {
     for under, pledges in snapshot.holdings(donor) {
-      for pledge in pledges { held.push((donor, under, pledge.amount.units)) }
+      for pledge in pledges { held.push((donor, under, pledge.amount().units)) }
     }
   }
 

@@ -1,15 +1,16 @@
 // Adds up pledges, and proves that the sums are those of the ledger.
+import ./ledger { Pledge, counted_under }
 import ./money { Total }
-import ./snapshot { LedgerLine, Pledge, Snapshot, entered_under }
+import ./snapshot { Snapshot }
 
 // Whether `total` is the number of these lines, and the sum of their amounts.
-pub spec fn adds_up(total: Total, lines: [LedgerLine]) -> Bool {
-  total.count == lines.size and total.cents == lines.sum(line => line.pledge.amount.units)
+pub spec fn adds_up(total: Total, lines: [Pledge]) -> Bool {
+  total.count == lines.size and total.cents == lines.sum(line => line.amount().units)
 }
 
 // The ledger's lines whose identities lead to this donor.
-pub spec fn held_by(snapshot: Snapshot, donor: Text) -> [LedgerLine] {
-  snapshot.ledger.filter(line => snapshot.identities.end_of(line.id) == donor)
+pub spec fn held_by(snapshot: Snapshot, donor: Text) -> [Pledge] {
+  snapshot.ledger.all().filter(line => snapshot.identities.end_of(line.under()) == donor)
 }
 
 pub fn of_donor(snapshot: Snapshot, donor: Str) -> Total {
@@ -19,25 +20,26 @@ pub fn of_donor(snapshot: Snapshot, donor: Str) -> Total {
   members = snapshot.identities.members(donor).keys()
   var total = Total {}
   for at, id in members {
-    invariant adds_up(total, under_any(snapshot.ledger, members[..at]))
+    invariant adds_up(total, under_any(snapshot.ledger.all(), members[..at]))
 
-    proof one_more_identity(snapshot.ledger, members[..at], id)
+    proof one_more_identity(snapshot.ledger.all(), members[..at], id)
     total.add_total(of_pledges(snapshot.pledges_under(id)))
   }
 
   proof filter_same(
-    snapshot.ledger,
-    line => members.has(line.id),
-    line => snapshot.identities.end_of(line.id) == donor,
+    snapshot.ledger.all(),
+    line => members.has(line.under()),
+    line => snapshot.identities.end_of(line.under()) == donor,
   )
   total
 }
 
 fn of_pledges(pledges: [Pledge]) -> Total {
-  claim result.count == pledges.size and result.cents == pledges.sum(pledge => pledge.amount.units)
+  claim result.count == pledges.size
+    and result.cents == pledges.sum(pledge => pledge.amount().units)
 
   var total = Total {}
-  for pledge in pledges { total.add(pledge.amount) }
+  for pledge in pledges { total.add(pledge.amount()) }
   total
 }
 
@@ -52,7 +54,7 @@ pub fn of_all(snapshot: Snapshot) -> Listing {
   // The rows add up to the total, and that's all that was ever pledged.
   claim result.total.count == result.rows.sum(row => row.total.count)
   claim result.total.cents == result.rows.sum(row => row.total.cents)
-  claim adds_up(result.total, snapshot.ledger)
+  claim adds_up(result.total, snapshot.ledger.all())
 
   donors = snapshot.identities.live_donors()
   var rows = List<Row>(), all = Total {}
@@ -66,27 +68,27 @@ pub fn of_all(snapshot: Snapshot) -> Listing {
     rows.push(Row { donor, total })
   }
 
-  prove held_by_any(snapshot, donors) == snapshot.ledger
+  prove held_by_any(snapshot, donors) == snapshot.ledger.all()
   Listing { rows, total: all }
 }
 
-spec fn under_any(ledger: [LedgerLine], ids: [Text]) -> [LedgerLine] {
-  ledger.filter(line => ids.has(line.id))
+spec fn under_any(ledger: [Pledge], ids: [Text]) -> [Pledge] {
+  ledger.filter(line => ids.has(line.under()))
 }
 
-spec fn held_by_any(snapshot: Snapshot, donors: [Text]) -> [LedgerLine] {
-  snapshot.ledger.filter(line => donors.has(snapshot.identities.end_of(line.id)))
+spec fn held_by_any(snapshot: Snapshot, donors: [Text]) -> [Pledge] {
+  snapshot.ledger.all().filter(line => donors.has(snapshot.identities.end_of(line.under())))
 }
 
-spec fn cents_in(lines: [LedgerLine]) -> Int { lines.sum(line => line.pledge.amount.units) }
+spec fn cents_in(lines: [Pledge]) -> Int { lines.sum(line => line.amount().units) }
 
-proof fn one_more_identity(ledger: [LedgerLine], ids: [Text], id: Text) {
+proof fn one_more_identity(ledger: [Pledge], ids: [Text], id: Text) {
   require not ids.has(id)
   claim under_any(ledger, ids + [id]).size
-    == under_any(ledger, ids).size + entered_under(ledger, id).size
+    == under_any(ledger, ids).size + counted_under(ledger, id).size
   claim cents_in(under_any(ledger, ids + [id]))
     == cents_in(under_any(ledger, ids))
-      + entered_under(ledger, id).sum(pledge => pledge.amount.units)
+      + counted_under(ledger, id).sum(pledge => pledge.amount().units)
 }
 
 proof fn one_more_donor(snapshot: Snapshot, donors: [Text], donor: Text) {
@@ -98,22 +100,22 @@ proof fn one_more_donor(snapshot: Snapshot, donors: [Text], donor: Text) {
   )
 
   filters_join(
-    snapshot.ledger,
-    line => donors.has(snapshot.identities.end_of(line.id)),
-    line => snapshot.identities.end_of(line.id) == donor,
-    line => (donors + [donor]).has(snapshot.identities.end_of(line.id)),
+    snapshot.ledger.all(),
+    line => donors.has(snapshot.identities.end_of(line.under())),
+    line => snapshot.identities.end_of(line.under()) == donor,
+    line => (donors + [donor]).has(snapshot.identities.end_of(line.under())),
   )
 }
 
-spec fn joins(first: [LedgerLine], second: [LedgerLine], both: [LedgerLine]) -> Bool {
+spec fn joins(first: [Pledge], second: [Pledge], both: [Pledge]) -> Bool {
   both.size == first.size + second.size and cents_in(both) == cents_in(first) + cents_in(second)
 }
 
 proof fn filters_join(
-  lines: [LedgerLine],
-  first: fn(LedgerLine) -> Bool,
-  second: fn(LedgerLine) -> Bool,
-  either: fn(LedgerLine) -> Bool,
+  lines: [Pledge],
+  first: fn(Pledge) -> Bool,
+  second: fn(Pledge) -> Bool,
+  either: fn(Pledge) -> Bool,
 ) {
   require every line in lines { Int(either(line)) == Int(first(line)) + Int(second(line)) }
   claim joins(lines.filter(first), lines.filter(second), lines.filter(either))
