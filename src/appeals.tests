@@ -7,18 +7,28 @@ import ./money { Amount, Money }
 // There are few ids, fields and values, so that sessions often clash.
 const ids: List<Text> = ["a", "b", "c", "d", "e"]
 
-pub fn random_change(edit rng: random.Rng) -> Change {
+// Most uses of a card are for the same donor and amount, and new cards come up as versions pass.
+fn random_card(edit rng: random.Rng, view: Model) -> Change {
+  card = rng.below(2)
+    + if rng.below(4) == 0 { rng.below(view.version) / 3 } else { view.version / 3 }
+  id = ids[(card + Int(rng.below(8) == 0)) % ids.size]
+  :pledge_ref(id, Amount(Money.units(100 + card + Int(rng.below(8) == 0))), "r{card}")
+}
+
+pub fn random_change(edit rng: random.Rng, view: Model) -> Change {
   id = ids[rng.below(ids.size)]
   survivor = ids[rng.below(ids.size)]
   field = Field.all[rng.below(2)]
-  match rng.below(10) {
+  match rng.below(13) {
     0 => :add(id)
     1 | 2 => :pledge(id, Amount(Money.units(1 + rng.below(999))))
     3 | 4 => :set(Edit { id, field, value: ["", "x", "y"][rng.below(3)] })
     5 => :merge(Merge { duplicate: id, survivor })
     6 => :merge(Merge { duplicate: id, survivor, taken: [field] })
     7 => :merge(Merge { duplicate: id, survivor, kept: [field] })
-    else => :undo(id)
+    8 | 9 => :undo(id)
+    10 => :set(Edit { id, field: :phone, value: "x" })  // Records agree, so it can be forwarded.
+    else => random_card(edit rng, view)
   }
 }
 
@@ -26,6 +36,7 @@ pub fn random_change(edit rng: random.Rng) -> Change {
 pub fn staged_in(take view: Model, change: Change) -> Model? {
   is_aimed_well = match change {
     :pledge(id, _) => view.is_live(id)
+    :pledge_ref(id, _, _) => view.is_live(id) or view.cards.has(change)
     :set(wanted) => view.is_live(wanted.id)
     else => true
   }
@@ -36,12 +47,18 @@ pub fn staged_in(take view: Model, change: Change) -> Model? {
 }
 
 // The version that a commit makes, and its reply's line for each change, apart from any reason.
+// With only repeats, `next` is the version that was there before.
 pub data Committed { next: Model, lines: List<Text> = [], refused_count: Int = 0 }
 
 // Returns none if the whole commit is refused.
 pub fn committed_in(latest: Model, session: Str, began: Int, changes: [Change]) -> Committed? {
   var done = Committed { next: Model { ..latest, version: latest.version + 1, session } }
   for change in changes {
+    if change is :pledge_ref(_, _, reference) and done.next.cards.has(change) {
+      done.lines.push("already had pledge {reference}")
+      continue
+    }
+
     var tried = copy done.next
     tried.apply(change, latest, began) catch _ {
       :set(Edit { id, field, value }) = change else return none
@@ -55,7 +72,8 @@ pub fn committed_in(latest: Model, session: Str, began: Int, changes: [Change]) 
   }
 
   done.next.name_pledges()
-  if done.refused_count == changes.size { none } else { done }
+  if done.next.events.size > latest.events.size { return done }
+  if done.refused_count > 0 { none } else { Committed { ..done, next: latest } }
 }
 
 // A script, what it should print apart from the reasons for refusals, and each version's model.
@@ -90,7 +108,7 @@ pub fn Appeal.random(seed: u64, step_count: Int) -> Appeal {
     }
 
     // Most changes that would be refused give way to a look, so that most sessions can commit.
-    change = random_change(edit rng)
+    change = random_change(edit rng, sitting.view)
     if staged_in(sitting.view, change) is not none or rng.below(20) == 0 {
       appeal.stage(edit sitting, change)
     } else if rng.below(4) == 0 {
@@ -139,7 +157,14 @@ fn Appeal.commit(edit self, sitting: Sitting) {
   if changes.is_empty() and not is_spoiled {
     @output.add("{name}: nothing to commit\n")
   } else if not is_spoiled and committed_in(@latest(), name, began, changes) is some(done) {
-    @output.add("{name}: committed version {done.next.version}")
+    is_new = done.next.version > @latest().version
+    @output.add(
+      if is_new {
+        "{name}: committed version {done.next.version}"
+      } else {
+        "{name}: nothing to commit"
+      }
+    )
     @output.add(match done.refused_count {
       0 => "\n"
       1 => ", with 1 edit refused\n"
@@ -148,7 +173,7 @@ fn Appeal.commit(edit self, sitting: Sitting) {
 
     for line in done.lines { @output.add("  {line}\n") }
     if done.refused_count > 0 { @has_refusal = true }
-    @versions.push(done.next)
+    if is_new { @versions.push(done.next) }
   } else {
     @has_refusal = true
     @output.add("{name}: commit refused\n")
@@ -160,6 +185,7 @@ fn command_for(change: Change) -> Text {
     :add(id) => "add {id}"
     :set(wanted) => "set {wanted.id} {wanted.field.name}={wanted.value}"
     :pledge(id, amount) => "pledge {id} {decimal(amount.units)}"
+    :pledge_ref(id, amount, reference) => "pledge {id} {decimal(amount.units)} ref {reference}"
     :merge(merge) => "merge {merge.duplicate} into {merge.survivor}"
       + merge.taken.map(field => " take {field.name}").join("")
       + merge.kept.map(field => " keep {field.name}").join("")
@@ -169,12 +195,19 @@ fn command_for(change: Change) -> Text {
 
 // A comparison with the model would still pass if its appeals never reached the hard cases.
 test "random appeals have late pledges, late edits, clashes and undos" {
-  output = [1, 2, 3].map(seed => Appeal.random(u64(seed), 500).output).join("")
+  output = [1, 2, 3].map(seed => Appeal.random(u64(seed), 800).output).join("")
   forwarded = output.lines().filter(line => line.contains("forwarded to"))
   for verb in ["pledged", "set"] { expect forwarded.any(line => line.starts_with("  {verb} ")) }
 
   for words in [
-    "commit refused", "edit refused", "taking", "keeping", "returning", "not yet committed",
+    "commit refused",
+    "edit refused",
+    "taking",
+    "keeping",
+    "returning",
+    "not yet committed",
+    "nothing to commit\n  already had",
+    ", ref r9",
   ] {
     expect output.contains(words)
   }

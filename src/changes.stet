@@ -6,10 +6,14 @@ pub type Version = Size
 
 pub type Field = name | email | phone | address
 
+// The number on a pledge's card. It can't be mistaken for a name such as ada@1.
+pub type Reference = Text where not it.has('@')
+
 pub type Change =
   | add(id: Text)
   | set(Edit)
   | pledge(id: Text, amount: Amount)
+  | pledge_ref(id: Text, amount: Amount, reference: Reference)
   | merge(Merge)
   | undo(duplicate: Text)
 
@@ -23,7 +27,8 @@ pub data Merge { duplicate: Text, survivor: Text, taken: List<Field> = [], kept:
 pub type Event =
   | added(id: Text)
   | edited(Edit, owner: Text)
-  | pledged(id: Text, amount: Amount, owner: Text)
+  | pledged(id: Text, amount: Amount, reference: Reference?, owner: Text)
+  | repeated(Reference)  // which changes nothing
   | merged(Merged)
   | separated(duplicate: Text, from: Text, restored: List<Edit>)
 
@@ -41,4 +46,5 @@ pub type Refusal =
   | merged_again(id: Text, version: Version)
   | chosen(id: Text, field: Field, duplicate: Text, version: Version)
   | changed(id: Text, field: Field, version: Version)
+  | reference_taken(Reference)
   | spoiled

@@ -25,7 +25,8 @@ fn concerns(event: Event, id: Str, after: Identities) -> Bool {
   match event {
     :added(added) => added == id
     :edited(wanted, _) => reaches(after, wanted.id, id)
-    :pledged(pledger, _, _) => reaches(after, pledger, id)
+    :pledged(pledger, _, _, _) => reaches(after, pledger, id)
+    :repeated(_) => false
     :merged(merged) => reaches(after, merged.survivor, id) or reaches(after, id, merged.duplicate)
     :separated(duplicate, from, _) => reaches(after, from, id) or reaches(after, id, duplicate)
   }

@@ -1,14 +1,14 @@
 // Every pledge, in the order first entered. A pledge keeps its position for good, and the indexes
 // hold positions.
-import ./changes { Version }
+import ./changes { Reference, Version }
 import ./money { Amount }
 import ./shared_list { SharedList }
 import ./shared_map { SharedMap }
 
 // A pledge as it was first entered, which never changes.
-pub data Entered { id: Text, amount: Amount, version: Version }
+pub data Entered { id: Text, amount: Amount, reference: Reference?, version: Version }
 
-// `number` is the N of the name ID@N.
+// `number` is the N of the name ID@N, or 0 if the pledge has a reference.
 pub data Pledge { entered: Entered, number: Size }
 
 pub fn Pledge.under(self) -> Str { @entered.id }
@@ -17,28 +17,51 @@ pub fn Pledge.amount(self) -> Amount { @entered.amount }
 
 pub fn Pledge.version(self) -> Version { @entered.version }
 
-pub fn Pledge.name(self) -> Text { "{@entered.id}@{@number}" }
+pub fn Pledge.name(self) -> Text { @entered.reference else "{@entered.id}@{@number}" }
 
 // Another session may take a number first, so it's no name until the pledge is committed.
-pub fn Pledge.is_named(self, uncommitted: Version) -> Bool { @entered.version < uncommitted }
+pub fn Pledge.is_named(self, uncommitted: Version) -> Bool {
+  @entered.reference is not none or @entered.version < uncommitted
+}
 
 type Index = SharedMap<SharedList<Size>>
 
 pub type Ledger {
   pledges: SharedList<Pledge>,
-  numbered: Index,  // by the identity that they were first entered under
+  by_reference: SharedMap<Size>,
+  numbered: Index,  // those with no reference, by the identity that they were first entered under
+  others: Index,    // the rest of each identity's
 }
   // An identity's Nth position is that of the pledge ID@N.
   claim every id: Text {
     every n, at in listed_in(@numbered, id) {
       at < @pledges.size
         and @pledges.items[at].entered.id == id
+        and @pledges.items[at].entered.reference is none
         and @pledges.items[at].number == n + 1
     }
   }
 
+  claim every id: Text {
+    every at in listed_in(@others, id) { at < @pledges.size }
+  }
+  claim every reference: Text {
+    if @by_reference.get(reference) is some(at) {
+      at < @pledges.size and @pledges.items[at].entered.reference == reference
+    }
+  }
+
+  // Each pledge is the one that its name leads to, so no two have the same name.
   claim every at, pledge in @pledges.items {
-    listed_in(@numbered, pledge.entered.id).get(pledge.number - 1) == at
+    if pledge.entered.reference is some(reference) {
+      @by_reference.get(reference) == at
+    } else {
+      listed_in(@numbered, pledge.entered.id).get(pledge.number - 1) == at
+    }
+  }
+
+  claim every at, pledge in @pledges.items {
+    listed_in(@numbered, pledge.under()).has(at) or listed_in(@others, pledge.under()).has(at)
   }
 
 spec fn listed_in(index: Index, id: Str) -> [Size] {
@@ -78,22 +101,52 @@ pub spec fn counted_under(pledges: [Pledge], id: Text) -> [Pledge] {
 pub fn Ledger.new() -> Ledger {
   claim result.all().is_empty()
 
-  Ledger { pledges: SharedList.new(), numbered: SharedMap.new() }
+  Ledger {
+    pledges: SharedList.new(),
+    by_reference: SharedMap.new(),
+    numbered: SharedMap.new(),
+    others: SharedMap.new(),
+  }
 }
 
 // Returns the pledges that are under this identity, in the order first entered.
 pub fn Ledger.under(self, id: Str) -> List<Pledge> {
   claim result == counted_under(@all(), id)
 
-  positions_in(@numbered, id).map(at => @pledges.at(at))
+  var positions = positions_in(@numbered, id) + positions_in(@others, id)
+  positions.sort()
+  positions.map(at => @pledges.at(at))
+}
+
+// Returns the pledge that has this reference, as it was first entered.
+pub fn Ledger.first_entry(self, reference: Str) -> read Entered? {
+  claim (result is not none) == any pledge in @all() { pledge.entered.reference == reference }
+  claim every pledge in @all() {
+    if pledge.entered.reference == reference { result == pledge.entered }
+  }
+
+  @pledges.at(try @by_reference.get(reference)).entered
 }
 
 pub fn Ledger.enter(edit self, take entered: Entered) {
+  proved require if entered.reference is some(reference) { @first_entry(reference) is none }
   claim @all().last() is some(added)
     and @all() == (old self).all() + [added]
     and added.entered == old entered
 
-  number = (@numbered.get(entered.id)?.size else 0) + 1
-  add_to(edit @numbered, entered.id, @pledges.size)
+  var number = 0
+  if entered.reference is some(reference) {
+    @by_reference.put(reference, @pledges.size)
+    add_to(edit @others, entered.id, @pledges.size)
+  } else {
+    number = (@numbered.get(entered.id)?.size else 0) + 1
+    add_to(edit @numbered, entered.id, @pledges.size)
+  }
+
   @pledges.push(Pledge { entered, number })
+}
+
+// No ledger has a reference twice, whatever sessions or journals have tried to enter.
+pub proof fn counted_once(ledger: Ledger, reference: Text) {
+  claim ledger.all().count(pledge => pledge.entered.reference == reference) <= 1
 }

@@ -498,6 +498,35 @@ test "a history follows an identity through merges and undos, and leaves out the
   })
 }
 
+const one_card = "vic begin\nvic pledge ada2 5 ref c1\nvic commit"
+
+test "a script that's run again writes nothing, even if its donor has been merged" with scenarios {
+  stdout = "vic: began at version 3\nvic: nothing to commit\n  already had pledge c1\n"
+  with_store(() => {
+    expect run_lines(one_card).stdout.ends_with("version 2\n  pledged 5.00 under ada2, ref c1\n")
+    expect run_lines(Rival.merging.lines).exit_code == 0
+    before = journal_text()
+    expect run_lines(one_card) == CommandResult { stdout }
+    expect journal_text() == before
+  })
+}
+
+test "whatever fails, a reference that three runs enter at once is counted once" with scenarios {
+  with_store(() => {
+    results = simulate(() => tasks.map_index(3, _ => run_lines(one_card)))
+    expect results.count(result => result.stdout.contains("committed version")) <= 1
+    power_loss()
+
+    again = run_lines(one_card)
+    expect again.exit_code == 0
+    if results.any(result => result.stdout.contains(" c1")) {
+      expect again.stdout.ends_with("already had pledge c1\n")
+    }
+
+    expect run_command("-s db list").stdout.starts_with("version 2: 2 donors, 15.00 in 2 pledges")
+  })
+}
+
 // The model says whether something is refused, but not why.
 fn without_reasons(output: Str) -> Text {
   output.lines()
@@ -513,7 +542,7 @@ fn without_reasons(output: Str) -> Text {
 
 test "all that a random appeal prints matches the model, then and afterward" (seed: u64)
     with scenarios {
-  appeal = Appeal.random(seed, 500)
+  appeal = Appeal.random(seed, 800)
   scenarios.run(main, autostart: false, () => {
     ran = run_lines(appeal.script)
     expect without_reasons(ran.stdout) == appeal.output

@@ -15,6 +15,7 @@ pub data Model {
   ids: List<Text> = [],
   merges: List<ModelMerge> = [],
   pledges: List<ModelPledge> = [],
+  cards: List<Change> = [],  // each pledge that came with a reference
   values: List<ModelValue> = [],
   changed: Map<(Text, Field), Int> = Map(),
   session: Text = "",  // who is making this version
@@ -137,16 +138,11 @@ pub fn Model.apply(edit self, change: Change, others: Model, began: Int) {
       @ids.push(id)
       @note("added {id}", [id])
     }
-    :pledge(id, amount) => {
-      @pledges.push(ModelPledge {
-        name: "",
-        under: id,
-        holder: @owner(id),
-        cents: amount.units,
-        version: @version,
-      })
-
-      @note("pledged {decimal(amount.units)} under {id}{@forwarding(id)}", @line(id))
+    :pledge(id, amount) => @pledge("", id, amount.units)
+    :pledge_ref(id, amount, reference) => if not @cards.has(change) {
+      refuse_if(@cards.any(card => card is :pledge_ref(_, _, taken) and taken == reference))
+      @cards.push(change)
+      @pledge(reference, id, amount.units)
     }
     :set(Edit { id, field, value }) => {
       for holder in @line(id) {
@@ -159,6 +155,12 @@ pub fn Model.apply(edit self, change: Change, others: Model, began: Int) {
     :merge(merge) => @merge(merge, others, began)
     :undo(duplicate) => @undo(duplicate, others, began)
   }
+}
+
+fn Model.pledge(edit self, name: Str, id: Str, cents: Int) {
+  @pledges.push(ModelPledge { name, under: id, holder: @owner(id), cents, version: @version })
+  card = if name == "" { "" } else { ", ref {name}" }
+  @note("pledged {decimal(cents)} under {id}{card}{@forwarding(id)}", @line(id))
 }
 
 fn Model.merge(edit self, merge: Merge, others: Model, began: Int) {

@@ -75,26 +75,34 @@ fn subject(id: Str, owner: Str) -> Text {
   if owner == id { id } else { "{id} is merged into {owner}, who" }
 }
 
-// Whether a reply begins with the outcome's version, and adds to that line just if edits were
-// refused.
+// Whether a reply begins with the outcome's version if it made one, and adds to that line just if
+// edits were refused.
 pub spec fn announces(reply: Text, outcome: Outcome) -> Bool {
-  if outcome.saved.size < outcome.verdicts.size {
+  if outcome.saved.is_empty() {
+    reply.starts_with("nothing to commit\n")
+  } else if outcome.refused_count() > 0 {
     reply.starts_with("committed version {outcome.snapshot.version}, with ")
   } else {
     reply.starts_with("committed version {outcome.snapshot.version}\n")
   }
 }
 
-// The reply to a commit that made a version.
+// The reply to a commit that wasn't refused.
 pub fn commit(outcome: Outcome) -> Text {
   claim announces(result, outcome)
 
   count = outcome.refused_count()
   refusals = if count > 0 { ", with {count.with_noun("edit", "edits")} refused" } else { "" }
-  var text = "committed version {outcome.snapshot.version}{refusals}\n"
+  var text = if outcome.saved.is_empty() {
+    "nothing to commit\n"
+  } else {
+    "committed version {outcome.snapshot.version}{refusals}\n"
+  }
+
   for verdict in outcome.verdicts {
     text.add(match verdict {
       :made(made) => "  {event(made)}\n"
+      :repeated(reference) => "  {event(:repeated(reference))}\n"
       :refused(wanted, reason) => "  refused to {setting(wanted)}: {refusal(reason)}\n"
     })
   }
@@ -106,7 +114,10 @@ pub fn event(event: Event) -> Text {
   match event {
     :added(id) => "added {id}"
     :edited(wanted, owner) => setting(wanted) + forwarding(wanted.id, owner)
-    :pledged(id, amount, owner) => "pledged {amount} under {id}{forwarding(id, owner)}"
+    :pledged(id, amount, none, owner) => "pledged {amount} under {id}{forwarding(id, owner)}"
+    :pledged(id, amount, some(reference), owner) =>
+      "pledged {amount} under {id}, ref {reference}{forwarding(id, owner)}"
+    :repeated(reference) => "already had pledge {reference}"
     :merged(merged) => merge(merged)
     :separated(duplicate, from, restored) => {
       var text = "separated {duplicate} from {from}"
@@ -149,6 +160,7 @@ pub fn refusal(refusal: Refusal) -> Text {
     :chosen(id, field, duplicate, version) =>
       "{id}'s {field.name} was chosen when {duplicate} was merged into it, in version {version}"
     :changed(id, field, version) => "{id}'s {field.name} was changed in version {version}"
+    :reference_taken(reference) => "the reference {reference} is taken"
     :spoiled => "one of this session's changes was refused"
   }
 }

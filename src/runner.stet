@@ -78,7 +78,7 @@ fn Runner.commit(edit self, name: Str) -> Text {
     any Store.commit(_, saved) returned outcome {
       identical(saved, session)
         and report.announces(result, outcome)
-        and (outcome.saved.size >= outcome.verdicts.size or @has_refused)
+        and (outcome.refused_count() == 0 or @has_refused)
     }
   }
 

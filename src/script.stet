@@ -1,7 +1,7 @@
 // Reads the lines of a script. Each has a session's name and then a command, in words that are
 // quoted as in a shell.
 import shlex
-import ./changes { Change, Edit, Field, Merge }
+import ./changes { Change, Edit, Field, Merge, Reference }
 import ./money
 
 pub data Statement { session: Text, command: Command }
@@ -15,7 +15,7 @@ table Verb | operands: Str {
   begin    | ""
   add      | " ID [FIELD=VALUE]..."
   set      | " ID FIELD=VALUE..."
-  pledge   | " ID AMOUNT"
+  pledge   | " ID AMOUNT [ref REF]"
   merge    | " ID into ID [take FIELD | keep FIELD]..."
   undo     | " ID"
   show     | " ID"
@@ -49,6 +49,8 @@ fn parse_command(verb: Verb, words: [Text]) -> Command {
     (:add, [id, ..]) => :stage([Change.add(parse_id(id))] + parse_edits(id, words[1..]))
     (:set, [id, _, ..]) => :stage(parse_edits(parse_id(id), words[1..]))
     (:pledge, [id, amount]) => :stage([:pledge(parse_id(id), parse_amount(amount))])
+    (:pledge, [id, amount, "ref", reference]) =>
+      :stage([:pledge_ref(parse_id(id), parse_amount(amount), parse_reference(reference))])
     (:merge, [from, "into", to, ..]) => :stage([:merge(parse_merge(from, to, words[3..]))])
     (:undo, [id]) => :stage([:undo(parse_id(id))])
     else => fail usage(verb)
@@ -59,13 +61,25 @@ fn usage(verb: Verb) -> Mistake {
   Mistake { message: "expected SESSION {verb.name}{verb.operands}" }
 }
 
-// Ids and sessions' names are printed bare, so each has to be one visible word.
+// Ids and names are printed bare, so each has to be one visible word.
+fn is_bare_word(word: Str) -> Bool {
+  not word.is_empty()
+    and not word.char_list().any(c => c.is_space() or c.is_unsafe_to_print() or c == '=')
+}
+
 fn parse_id(word: Str) -> Text {
-  if word.is_empty()
-      or word.char_list().any(c => c.is_space() or c.is_unsafe_to_print() or c == '=') {
+  if not is_bare_word(word) {
     fail Mistake {
       message: "\"{word}\" can't be an id or a session's name, which is one word with no =",
     }
+  }
+
+  word
+}
+
+fn parse_reference(word: Str) -> Reference {
+  if not is_bare_word(word) or word.has('@') {
+    fail Mistake { message: "\"{word}\" can't be a reference, which is one word with no = or @" }
   }
 
   word

@@ -11,6 +11,7 @@ expect parse(each("", "  ", "# ann's note")) is none
 expect parse("ann begin  # a note") == Statement { session: "ann", command: :begin }
 expect command("ann show zoë") == :show("zoë")
 expect command("ann pledge a 12.5") == :stage([:pledge("a", 12.50)])
+expect command("ann pledge a@b 5 ref c-1") == :stage([:pledge_ref("a@b", 5, "c-1")])
 expect command("ann undo a") == :stage([:undo("a")])
 expect command(`ann add a email="o'neil = #1"`) == :stage([:add("a"), email("a", "o'neil = #1")])
 expect command("ann set a email= phone=1") == :stage([email("a", ""), phone("a", "1")])
@@ -28,6 +29,10 @@ test "each mistake is explained" {
   expect mistake("ann set a name=Ada King") == `expected FIELD=VALUE, but found "King"`
   expect mistake("ann set a age=3") == `"age" isn't one of the fields: name, email, phone, address`
   expect mistake("ann pledge a -5") == `"-5" isn't an amount above zero, such as 25 or 12.50`
+  expect mistake("ann pledge a 5 " + each("ref", "c1", "card c1"))
+    == "expected SESSION pledge ID AMOUNT [ref REF]"
+  expect mistake("ann pledge a 5 ref " + each("''", "a@1", "@", "'c 1'", "c=1"))
+    .contains("can't be a reference")
   expect mistake("ann merge a into b take email keep email") == "email is chosen twice"
   expect mistake("ann merge a " + each("b", "into b take", "into b use email"))
     .starts_with("expected SESSION merge")

@@ -1,8 +1,8 @@
 // A transaction. It works on its own snapshot and takes no locks. To commit, it makes its changes
 // again on the latest snapshot, which forwards its pledges and edits through any merges made since
 // it began.
-import ./changes { Change, Edit, Event, Field, Merge, Refusal, Version }
-import ./snapshot { Snapshot, entries_of, lists, takes }
+import ./changes { Change, Edit, Event, Field, Merge, Reference, Refusal, Version }
+import ./snapshot { Snapshot, entries_of, lists, repeats, takes }
 
 pub type Session {
   pub readonly name: Text,
@@ -41,13 +41,19 @@ pub spec fn is_pledge_batch(changes: [Change]) -> Bool {
 }
 
 // What came of one change at its commit. Only an edit can be refused alone.
-pub type Verdict = made(Event) | refused(Edit, Refusal)
+pub type Verdict = made(Event) | repeated(Reference) | refused(Edit, Refusal)
+
+pub fn Verdict.reason(self) -> Refusal? {
+  if self is :refused(_, reason) { reason } else { none }
+}
 
 // The version that a commit would make, the changes that make it, and a verdict on each change that
-// was entered.
+// was entered. If nothing is saved, no version is made.
 pub data Outcome { snapshot: Snapshot, saved: List<Change>, verdicts: List<Verdict> }
 
-pub fn Outcome.refused_count(self) -> Int { @verdicts.size - @saved.size }
+pub fn Outcome.refused_count(self) -> Int {
+  @verdicts.count(verdict => verdict.reason() is not none)
+}
 
 // The changes whose verdict, at the same position, is that they were made.
 pub spec fn made_of(changes: [Change], verdicts: [Verdict]) -> [Change] {
@@ -55,6 +61,16 @@ pub spec fn made_of(changes: [Change], verdicts: [Verdict]) -> [Change] {
   verdict = verdicts.last() else return []
   earlier = made_of(changes[..changes.size - 1], verdicts[..verdicts.size - 1])
   if verdict is :made(_) { earlier + [change] } else { earlier }
+}
+
+// Whether this verdict can be about that change, in a commit that leads to `next`.
+spec fn is_verdict_on(verdict: Verdict, change: Change, next: Snapshot) -> Bool {
+  match verdict {
+    :made(event) => event is not :repeated(_)
+    :repeated(reference) =>
+      change is :pledge_ref(_, _, card) and card == reference and repeats(change, next.ledger.all())
+    :refused(wanted, _) => change == :set(wanted)
+  }
 }
 
 pub fn Session.begin(name: Str, latest: Snapshot) -> Session {
@@ -79,6 +95,14 @@ pub fn Session.stage(edit self, change: Change) {
   // A pledge is accepted just if its donor is live as far as this session can see.
   claim if change is :pledge(id, _) { succeeds == (old @view).identities.is_live(id) }
 
+  // One with a reference also needs that to be free, unless it's a repeat, which needs neither.
+  claim if change is :pledge_ref(id, _, reference) {
+    succeeds
+      == (repeats(change, (old @view).ledger.all())
+        or ((old @view).identities.is_live(id)
+          and (old @view).ledger.first_entry(reference) is none))
+  }
+
   apply_as_seen(edit @view, change) catch refusal {
     @is_spoiled = true
     fail refusal
@@ -92,6 +116,9 @@ fn apply_as_seen(edit view: Snapshot, change: Change) {
   match change {
     :set(wanted) => view.check_live(wanted.id)
     :pledge(id, _) => view.check_live(id)
+    :pledge_ref(id, _, reference) => if view.ledger.first_entry(reference) is none {
+      view.check_live(id)
+    }
     :merge(merge) => view.check_live(merge.survivor)
     :add(_) | :undo(_) => {}
   }
@@ -148,8 +175,8 @@ spec fn links_as_asked(latest: Snapshot, changes: [Change], next: Snapshot) -> B
   }
 }
 
-// Works out the version that follows `latest`, leaving out each edit that clashes. Any other clash
-// refuses the whole session, and so does having nothing left to save.
+// Works out the version that follows `latest`, leaving out each repeat and each edit that clashes.
+// Any other clash refuses the whole session, and so does an edit's if nothing is left to save.
 pub fn Session.commit(self, latest: Snapshot) -> Outcome {
   // No commit overwrites a detail that was chosen in a merge which its session hadn't seen.
   claim every id: Text, field: Field {
@@ -188,24 +215,25 @@ pub fn Session.commit(self, latest: Snapshot) -> Outcome {
   // The new pledges are the session's own, with their identities and amounts, in their order.
   claim if succeeds {
     result.snapshot.ledger.entries()
-      == latest.ledger.entries() + entries_of(@changes, result.snapshot.version)
+      == latest.ledger.entries() + entries_of(result.saved, result.snapshot.version)
   }
 
   claim if succeeds { result.snapshot.keeps(latest) }
 
-  // Each change has a verdict, and only edits are left out.
+  // Each change has a verdict, and only edits and repeats are left out.
   claim if succeeds {
     result.verdicts.size == @changes.size
       and result.saved == made_of(@changes, result.verdicts)
       and every at, verdict in result.verdicts {
-        if verdict is :refused(wanted, _) { @changes[at] == :set(wanted) }
+        is_verdict_on(verdict, @changes[at], result.snapshot)
       }
   }
 
   // The new version is the latest one with the other changes, and nothing else.
   claim if succeeds {
     identical(latest.next().after_all(result.saved), some(result.snapshot))
-      and result.saved.is_empty() == @changes.is_empty()
+      and (not result.saved.is_empty()
+        or every verdict in result.verdicts { verdict is :repeated(_) })
   }
 
   if @is_spoiled { fail Refusal.spoiled }
@@ -228,7 +256,7 @@ pub fn Session.commit(self, latest: Snapshot) -> Outcome {
 
     invariant latest.ledger.all().is_prefix_of(snapshot.ledger.all())
     invariant snapshot.ledger.entries()
-      == latest.ledger.entries() + entries_of(@changes[..at], snapshot.version)
+      == latest.ledger.entries() + entries_of(saved, snapshot.version)
     invariant identical(latest.next().after_all(saved), some(snapshot))
     invariant verdicts.size == at and saved == made_of(@changes[..at], verdicts)
 
@@ -240,12 +268,20 @@ pub fn Session.commit(self, latest: Snapshot) -> Outcome {
     }
 
     event = snapshot.apply(change)
+    if event is :repeated(reference) {
+      verdicts.push(:repeated(reference))
+      continue
+    }
+
     check_clash(change, event, latest, @began)
     saved.push(change)
     verdicts.push(:made(event))
   }
 
-  if saved.is_empty() and verdicts is [:refused(_, reason), ..] { fail reason }
+  if saved.is_empty() and verdicts.filter_map(verdict => verdict.reason()) is [reason, ..] {
+    fail reason
+  }
+
   Outcome { snapshot, saved, verdicts }
 }
 
@@ -286,7 +322,7 @@ pub proof fn late_commit_keeps_choice(
 // Fails if a merge or an undo that has just been made clashes with what was committed after
 // `began`. That's judged from `latest`, so that the session's own changes can't hide a clash.
 fn check_clash(change: Change, event: Event, latest: Snapshot, began: Version) {
-  claim if event is :pledged(_, _, _) | :edited(_, _) { succeeds }
+  claim if event is :pledged(_, _, _, _) | :edited(_, _) { succeeds }
   claim every id: Text, field: Field {
     if succeeds and event is :separated(_, _, restored) and lists(restored, id, field) {
       not chosen_since(latest, began, id, field)
@@ -310,7 +346,7 @@ fn check_clash(change: Change, event: Event, latest: Snapshot, began: Version) {
   }
 
   match event {
-    :added(_) | :edited(_, _) | :pledged(_, _, _) => {}
+    :added(_) | :edited(_, _) | :pledged(_, _, _, _) | :repeated(_) => {}
     :merged(merged) => {
       // Nobody has said that the duplicate is the donor that its survivor went into.
       if merged.owner != merged.survivor { fail Refusal.retired(merged.survivor, merged.owner) }

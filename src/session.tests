@@ -131,3 +131,23 @@ test "a session that had a change refused can't commit" {
   expect session.stage(change) fails Refusal.retired("a", "b")
   expect session.commit(latest) fails Refusal.spoiled
 }
+
+test "a reference that's taken meanwhile is a repeat if all matches, and else refuses the commit" {
+  card = Change.pledge_ref("a", 5, "r")
+  expect race([card, merge("a", "b")], [card, :pledge("c", 1)]).pledges_under("a").size == 1
+
+  other = each(Change.pledge_ref("a", 6, "r"), :pledge_ref("b", 5, "r"))
+  expect race([card, merge("a", "b")], [:pledge("c", 1), other]) fails Refusal.reference_taken("r")
+}
+
+test "a taken reference is the reason, even if the id is merged or unknown" {
+  latest = committed(start(), [:pledge_ref("b", 5, "r"), merge("a", "b")])
+  expect staged(latest, [:pledge_ref(each("a", "x"), 5, "r")]) fails Refusal.reference_taken("r")
+  expect staged(latest, [:pledge_ref("a", 5, "new")]) fails Refusal.retired("a", "b")
+}
+
+test "with only repeats and refused edits, the first such edit refuses the commit" {
+  card = Change.pledge_ref("a", 5, "r")
+  late = [card, phone("b", "2"), phone("a", "2")]
+  expect race([card, phone("a", "1"), phone("b", "1")], late) fails Refusal.changed("b", :phone, 2)
+}

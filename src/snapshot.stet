@@ -3,7 +3,7 @@
 //
 // A pledge stays under the identity that it was entered under, for good. Its donor is found by
 // following that identity's links, so merges and undos never move or copy a pledge.
-import ./changes { Change, Choice, Edit, Event, Field, Merge, Merged, Refusal, Version }
+import ./changes { Change, Choice, Edit, Event, Field, Merge, Merged, Reference, Refusal, Version }
 import ./details { Details, Entry }
 import ./identities { Identities }
 import ./ledger { Entered, Ledger, Pledge, counted_under }
@@ -24,8 +24,20 @@ pub spec fn entries_of(changes: [Change], version: Version) -> [Entered] {
 }
 
 pub spec fn entry_of(change: Change, version: Version) -> [Entered] {
-  :pledge(id, amount) = change else return []
-  [Entered { id, amount, version }]
+  match change {
+    :pledge(id, amount) => [Entered { id, amount, reference: none, version }]
+    :pledge_ref(id, amount, reference) => [Entered { id, amount, reference, version }]
+    else => []
+  }
+}
+
+// Whether one of these pledges was first entered just as `change` would enter it.
+pub spec fn repeats(change: Change, pledges: [Pledge]) -> Bool {
+  change is :pledge_ref(id, amount, reference) and any pledge in pledges {
+    pledge.entered.reference == reference
+      and pledge.entered.id == id
+      and pledge.entered.amount == amount
+  }
 }
 
 pub fn Snapshot.new() -> Snapshot {
@@ -97,7 +109,7 @@ pub proof fn undo_reverses_merge(before: Snapshot, merge: Merge, id: Text) {
 // Whether the event that led to this snapshot could have written that detail.
 pub spec fn Snapshot.may_write(self, event: Event, id: Text, field: Field) -> Bool {
   match event {
-    :added(_) | :pledged(_, _, _) => false
+    :added(_) | :pledged(_, _, _, _) | :repeated(_) => false
     :edited(wanted, _) => wanted.field == field and @identities.leads_to(wanted.id, id)
     :merged(merged) => @identities.leads_to(merged.survivor, id) and takes(merged.choices, field)
     :separated(_, from, restored) => lists(restored, id, field) and @identities.leads_to(from, id)
@@ -143,10 +155,16 @@ pub spec fn describes(event: Event, change: Change, before: Identities) -> Bool 
     :add(id) => event == :added(id)
     :set(wanted) =>
       event is :edited(made, owner) and made == wanted and owner == before.end_of(wanted.id)
-    :pledge(id, amount) => event is :pledged(under, given, owner)
+    :pledge(id, amount) => event is :pledged(under, given, none, owner)
       and under == id
       and given == amount
       and owner == before.end_of(id)
+    :pledge_ref(id, amount, reference) => event == :repeated(reference)
+      or (event is :pledged(under, given, named, owner)
+        and under == id
+        and given == amount
+        and named == reference
+        and owner == before.end_of(id))
     :merge(merge) => event is :merged(merged)
       and merged.duplicate == merge.duplicate
       and merged.survivor == merge.survivor
@@ -166,13 +184,22 @@ pub fn Snapshot.apply(edit self, change: Change) -> Event {
 
   // A pledge to an identity that exists is never refused, and is recorded once.
   claim if change is :pledge(id, _) and (old self).identities.has(id) { succeeds }
-  claim if succeeds {
+  claim if succeeds and result is not :repeated(_) {
     @ledger.entries() == (old self).ledger.entries() + entry_of(change, @version)
+  }
+
+  // A repeat is always accepted, and changes nothing. Any other use of a taken reference is
+  // refused.
+  claim (succeeds and result is :repeated(_)) == repeats(change, (old self).ledger.all())
+  claim if succeeds and result is :repeated(_) { identical(self, old self) }
+  claim if change is :pledge_ref(id, _, reference)
+      and not repeats(change, (old self).ledger.all()) {
+    succeeds == ((old self).identities.has(id) and (old self).ledger.first_entry(reference) is none)
   }
 
   // Nothing else adds, removes or alters a pledge, so nothing else changes the total.
   claim (old self).ledger.all().is_prefix_of(@ledger.all())
-  claim change is :pledge(_, _) or identical(@ledger, old @ledger)
+  claim change is :pledge(_, _) | :pledge_ref(_, _, _) or identical(@ledger, old @ledger)
 
   // An undo gives the duplicate back all that it brought, and nothing else changes hands.
   claim if change is :undo(duplicate) {
@@ -230,7 +257,8 @@ pub fn Snapshot.apply(edit self, change: Change) -> Event {
   match change {
     :add(id) => @add(id)
     :set(change_of_detail) => @set(change_of_detail)
-    :pledge(id, amount) => @pledge(id, amount)
+    :pledge(id, amount) => @pledge(id, amount, none)
+    :pledge_ref(id, amount, reference) => @pledge(id, amount, reference)
     :merge(merge) => @merge(merge)
     :undo(duplicate) => @undo(duplicate)
   }
@@ -285,10 +313,15 @@ fn Snapshot.write_detail(edit self, id: Str, field: Field, entry: Entry) {
   @details.update(id, Details.new(), details => details.write(id, field, entry, @version))
 }
 
-fn Snapshot.pledge(edit self, id: Str, amount: Amount) -> Event {
+fn Snapshot.pledge(edit self, id: Str, amount: Amount, reference: Reference?) -> Event {
+  if reference is some(card) and @ledger.first_entry(card) is some(first) {
+    if first.id != id or first.amount != amount { fail Refusal.reference_taken(card) }
+    return :repeated(card)
+  }
+
   owner = @owner(id)
-  @ledger.enter(Entered { id, amount, version: @version })
-  :pledged(id, amount, owner)
+  @ledger.enter(Entered { id, amount, reference, version: @version })
+  :pledged(id, amount, reference, owner)
 }
 
 // No session can commit a merge whose survivor is forwarded, but an older journal may hold one.

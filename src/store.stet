@@ -43,8 +43,8 @@ fn Store.catch_up(edit self) {
   @journal.end_turn(turn)
 }
 
-// Saves a session's changes as the next version, apart from any edits that clash, or fails with a
-// Refusal and saves nothing.
+// Saves a session's changes as the next version, apart from repeats and any edits that clash, or
+// fails with a Refusal and saves nothing.
 pub fn Store.commit(edit self, session: Session) -> Outcome {
   // What's written is what the check let through. `redo` makes the same version from it.
   claim before Journal.append(_, _, commit) {
@@ -52,6 +52,7 @@ pub fn Store.commit(edit self, session: Session) -> Outcome {
       and identical(checked, session)
       and commit.session == session.name
       and commit.changes == outcome.saved
+      and not commit.changes.is_empty()
       and commit.version == latest.version + 1
       and identical(latest.next().after_all(commit.changes), some(outcome.snapshot))
   }
@@ -65,10 +66,11 @@ pub fn Store.commit(edit self, session: Session) -> Outcome {
   claim Journal.append.calls.size <= 1
   claim if fails Refusal { Journal.append never called }
   claim if succeeds {
-    Journal.append returned _
-      and identical(@latest, result.snapshot)
-      and last Session.commit returned outcome
-      and identical(outcome, result)
+    last Session.commit returned outcome and identical(outcome, result)
+  }
+
+  claim if succeeds and not result.saved.is_empty() {
+    Journal.append returned _ and identical(@latest, result.snapshot)
   }
 
   // A batch of pledges is never refused, whatever was committed after it began.
@@ -82,6 +84,11 @@ pub fn Store.commit(edit self, session: Session) -> Outcome {
   outcome = session.commit(@latest) catch refusal {
     @journal.end_turn(turn)
     fail refusal
+  }
+
+  if outcome.saved.is_empty() {
+    @journal.end_turn(turn)
+    return outcome
   }
 
   commit = Commit {

@@ -32,7 +32,7 @@ test "a commit follows a merge that another run made, and outlasts a power cut" 
   staff.save([:add("a"), :add("b")])
   pledging = volunteers.staged([:pledge("a", 5)])
   staff.save([merge("a", "b")])
-  expect volunteers.commit(pledging).verdicts == [Verdict.made(:pledged("a", 5, "b"))]
+  expect volunteers.commit(pledging).verdicts == [Verdict.made(:pledged("a", 5, none, "b"))]
 
   _ = take staff
   _ = take volunteers
@@ -112,7 +112,7 @@ fn play(seed: u64, step_count: Int) -> List<Model> {
     var (session, base, view) = open.swap_remove(who) else panic("it has begun")
     expect_same(session.view, view)
     if session.changes.is_empty() or rng.below(2) == 0 {
-      change = random_change(edit rng)
+      change = random_change(edit rng, view)
       if staged_in(view, change) is some(next) {
         session.stage(change)
         view = next
@@ -134,7 +134,8 @@ fn play(seed: u64, step_count: Int) -> List<Model> {
           == base.value(wanted.id, wanted.field)
       }
 
-      versions.push(done.next)
+      expect outcome.saved.is_empty() == (done.next.version == latest.version)
+      if not outcome.saved.is_empty() { versions.push(done.next) }
     } else {
       expect run.commit(session) fails Refusal(_)
     }
@@ -144,7 +145,7 @@ fn play(seed: u64, step_count: Int) -> List<Model> {
 }
 
 test "sessions, commits, saved versions and histories all match the model" (seed: u64) {
-  versions = play(seed, 300)
+  versions = play(seed, 480)
   for version in [versions.size / 2, versions.size - 1] {
     expect_same(saved(version), versions[version])
   }
