@@ -1,6 +1,7 @@
 // Makes up appeals at random, and works out from the model what should come of them.
 import random
 import ./changes { Change, Edit, Field, Merge }
+import ./examples { amend, move, withdraw }
 import ./model { Model, decimal }
 import ./money { Amount, Money }
 
@@ -15,11 +16,18 @@ fn random_card(edit rng: random.Rng, view: Model) -> Change {
   :pledge_ref(id, Amount(Money.units(100 + card + Int(rng.below(8) == 0))), "r{card}")
 }
 
+// It's mostly the newest pledge, so that sessions often correct the same one.
+fn random_name(edit rng: random.Rng, view: Model) -> Text {
+  if rng.below(8) == 0 { return "{ids[rng.below(ids.size)]}@{rng.below(9)}" }
+  names = view.names()
+  rng.choice(if rng.below(4) == 0 { names[..] } else { names.last_items(1) }) else "r0"
+}
+
 pub fn random_change(edit rng: random.Rng, view: Model) -> Change {
   id = ids[rng.below(ids.size)]
   survivor = ids[rng.below(ids.size)]
   field = Field.all[rng.below(2)]
-  match rng.below(13) {
+  match rng.below(16) {
     0 => :add(id)
     1 | 2 => :pledge(id, Amount(Money.units(1 + rng.below(999))))
     3 | 4 => :set(Edit { id, field, value: ["", "x", "y"][rng.below(3)] })
@@ -28,6 +36,9 @@ pub fn random_change(edit rng: random.Rng, view: Model) -> Change {
     7 => :merge(Merge { duplicate: id, survivor, kept: [field] })
     8 | 9 => :undo(id)
     10 => :set(Edit { id, field: :phone, value: "x" })  // Records agree, so it can be forwarded.
+    11 => amend(random_name(edit rng, view), Amount(Money.units(100 + rng.below(3))))
+    12 => move(random_name(edit rng, view), id)
+    13 => withdraw(random_name(edit rng, view))
     else => random_card(edit rng, view)
   }
 }
@@ -38,6 +49,8 @@ pub fn staged_in(take view: Model, change: Change) -> Model? {
     :pledge(id, _) => view.is_live(id)
     :pledge_ref(id, _, _) => view.is_live(id) or view.cards.has(change)
     :set(wanted) => view.is_live(wanted.id)
+    :correct(wanted) =>
+      wanted.action is not :move(_) or (wanted.action is :move(to) and view.is_live(to))
     else => true
   }
 
@@ -61,8 +74,12 @@ pub fn committed_in(latest: Model, session: Str, began: Int, changes: [Change]) 
 
     var tried = copy done.next
     tried.apply(change, latest, began) catch _ {
-      :set(Edit { id, field, value }) = change else return none
-      done.lines.push("refused to set {id}'s {field.name} to \"{value}\"")
+      done.lines.push(match change {
+        :set(Edit { id, field, value }) => "refused to set {id}'s {field.name} to \"{value}\""
+        :correct(wanted) => "refused to {command_for(change).cut(' ').0} pledge {wanted.name}"
+        else => return none
+      })
+
       done.refused_count += 1
       continue
     }
@@ -190,14 +207,21 @@ fn command_for(change: Change) -> Text {
       + merge.taken.map(field => " take {field.name}").join("")
       + merge.kept.map(field => " keep {field.name}").join("")
     :undo(id) => "undo {id}"
+    :correct(wanted) => match wanted.action {
+      :amend(amount) => "amend {wanted.name} {decimal(amount.units)}"
+      :withdraw => "withdraw {wanted.name}"
+      :move(to) => "move {wanted.name} to {to}"
+    }
   }
 }
 
 // A comparison with the model would still pass if its appeals never reached the hard cases.
-test "random appeals have late pledges, late edits, clashes and undos" {
+test "random appeals have late pledges, late edits, clashes, undos and corrections" {
   output = [1, 2, 3].map(seed => Appeal.random(u64(seed), 800).output).join("")
   forwarded = output.lines().filter(line => line.contains("forwarded to"))
-  for verb in ["pledged", "set"] { expect forwarded.any(line => line.starts_with("  {verb} ")) }
+  for verb in ["pledged", "set", "moved"] {
+    expect forwarded.any(line => line.starts_with("  {verb} "))
+  }
 
   for words in [
     "commit refused",
@@ -208,6 +232,10 @@ test "random appeals have late pledges, late edits, clashes and undos" {
     "not yet committed",
     "nothing to commit\n  already had",
     ", ref r9",
+    "amended",
+    "refused to amend",
+    "refused to withdraw",
+    "refused to move",
   ] {
     expect output.contains(words)
   }

@@ -16,12 +16,18 @@ pub type Change =
   | pledge_ref(id: Text, amount: Amount, reference: Reference)
   | merge(Merge)
   | undo(duplicate: Text)
+  | correct(Correction)
 
 // An empty `value` makes the detail blank.
 pub data Edit { id: Text, field: Field, value: Text }
 
 // `taken` names the details to use from the duplicate, and `kept` those to use from the survivor.
 pub data Merge { duplicate: Text, survivor: Text, taken: List<Field> = [], kept: List<Field> = [] }
+
+// `name` is a pledge's reference, or its ID@N.
+pub data Correction { name: Text, action: Action }
+
+pub type Action = amend(Amount) | withdraw | move(to: Text)
 
 // What a change did. `owner` is the live donor that it reached, after any forwarding.
 pub type Event =
@@ -31,6 +37,9 @@ pub type Event =
   | repeated(Reference)  // which changes nothing
   | merged(Merged)
   | separated(duplicate: Text, from: Text, restored: List<Edit>)
+  | amended(name: Text, under: Text, from: Amount, to: Amount)
+  | withdrew(name: Text, under: Text, amount: Amount)
+  | moved(name: Text, amount: Amount, from: Text, to: Text, owner: Text)
 
 pub data Merged { duplicate: Text, survivor: Text, owner: Text, choices: List<Choice> }
 
@@ -47,4 +56,7 @@ pub type Refusal =
   | chosen(id: Text, field: Field, duplicate: Text, version: Version)
   | changed(id: Text, field: Field, version: Version)
   | reference_taken(Reference)
+  | no_pledge(name: Text)
+  | withdrawn(name: Text)
+  | corrected(name: Text, version: Version)
   | spoiled

@@ -20,13 +20,16 @@ pub fn of(folder: Path, id: Str) -> Text {
 }
 
 // An event concerns the identity that it names, and each one that it was forwarded to. A merge or
-// an undo also concerns all who move with the duplicate. `after` is how the event left things.
+// an undo also concerns all who move with the duplicate, and a correction the identity that its
+// pledge was under. `after` is how the event left things.
 fn concerns(event: Event, id: Str, after: Identities) -> Bool {
   match event {
     :added(added) => added == id
     :edited(wanted, _) => reaches(after, wanted.id, id)
     :pledged(pledger, _, _, _) => reaches(after, pledger, id)
     :repeated(_) => false
+    :amended(_, under, _, _) | :withdrew(_, under, _) => reaches(after, under, id)
+    :moved(_, _, from, to, _) => reaches(after, from, id) or reaches(after, to, id)
     :merged(merged) => reaches(after, merged.survivor, id) or reaches(after, id, merged.duplicate)
     :separated(duplicate, from, _) => reaches(after, from, id) or reaches(after, id, duplicate)
   }

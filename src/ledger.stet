@@ -1,6 +1,6 @@
-// Every pledge, in the order first entered. A pledge keeps its position for good, and the indexes
-// hold positions.
-import ./changes { Reference, Version }
+// Every pledge, in the order first entered. A pledge keeps its position for good, even if it's
+// moved or withdrawn, and the indexes hold positions.
+import ./changes { Action, Reference, Version }
 import ./money { Amount }
 import ./shared_list { SharedList }
 import ./shared_map { SharedMap }
@@ -8,14 +8,42 @@ import ./shared_map { SharedMap }
 // A pledge as it was first entered, which never changes.
 pub data Entered { id: Text, amount: Amount, reference: Reference?, version: Version }
 
-// `number` is the N of the name ID@N, or 0 if the pledge has a reference.
-pub data Pledge { entered: Entered, number: Size }
+// How a pledge's latest correction left it.
+pub data Corrected { under: Text, amount: Amount, is_withdrawn: Bool, version: Version }
 
-pub fn Pledge.under(self) -> Str { @entered.id }
+// `number` is the N of the name ID@N, or 0 if the pledge has a reference. Most pledges are never
+// corrected, so that part is kept apart.
+pub data Pledge { entered: Entered, number: Size, corrected: Frozen<Corrected>? = none }
 
-pub fn Pledge.amount(self) -> Amount { @entered.amount }
+pub fn Pledge.under(self) -> Str {
+  if @corrected is some(now) { now.under } else { @entered.id }
+}
 
-pub fn Pledge.version(self) -> Version { @entered.version }
+pub fn Pledge.amount(self) -> Amount { @corrected?.amount else @entered.amount }
+
+pub fn Pledge.is_withdrawn(self) -> Bool { @corrected is some(now) and now.is_withdrawn }
+
+// Returns the version that last entered or corrected it.
+pub fn Pledge.version(self) -> Version { @corrected?.version else @entered.version }
+
+pub fn Pledge.is_corrected_after(self, version: Version) -> Bool {
+  @corrected is some(now) and now.version > version
+}
+
+// Whether this is `before`, with just that correction made to it in that version.
+pub spec fn Pledge.shows(self, before: Pledge, action: Action, version: Version) -> Bool {
+  @entered == before.entered
+    and @number == before.number
+    and @corrected is some(now)
+    and now.version == version
+    and now.is_withdrawn == (action is :withdraw)
+    and (if action is :amend(amount) {
+      now.amount == amount
+    } else {
+      now.amount == before.amount()
+    })
+    and if action is :move(to) { now.under == to } else { now.under == before.under() }
+}
 
 pub fn Pledge.name(self) -> Text { @entered.reference else "{@entered.id}@{@number}" }
 
@@ -30,7 +58,7 @@ pub type Ledger {
   pledges: SharedList<Pledge>,
   by_reference: SharedMap<Size>,
   numbered: Index,  // those with no reference, by the identity that they were first entered under
-  others: Index,    // the rest of each identity's
+  others: Index,    // any others that are or have been under each identity
 }
   // An identity's Nth position is that of the pledge ID@N.
   claim every id: Text {
@@ -95,7 +123,7 @@ pub spec fn Ledger.keeps(self, earlier: Ledger) -> Bool {
 }
 
 pub spec fn counted_under(pledges: [Pledge], id: Text) -> [Pledge] {
-  pledges.filter(pledge => pledge.under() == id)
+  pledges.filter(pledge => pledge.under() == id and not pledge.is_withdrawn())
 }
 
 pub fn Ledger.new() -> Ledger {
@@ -109,13 +137,38 @@ pub fn Ledger.new() -> Ledger {
   }
 }
 
-// Returns the pledges that are under this identity, in the order first entered.
+pub fn Ledger.size(self) -> Size { @pledges.size }
+
+pub fn Ledger.at(self, at: Size) -> read Pledge {
+  require at < @size()
+  claim result == @all()[at]
+
+  @pledges.at(at)
+}
+
+// Returns the position of the pledge that has this name, or will have once it's committed.
+pub fn Ledger.find(self, name: Str) -> Size? {
+  claim if result is some(at) { at < @all().size and @all()[at].name() == name }
+
+  (id, some(digits)) = name.cut_last('@') else return try @by_reference.get(name)
+  number = try digits.parse_digits(10)
+  positions = try @numbered.get(id)
+  if not (1 <= number <= positions.size) { return none }
+
+  // Digits such as 01 give a number too.
+  at = positions.at(number - 1)
+  if @at(at).name() == name { at } else { none }
+}
+
+// Returns the pledges that count under this identity, in the order first entered.
 pub fn Ledger.under(self, id: Str) -> List<Pledge> {
   claim result == counted_under(@all(), id)
 
   var positions = positions_in(@numbered, id) + positions_in(@others, id)
   positions.sort()
-  positions.map(at => @pledges.at(at))
+  positions.dedup()
+  positions.retain(at => @at(at).under() == id and not @at(at).is_withdrawn())
+  positions.map(at => @at(at))
 }
 
 // Returns the pledge that has this reference, as it was first entered.
@@ -133,6 +186,7 @@ pub fn Ledger.enter(edit self, take entered: Entered) {
   claim @all().last() is some(added)
     and @all() == (old self).all() + [added]
     and added.entered == old entered
+    and added.corrected is none
 
   var number = 0
   if entered.reference is some(reference) {
@@ -144,6 +198,31 @@ pub fn Ledger.enter(edit self, take entered: Entered) {
   }
 
   @pledges.push(Pledge { entered, number })
+}
+
+pub fn Ledger.correct(edit self, at: Size, action: Action, version: Version) {
+  proved require at < @size()
+  claim @all() == (old self).all().with_item_at(at, @all()[at])
+  claim @all()[at].shows((old self).all()[at], action, version)
+
+  before = @pledges.at(at)
+  var now = Corrected {
+    under: before.under(),
+    amount: before.amount(),
+    is_withdrawn: false,
+    version,
+  }
+
+  match action {
+    :amend(amount) => now.amount = amount
+    :withdraw => now.is_withdrawn = true
+    :move(to) => {
+      now.under = to
+      add_to(edit @others, to, at)
+    }
+  }
+
+  @pledges.put(at, Pledge { ..before, corrected: Frozen.of(now) })
 }
 
 // No ledger has a reference twice, whatever sessions or journals have tried to enter.

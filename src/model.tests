@@ -1,6 +1,6 @@
 // A slow, plain model of the store, which shares no logic with the engine. It keeps flat lists,
 // and it really moves each pledge from donor to donor.
-import ./changes { Change, Edit, Field, Merge }
+import ./changes { Change, Correction, Edit, Field, Merge }
 
 // `name` is empty until the pledge has one.
 pub data ModelPledge { name: Text, under: Text, holder: Text, cents: Int, version: Int }
@@ -16,6 +16,8 @@ pub data Model {
   merges: List<ModelMerge> = [],
   pledges: List<ModelPledge> = [],
   cards: List<Change> = [],  // each pledge that came with a reference
+  withdrawn: List<Text> = [],
+  corrected: Map<Text, Int> = Map(),
   values: List<ModelValue> = [],
   changed: Map<(Text, Field), Int> = Map(),
   session: Text = "",  // who is making this version
@@ -120,12 +122,17 @@ fn Model.has_news(self, id: Str, field: Field, since: Int) -> Bool {
   @chose(id, field, since) or (@changed.get((id, field)) else 0) > since
 }
 
+// Lists the names that pledges have, or had before they were withdrawn.
+pub fn Model.names(self) -> List<Text> {
+  @withdrawn + @pledges.map(it => it.name).filter(name => name != "")
+}
+
 // A commit gives each pledge that has no name the first free one for its identity.
 pub fn Model.name_pledges(edit self) {
   for at in 0..@pledges.size {
     if @pledges[at].name != "" { continue }
     var number = 1
-    while @pledges.any(it => it.name == "{@pledges[at].under}@{number}") { number += 1 }
+    while @names().has("{@pledges[at].under}@{number}") { number += 1 }
     @pledges[at].name = "{@pledges[at].under}@{number}"
   }
 }
@@ -154,6 +161,7 @@ pub fn Model.apply(edit self, change: Change, others: Model, began: Int) {
     }
     :merge(merge) => @merge(merge, others, began)
     :undo(duplicate) => @undo(duplicate, others, began)
+    :correct(wanted) => @correct(wanted, others, began)
   }
 }
 
@@ -161,6 +169,35 @@ fn Model.pledge(edit self, name: Str, id: Str, cents: Int) {
   @pledges.push(ModelPledge { name, under: id, holder: @owner(id), cents, version: @version })
   card = if name == "" { "" } else { ", ref {name}" }
   @note("pledged {decimal(cents)} under {id}{card}{@forwarding(id)}", @line(id))
+}
+
+fn Model.correct(edit self, wanted: Correction, others: Model, began: Int) {
+  name = wanted.name
+  refuse_if((others.corrected.get(name) else 0) > began)
+  at = @pledges.find_where(it => it.name == name) else fail Refused {}
+  was = copy @pledges[at]
+  amount = decimal(was.cents)
+  @corrected[name] = @version
+  match wanted.action {
+    :amend(new) => {
+      @pledges[at] = ModelPledge { ..was, cents: new.units, version: @version }
+      @note(
+        "amended pledge {name} under {was.under} from {amount} to {decimal(new.units)}",
+        @line(was.under),
+      )
+    }
+    :withdraw => {
+      @withdrawn.push(@pledges.remove(at).name)
+      @note("withdrew pledge {name} of {amount} under {was.under}", @line(was.under))
+    }
+    :move(to) => {
+      @pledges[at] = ModelPledge { ..was, under: to, holder: @owner(to), version: @version }
+      @note(
+        "moved pledge {name} of {amount} from {was.under} to {to}{@forwarding(to)}",
+        @line(was.under) + @line(to),
+      )
+    }
+  }
 }
 
 fn Model.merge(edit self, merge: Merge, others: Model, began: Int) {

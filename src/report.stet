@@ -1,5 +1,5 @@
 // Puts snapshots, events and refusals into words.
-import ./changes { Edit, Event, Field, Merged, Refusal, Version }
+import ./changes { Action, Edit, Event, Field, Merged, Refusal, Version }
 import ./ledger { Pledge }
 import ./session { Outcome }
 import ./snapshot { Snapshot }
@@ -104,6 +104,8 @@ pub fn commit(outcome: Outcome) -> Text {
       :made(made) => "  {event(made)}\n"
       :repeated(reference) => "  {event(:repeated(reference))}\n"
       :refused(wanted, reason) => "  refused to {setting(wanted)}: {refusal(reason)}\n"
+      :not_corrected(wanted, reason) =>
+        "  refused to {verb(wanted.action)} pledge {wanted.name}: {refusal(reason)}\n"
     })
   }
 
@@ -118,6 +120,10 @@ pub fn event(event: Event) -> Text {
     :pledged(id, amount, some(reference), owner) =>
       "pledged {amount} under {id}, ref {reference}{forwarding(id, owner)}"
     :repeated(reference) => "already had pledge {reference}"
+    :amended(name, under, from, to) => "amended pledge {name} under {under} from {from} to {to}"
+    :withdrew(name, under, amount) => "withdrew pledge {name} of {amount} under {under}"
+    :moved(name, amount, from, to, owner) =>
+      "moved pledge {name} of {amount} from {from} to {to}{forwarding(to, owner)}"
     :merged(merged) => merge(merged)
     :separated(duplicate, from, restored) => {
       var text = "separated {duplicate} from {from}"
@@ -128,6 +134,12 @@ pub fn event(event: Event) -> Text {
       text
     }
   }
+}
+
+table verb(action: Action) -> Str {
+  :amend(_) => "amend"
+  :withdraw => "withdraw"
+  :move(_)  => "move"
 }
 
 fn setting(wanted: Edit) -> Text {
@@ -161,6 +173,9 @@ pub fn refusal(refusal: Refusal) -> Text {
       "{id}'s {field.name} was chosen when {duplicate} was merged into it, in version {version}"
     :changed(id, field, version) => "{id}'s {field.name} was changed in version {version}"
     :reference_taken(reference) => "the reference {reference} is taken"
+    :no_pledge(name) => "there is no pledge {name}"
+    :withdrawn(name) => "pledge {name} was withdrawn"
+    :corrected(name, version) => "pledge {name} was corrected in version {version}"
     :spoiled => "one of this session's changes was refused"
   }
 }

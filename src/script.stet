@@ -1,7 +1,7 @@
 // Reads the lines of a script. Each has a session's name and then a command, in words that are
 // quoted as in a shell.
 import shlex
-import ./changes { Change, Edit, Field, Merge, Reference }
+import ./changes { Action, Change, Correction, Edit, Field, Merge, Reference }
 import ./money
 
 pub data Statement { session: Text, command: Command }
@@ -16,6 +16,9 @@ table Verb | operands: Str {
   add      | " ID [FIELD=VALUE]..."
   set      | " ID FIELD=VALUE..."
   pledge   | " ID AMOUNT [ref REF]"
+  amend    | " NAME AMOUNT"
+  withdraw | " NAME"
+  move     | " NAME to ID"
   merge    | " ID into ID [take FIELD | keep FIELD]..."
   undo     | " ID"
   show     | " ID"
@@ -51,10 +54,21 @@ fn parse_command(verb: Verb, words: [Text]) -> Command {
     (:pledge, [id, amount]) => :stage([:pledge(parse_id(id), parse_amount(amount))])
     (:pledge, [id, amount, "ref", reference]) =>
       :stage([:pledge_ref(parse_id(id), parse_amount(amount), parse_reference(reference))])
+    (:amend, [name, amount]) => correction(name, :amend(parse_amount(amount)))
+    (:withdraw, [name]) => correction(name, :withdraw)
+    (:move, [name, "to", id]) => correction(name, :move(parse_id(id)))
     (:merge, [from, "into", to, ..]) => :stage([:merge(parse_merge(from, to, words[3..]))])
     (:undo, [id]) => :stage([:undo(parse_id(id))])
     else => fail usage(verb)
   }
+}
+
+fn correction(name: Str, action: Action) -> Command {
+  if not is_bare_word(name) {
+    fail Mistake { message: "\"{name}\" can't be a pledge's name, which is one word with no =" }
+  }
+
+  :stage([:correct(Correction { name, action })])
 }
 
 fn usage(verb: Verb) -> Mistake {

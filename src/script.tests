@@ -1,4 +1,4 @@
-import ./examples { email, merge, phone }
+import ./examples { amend, email, merge, move, phone, withdraw }
 
 fn command(line: Str) -> Command? { parse(line)?.command }
 
@@ -12,6 +12,9 @@ expect parse("ann begin  # a note") == Statement { session: "ann", command: :beg
 expect command("ann show zoë") == :show("zoë")
 expect command("ann pledge a 12.5") == :stage([:pledge("a", 12.50)])
 expect command("ann pledge a@b 5 ref c-1") == :stage([:pledge_ref("a@b", 5, "c-1")])
+expect command("ann amend a@1 2.5") == :stage([amend("a@1", 2.50)])
+expect command("ann withdraw c1") == :stage([withdraw("c1")])
+expect command("ann move c1 to b") == :stage([move("c1", "b")])
 expect command("ann undo a") == :stage([:undo("a")])
 expect command(`ann add a email="o'neil = #1"`) == :stage([:add("a"), email("a", "o'neil = #1")])
 expect command("ann set a email= phone=1") == :stage([email("a", ""), phone("a", "1")])
@@ -33,6 +36,9 @@ test "each mistake is explained" {
     == "expected SESSION pledge ID AMOUNT [ref REF]"
   expect mistake("ann pledge a 5 ref " + each("''", "a@1", "@", "'c 1'", "c=1"))
     .contains("can't be a reference")
+  expect mistake("ann amend c1 0") == `"0" isn't an amount above zero, such as 25 or 12.50`
+  expect mistake("ann move c1 into b") == "expected SESSION move NAME to ID"
+  expect mistake("ann withdraw 'c 1'").contains("can't be a pledge's name")
   expect mistake("ann merge a into b take email keep email") == "email is chosen twice"
   expect mistake("ann merge a " + each("b", "into b take", "into b use email"))
     .starts_with("expected SESSION merge")

@@ -1,7 +1,7 @@
 // A transaction. It works on its own snapshot and takes no locks. To commit, it makes its changes
 // again on the latest snapshot, which forwards its pledges and edits through any merges made since
 // it began.
-import ./changes { Change, Edit, Event, Field, Merge, Reference, Refusal, Version }
+import ./changes { Change, Correction, Edit, Event, Field, Merge, Reference, Refusal, Version }
 import ./snapshot { Snapshot, entries_of, lists, repeats, takes }
 
 pub type Session {
@@ -40,11 +40,15 @@ pub spec fn is_pledge_batch(changes: [Change]) -> Bool {
     and (changes.is_empty() or any change in changes { change is :pledge(_, _) })
 }
 
-// What came of one change at its commit. Only an edit can be refused alone.
-pub type Verdict = made(Event) | repeated(Reference) | refused(Edit, Refusal)
+// What came of one change at its commit. Only an edit or a correction can be refused alone.
+pub type Verdict =
+  | made(Event)
+  | repeated(Reference)
+  | refused(Edit, Refusal)
+  | not_corrected(Correction, Refusal)
 
 pub fn Verdict.reason(self) -> Refusal? {
-  if self is :refused(_, reason) { reason } else { none }
+  if self is :refused(_, reason) | :not_corrected(_, reason) { reason } else { none }
 }
 
 // The version that a commit would make, the changes that make it, and a verdict on each change that
@@ -70,6 +74,7 @@ spec fn is_verdict_on(verdict: Verdict, change: Change, next: Snapshot) -> Bool 
     :repeated(reference) =>
       change is :pledge_ref(_, _, card) and card == reference and repeats(change, next.ledger.all())
     :refused(wanted, _) => change == :set(wanted)
+    :not_corrected(wanted, _) => change == :correct(wanted)
   }
 }
 
@@ -120,6 +125,10 @@ fn apply_as_seen(edit view: Snapshot, change: Change) {
       view.check_live(id)
     }
     :merge(merge) => view.check_live(merge.survivor)
+    :correct(wanted) => if wanted.action is :move(to) {
+      _ = view.correctable(wanted.name)
+      view.check_live(to)
+    }
     :add(_) | :undo(_) => {}
   }
 
@@ -175,8 +184,27 @@ spec fn links_as_asked(latest: Snapshot, changes: [Change], next: Snapshot) -> B
   }
 }
 
-// Works out the version that follows `latest`, leaving out each repeat and each edit that clashes.
-// Any other clash refuses the whole session, and so does an edit's if nothing is left to save.
+// Whether `next` has each pledge that was corrected after `began` just as `latest` has it.
+spec fn keeps_unseen_corrections(latest: Snapshot, began: Version, next: Snapshot) -> Bool {
+  every at, pledge in latest.ledger.all() {
+    if pledge.is_corrected_after(began) { next.ledger.all().get(at) == pledge }
+  }
+}
+
+// Whether each pledge of `latest` is the same in `next`, or else is named by one of these
+// corrections, and dated by the version of `next`.
+spec fn corrected_as_asked(latest: Snapshot, changes: [Change], next: Snapshot) -> Bool {
+  every at, pledge in latest.ledger.all() {
+    next.ledger.all().get(at) is some(now)
+      and (now == pledge
+        or (now.corrected?.version == next.version and any change in changes {
+          change is :correct(wanted) and wanted.name == pledge.name()
+        }))
+  }
+}
+
+// Works out the version that follows `latest`, leaving out each repeat, and each edit or correction
+// that clashes. Any other clash refuses the whole session, and so do those if nothing is left.
 pub fn Session.commit(self, latest: Snapshot) -> Outcome {
   // No commit overwrites a detail that was chosen in a merge which its session hadn't seen.
   claim every id: Text, field: Field {
@@ -207,10 +235,11 @@ pub fn Session.commit(self, latest: Snapshot) -> Outcome {
   claim if not @is_spoiled and is_pledge_batch(@changes) and latest.keeps(@start) { succeeds }
   claim if @is_spoiled { fails }
 
-  // The earlier pledges stay as they were.
-  claim if succeeds {
-    latest.ledger.all().is_prefix_of(result.snapshot.ledger.all())
-  }
+  // No commit overwrites a correction that its session hadn't seen.
+  claim if succeeds { keeps_unseen_corrections(latest, @began, result.snapshot) }
+
+  // The earlier pledges stay as they were, apart from its own corrections, which have its version.
+  claim if succeeds { corrected_as_asked(latest, result.saved, result.snapshot) }
 
   // The new pledges are the session's own, with their identities and amounts, in their order.
   claim if succeeds {
@@ -220,7 +249,7 @@ pub fn Session.commit(self, latest: Snapshot) -> Outcome {
 
   claim if succeeds { result.snapshot.keeps(latest) }
 
-  // Each change has a verdict, and only edits and repeats are left out.
+  // Each change has a verdict, and only edits, corrections and repeats are left out.
   claim if succeeds {
     result.verdicts.size == @changes.size
       and result.saved == made_of(@changes, result.verdicts)
@@ -254,7 +283,9 @@ pub fn Session.commit(self, latest: Snapshot) -> Outcome {
       if latest.identities.has(id) { snapshot.identities.has(id) }
     }
 
-    invariant latest.ledger.all().is_prefix_of(snapshot.ledger.all())
+    invariant snapshot.ledger.keeps(latest.ledger)
+    invariant keeps_unseen_corrections(latest, @began, snapshot)
+    invariant corrected_as_asked(latest, saved, snapshot)
     invariant snapshot.ledger.entries()
       == latest.ledger.entries() + entries_of(saved, snapshot.version)
     invariant identical(latest.next().after_all(saved), some(snapshot))
@@ -263,6 +294,13 @@ pub fn Session.commit(self, latest: Snapshot) -> Outcome {
     if change is :set(wanted) {
       check_route(latest, snapshot.identities.route(wanted.id), wanted.field, @began) catch reason {
         verdicts.push(:refused(wanted, reason))
+        continue
+      }
+    }
+
+    if change is :correct(wanted) and snapshot.ledger.find(wanted.name) is some(position) {
+      if unseen_correction(latest, position, @began) is some(version) {
+        verdicts.push(:not_corrected(wanted, :corrected(wanted.name, version)))
         continue
       }
     }
@@ -347,6 +385,7 @@ fn check_clash(change: Change, event: Event, latest: Snapshot, began: Version) {
 
   match event {
     :added(_) | :edited(_, _) | :pledged(_, _, _, _) | :repeated(_) => {}
+    :amended(_, _, _, _) | :withdrew(_, _, _) | :moved(_, _, _, _, _) => {}
     :merged(merged) => {
       // Nobody has said that the duplicate is the donor that its survivor went into.
       if merged.owner != merged.survivor { fail Refusal.retired(merged.survivor, merged.owner) }
@@ -368,6 +407,14 @@ fn check_clash(change: Change, event: Event, latest: Snapshot, began: Version) {
       for detail in restored { check_not_chosen(latest, detail.id, detail.field, began) }
     }
   }
+}
+
+// Returns the version of a pledge's latest correction, if that was committed after `began`. A
+// pledge that the session is entering itself lies past the end of `latest`.
+fn unseen_correction(latest: Snapshot, position: Size, began: Version) -> Version? {
+  if position >= latest.ledger.size() { return none }
+  pledge = latest.ledger.at(position)
+  if pledge.is_corrected_after(began) { pledge.version() } else { none }
 }
 
 fn check_route(latest: Snapshot, route: [Text], field: Field, began: Version) {

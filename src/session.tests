@@ -1,5 +1,5 @@
 import ./changes { Merge }
-import ./examples { email, merge, merge_taking_email, phone }
+import ./examples { amend, email, merge, merge_taking_email, move, phone, withdraw }
 
 fn staged(latest: Snapshot, changes: [Change]) -> Session {
   var session = Session.begin("test", latest)
@@ -150,4 +150,55 @@ test "with only repeats and refused edits, the first such edit refuses the commi
   card = Change.pledge_ref("a", 5, "r")
   late = [card, phone("b", "2"), phone("a", "2")]
   expect race([card, phone("a", "1"), phone("b", "1")], late) fails Refusal.changed("b", :phone, 2)
+}
+
+// Version 2 has the pledges a@1 of 1 and r of 2, both under a.
+fn pledged() -> Snapshot {
+  committed(start(), [:pledge("a", 1), :pledge_ref("a", 2, "r")])
+}
+
+fn any_correction(name: Str) -> Change { each(amend(name, 2), withdraw(name), move(name, "a")) }
+
+test "a correction clashes with any that it hadn't seen, and names the latest" {
+  latest = committed(committed(pledged(), [amend("r", 3)]), [any_correction("r")])
+  expect staged(pledged(), [any_correction("r")]).commit(latest) fails Refusal.corrected("r", 4)
+}
+
+test "a correction doesn't clash with a merge, an undo, or its own session's corrections" {
+  merged = committed(pledged(), [merge("a", "b")])
+  late = [amend("r", 3), move("r", "c"), amend("r", 4)]
+  next = race([each(Change.undo("a"), merge("b", "c"), merge("c", "b"))], late, merged)
+  expect next.pledges_under("c").map(pledge => pledge.amount()) == [4]
+}
+
+test "a session whose pledge turns out to be a repeat corrects the one that's there" {
+  card = Change.pledge_ref("a", 5, "r")
+  expect race([card], [card, amend("r", 6)]).pledges_under("a").map(it => it.amount()) == [6]
+  expect race([card, any_correction("r")], [card, amend("r", 6)]) fails Refusal.corrected("r", 2)
+}
+
+test "a pledge has no number until it's committed, since another session may take it" {
+  expect staged(pledged(), [:pledge("a", 5), withdraw("a@2")]) fails Refusal.no_pledge("a@2")
+  next = race([:pledge("a", 6), withdraw("a@1")], [:pledge("a", 5)], pledged())
+  expect next.pledges_under("a").map(it => "{it.name()} {it.amount()}")
+    == ["r 2.00", "a@2 6.00", "a@3 5.00"]
+}
+
+test "a name has just one spelling" {
+  name = each("a@01", "a@+1", "a@0", "a@-1", "a@", "@1", "a", "b@1", "R", "a@99999999999999999999")
+  expect staged(pledged(), [withdraw(name)]) fails Refusal.no_pledge(name)
+}
+
+test "an id may have an @ of its own" {
+  latest = committed(pledged(), [:add("a@1"), :pledge("a@1", 7)])
+  next = committed(latest, [withdraw("a@1@1")])
+  expect next.pledges_under("a@1").is_empty() and next.pledges_under("a").size == 2
+}
+
+test "a move needs its pledge, and then a live donor" {
+  latest = committed(pledged(), [merge("b", "c"), withdraw("a@1")])
+  expect staged(latest, [move("x", "b")]) fails Refusal.no_pledge("x")
+  expect staged(latest, [move("a@1", "b")]) fails Refusal.withdrawn("a@1")
+  expect staged(latest, [move("r", "b")]) fails Refusal.retired("b", "c")
+  expect staged(latest, [move("r", "x")]) fails Refusal.unknown("x")
 }

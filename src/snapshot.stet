@@ -1,9 +1,11 @@
 // The whole store at one version. A snapshot is a value that's cheap to copy, so each session
 // simply keeps its own.
 //
-// A pledge stays under the identity that it was entered under, for good. Its donor is found by
-// following that identity's links, so merges and undos never move or copy a pledge.
-import ./changes { Change, Choice, Edit, Event, Field, Merge, Merged, Reference, Refusal, Version }
+// A pledge stays under the identity that it was entered under, unless a correction moves it. Its
+// donor is found by following that identity's links, so merges and undos never touch a pledge.
+import ./changes {
+  Change, Choice, Correction, Edit, Event, Field, Merge, Merged, Reference, Refusal, Version,
+}
 import ./details { Details, Entry }
 import ./identities { Identities }
 import ./ledger { Entered, Ledger, Pledge, counted_under }
@@ -71,10 +73,10 @@ pub fn Snapshot.detail_changed(self, id: Str, field: Field) -> Version {
   @details.get(id)?.changed(field) else 0
 }
 
-// Returns the pledges that were entered under this identity, whoever holds them now.
+// Returns the pledges that count under this identity, whoever holds them now.
 pub fn Snapshot.pledges_under(self, id: Str) -> List<Pledge> { @ledger.under(id) }
 
-// Returns a live donor's pledges, by the identity that each was entered under.
+// Returns a live donor's pledges, by the identity that each is under.
 pub fn Snapshot.holdings(self, donor: Str) -> Map<Text, List<Pledge>> {
   require @identities.is_live(donor)
   claim every id: Text { result.has(id) == (@identities.end_of(id) == donor) }
@@ -85,7 +87,7 @@ pub fn Snapshot.holdings(self, donor: Str) -> Map<Text, List<Pledge>> {
   holdings
 }
 
-// Every pledge is among the holdings of one live donor, and of no other.
+// Every pledge that isn't withdrawn is among the holdings of one live donor, and of no other.
 pub proof fn one_live_donor(snapshot: Snapshot, id: Text, donor: Text) {
   require not snapshot.pledges_under(id).is_empty(), snapshot.identities.is_live(donor)
   claim snapshot.identities.is_live(snapshot.identities.owner(id))
@@ -110,6 +112,7 @@ pub proof fn undo_reverses_merge(before: Snapshot, merge: Merge, id: Text) {
 pub spec fn Snapshot.may_write(self, event: Event, id: Text, field: Field) -> Bool {
   match event {
     :added(_) | :pledged(_, _, _, _) | :repeated(_) => false
+    :amended(_, _, _, _) | :withdrew(_, _, _) | :moved(_, _, _, _, _) => false
     :edited(wanted, _) => wanted.field == field and @identities.leads_to(wanted.id, id)
     :merged(merged) => @identities.leads_to(merged.survivor, id) and takes(merged.choices, field)
     :separated(_, from, restored) => lists(restored, id, field) and @identities.leads_to(from, id)
@@ -173,6 +176,33 @@ pub spec fn describes(event: Event, change: Change, before: Identities) -> Bool 
       and id == duplicate
       and before.link(duplicate) is some(link)
       and link.into == from
+    :correct(_) => event is :amended(_, _, _, _) | :withdrew(_, _, _) | :moved(_, _, _, _, _)
+  }
+}
+
+// Whether this event is an account of that correction, when it's made to `pledge`.
+pub spec fn describes_correction(
+  event: Event,
+  wanted: Correction,
+  pledge: Pledge,
+  identities: Identities,
+) -> Bool {
+  match wanted.action {
+    :amend(amount) => event is :amended(name, under, from, to)
+      and name == wanted.name
+      and under == pledge.under()
+      and from == pledge.amount()
+      and to == amount
+    :withdraw => event is :withdrew(name, under, amount)
+      and name == wanted.name
+      and under == pledge.under()
+      and amount == pledge.amount()
+    :move(id) => event is :moved(name, amount, from, to, owner)
+      and name == wanted.name
+      and amount == pledge.amount()
+      and from == pledge.under()
+      and to == id
+      and owner == identities.end_of(id)
   }
 }
 
@@ -197,9 +227,19 @@ pub fn Snapshot.apply(edit self, change: Change) -> Event {
     succeeds == ((old self).identities.has(id) and (old self).ledger.first_entry(reference) is none)
   }
 
+  // A correction alters just the pledge that it names, which wasn't withdrawn.
+  claim if succeeds and change is :correct(wanted) {
+    spec before = (old self).ledger.all()
+    (old self).ledger.find(wanted.name) is some(at)
+      and not before[at].is_withdrawn()
+      and @ledger.all() == before.with_item_at(at, @ledger.all()[at])
+      and @ledger.all()[at].shows(before[at], wanted.action, @version)
+      and describes_correction(result, wanted, before[at], @identities)
+  }
+
   // Nothing else adds, removes or alters a pledge, so nothing else changes the total.
-  claim (old self).ledger.all().is_prefix_of(@ledger.all())
-  claim change is :pledge(_, _) | :pledge_ref(_, _, _) or identical(@ledger, old @ledger)
+  claim change is :correct(_) or (old self).ledger.all().is_prefix_of(@ledger.all())
+  claim if change is :add(_) | :set(_) | :merge(_) | :undo(_) { identical(@ledger, old @ledger) }
 
   // An undo gives the duplicate back all that it brought, and nothing else changes hands.
   claim if change is :undo(duplicate) {
@@ -261,6 +301,7 @@ pub fn Snapshot.apply(edit self, change: Change) -> Event {
     :pledge_ref(id, amount, reference) => @pledge(id, amount, reference)
     :merge(merge) => @merge(merge)
     :undo(duplicate) => @undo(duplicate)
+    :correct(wanted) => @correct(wanted)
   }
 }
 
@@ -322,6 +363,28 @@ fn Snapshot.pledge(edit self, id: Str, amount: Amount, reference: Reference?) ->
   owner = @owner(id)
   @ledger.enter(Entered { id, amount, reference, version: @version })
   :pledged(id, amount, reference, owner)
+}
+
+// Returns the position of a pledge that can be corrected in this version.
+pub fn Snapshot.correctable(self, name: Str) -> Size {
+  at = @ledger.find(name) else fail Refusal.no_pledge(name)
+  if not @ledger.at(at).is_named(@version) { fail Refusal.no_pledge(name) }
+  if @ledger.at(at).is_withdrawn() { fail Refusal.withdrawn(name) }
+  at
+}
+
+fn Snapshot.correct(edit self, wanted: Correction) -> Event {
+  Correction { name, action } = wanted
+  at = @correctable(name)
+  before = @ledger.at(at)
+  event: Event = match action {
+    :amend(amount) => :amended(name, before.under(), before.amount(), amount)
+    :withdraw => :withdrew(name, before.under(), before.amount())
+    :move(to) => :moved(name, before.amount(), before.under(), to, @owner(to))
+  }
+
+  @ledger.correct(at, action, @version)
+  event
 }
 
 // No session can commit a merge whose survivor is forwarded, but an older journal may hold one.

@@ -8,9 +8,14 @@ pub spec fn adds_up(total: Total, lines: [Pledge]) -> Bool {
   total.count == lines.size and total.cents == lines.sum(line => line.amount().units)
 }
 
-// The ledger's lines whose identities lead to this donor.
+// The pledges that aren't withdrawn.
+pub spec fn counted(snapshot: Snapshot) -> [Pledge] {
+  snapshot.ledger.all().filter(line => not line.is_withdrawn())
+}
+
+// Those of them whose identities lead to this donor.
 pub spec fn held_by(snapshot: Snapshot, donor: Text) -> [Pledge] {
-  snapshot.ledger.all().filter(line => snapshot.identities.end_of(line.under()) == donor)
+  counted(snapshot).filter(line => snapshot.identities.end_of(line.under()) == donor)
 }
 
 pub fn of_donor(snapshot: Snapshot, donor: Str) -> Total {
@@ -20,14 +25,14 @@ pub fn of_donor(snapshot: Snapshot, donor: Str) -> Total {
   members = snapshot.identities.members(donor).keys()
   var total = Total {}
   for at, id in members {
-    invariant adds_up(total, under_any(snapshot.ledger.all(), members[..at]))
+    invariant adds_up(total, under_any(counted(snapshot), members[..at]))
 
-    proof one_more_identity(snapshot.ledger.all(), members[..at], id)
+    proof one_more_identity(counted(snapshot), members[..at], id)
     total.add_total(of_pledges(snapshot.pledges_under(id)))
   }
 
   proof filter_same(
-    snapshot.ledger.all(),
+    counted(snapshot),
     line => members.has(line.under()),
     line => snapshot.identities.end_of(line.under()) == donor,
   )
@@ -51,10 +56,10 @@ pub fn of_all(snapshot: Snapshot) -> Listing {
   claim result.rows.map(row => row.donor) == snapshot.identities.live_donors()
   claim every row in result.rows { adds_up(row.total, held_by(snapshot, row.donor)) }
 
-  // The rows add up to the total, and that's all that was ever pledged.
+  // The rows add up to the total, and that's every pledge that isn't withdrawn.
   claim result.total.count == result.rows.sum(row => row.total.count)
   claim result.total.cents == result.rows.sum(row => row.total.cents)
-  claim adds_up(result.total, snapshot.ledger.all())
+  claim adds_up(result.total, counted(snapshot))
 
   donors = snapshot.identities.live_donors()
   var rows = List<Row>(), all = Total {}
@@ -68,7 +73,7 @@ pub fn of_all(snapshot: Snapshot) -> Listing {
     rows.push(Row { donor, total })
   }
 
-  prove held_by_any(snapshot, donors) == snapshot.ledger.all()
+  prove held_by_any(snapshot, donors) == counted(snapshot)
   Listing { rows, total: all }
 }
 
@@ -77,7 +82,7 @@ spec fn under_any(ledger: [Pledge], ids: [Text]) -> [Pledge] {
 }
 
 spec fn held_by_any(snapshot: Snapshot, donors: [Text]) -> [Pledge] {
-  snapshot.ledger.all().filter(line => donors.has(snapshot.identities.end_of(line.under())))
+  counted(snapshot).filter(line => donors.has(snapshot.identities.end_of(line.under())))
 }
 
 spec fn cents_in(lines: [Pledge]) -> Int { lines.sum(line => line.amount().units) }
@@ -100,7 +105,7 @@ proof fn one_more_donor(snapshot: Snapshot, donors: [Text], donor: Text) {
   )
 
   filters_join(
-    snapshot.ledger.all(),
+    counted(snapshot),
     line => donors.has(snapshot.identities.end_of(line.under())),
     line => snapshot.identities.end_of(line.under()) == donor,
     line => (donors + [donor]).has(snapshot.identities.end_of(line.under())),
