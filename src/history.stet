@@ -2,6 +2,7 @@
 // nothing.
 import ./changes { Change, Event, Field }
 import ./identities { Identities }
+import ./ledger { counted_under }
 import ./report
 import ./snapshot { Snapshot }
 import ./store
@@ -66,7 +67,16 @@ pub fn omits_nothing(before: Snapshot, change: Change, id: Text) -> ProofOnly<Bo
   prove after.identities.has(id) == before.identities.has(id)
   prove after.identities.end_of(id) == before.identities.end_of(id)
   prove every field: Field { after.detail(id, field) == before.detail(id, field) }
-  prove after.pledges_under(id) == before.pledges_under(id)
+  prove every other: Text {
+    if after.identities.leads_to(other, id) {
+      counted_under(after.ledger.all(), other) == counted_under(before.ledger.all(), other)
+    }
+  } by {
+    if change is :correct(wanted) and before.ledger.find(wanted.name) is some(at) {
+      ledger.others_unaffected(before.ledger.all(), at, after.ledger.all()[at], other)
+    }
+  }
+
   prove every other: Text {
     (after.identities.end_of(other) == id) == (before.identities.end_of(other) == id)
   }
@@ -78,11 +88,11 @@ spec fn is_untouched(before: Snapshot, after: Snapshot, id: Text) -> Bool {
   after.identities.has(id) == before.identities.has(id)
     and after.identities.end_of(id) == before.identities.end_of(id)
     and (every field: Field { after.detail(id, field) == before.detail(id, field) })
-    and after.pledges_under(id) == before.pledges_under(id)
+    and counted_under(after.ledger.all(), id) == counted_under(before.ledger.all(), id)
     and every other: Text {
       (after.identities.end_of(other) == id) == (before.identities.end_of(other) == id)
         and if after.identities.end_of(other) == id {
-          after.pledges_under(other) == before.pledges_under(other)
+          counted_under(after.ledger.all(), other) == counted_under(before.ledger.all(), other)
         }
     }
 }

@@ -164,11 +164,52 @@ pub fn Ledger.find(self, name: Str) -> Size? {
 pub fn Ledger.under(self, id: Str) -> List<Pledge> {
   claim result == counted_under(@all(), id)
 
-  var positions = positions_in(@numbered, id) + positions_in(@others, id)
-  positions.sort()
-  positions.dedup()
-  positions.retain(at => @at(at).under() == id and not @at(at).is_withdrawn())
+  var listed = positions_in(@numbered, id) + positions_in(@others, id)
+  prove every at, pledge in @all() {
+    if pledge.under() == id { listed.has(at) }
+  }
+
+  listed.sort()
+  listed.dedup()
+  prove every at, pledge in @all() {
+    if pledge.under() == id { listed.has(at) }
+  }
+
+  prove every at in listed { at < @size() }
+  positions = listed.filter(at => @at(at).under() == id and not @at(at).is_withdrawn())
+  prove every at, pledge in @all() {
+    if pledge.under() == id and not pledge.is_withdrawn() { positions.has(at) }
+  }
+
+  proof picks_counted(@all(), positions, id)
   positions.map(at => @at(at))
+}
+
+// The positions of just the pledges that count under an identity, in order, lead to those pledges.
+proof fn picks_counted(pledges: [Pledge], positions: [Size], id: Text) {
+  require positions.strictly_sorted((first, second) => first < second)
+  require every at in positions { at < pledges.size }
+  require every at, pledge in pledges {
+    (any listed in positions { listed == at })
+      == (pledge.under() == id and not pledge.is_withdrawn())
+  }
+
+  claim positions.size == counted_under(pledges, id).size
+  claim every n, at in positions { counted_under(pledges, id).get(n) == pledges[at] }
+
+  if not pledges.is_empty() {
+    last = pledges.size - 1
+    earlier = if positions.last() == last { positions[..positions.size - 1] } else { positions }
+    picks_counted(pledges[..last], earlier, id)
+  }
+}
+
+// Changing a pledge doesn't affect an identity that it's under neither before nor after.
+pub proof fn others_unaffected(pledges: [Pledge], at: Size, now: Pledge, id: Text) {
+  require at < pledges.size
+  claim if pledges[at].under() != id and now.under() != id {
+    counted_under(pledges.with_item_at(at, now), id) == counted_under(pledges, id)
+  }
 }
 
 // Returns the pledge that has this reference, as it was first entered.

@@ -145,6 +145,10 @@ spec fn chosen_since(latest: Snapshot, began: Version, id: Text, field: Field) -
   }
 }
 
+spec fn is_new_pledge(change: Change, latest: Snapshot) -> Bool {
+  change is :pledge(_, _) | :pledge_ref(_, _, _) and not repeats(change, latest.ledger.all())
+}
+
 // Whether `id` is merged, by a merge that was committed after `began`.
 spec fn merged_since(latest: Snapshot, began: Version, id: Text) -> Bool {
   latest.identities.link(id) is some(link) and link.version > began
@@ -231,6 +235,16 @@ pub fn Session.commit(self, latest: Snapshot) -> Outcome {
     succeeds
   }
 
+  // If some have references, and not all are repeats, only a taken reference can stop it.
+  claim if not @is_spoiled
+      and (every change in @changes {
+        is_entry_for(change, latest)
+          or (change is :pledge_ref(id, _, _) and latest.identities.has(id))
+      })
+      and any change in @changes { is_new_pledge(change, latest) } {
+    succeeds or fails Refusal.reference_taken(_)
+  }
+
   // Those identities exist in every version that follows the one that it saw.
   claim if not @is_spoiled and is_pledge_batch(@changes) and latest.keeps(@start) { succeeds }
   claim if @is_spoiled { fails }
@@ -290,6 +304,11 @@ pub fn Session.commit(self, latest: Snapshot) -> Outcome {
       == latest.ledger.entries() + entries_of(saved, snapshot.version)
     invariant identical(latest.next().after_all(saved), some(snapshot))
     invariant verdicts.size == at and saved == made_of(@changes[..at], verdicts)
+    invariant if saved.is_empty() {
+      (every verdict in verdicts { verdict is not :made(_) })
+        and every done in @changes[..at] { not is_new_pledge(done, latest) }
+        and identical(snapshot.ledger, latest.ledger)
+    }
 
     if change is :set(wanted) {
       check_route(latest, snapshot.identities.route(wanted.id), wanted.field, @began) catch reason {
@@ -354,6 +373,22 @@ pub proof fn late_commit_keeps_choice(
     prove merged_since(merged.snapshot, late.began, merge.duplicate)
     prove later.snapshot.identities.link(survivor) is none
     prove later.snapshot.identities.end_of(survivor) == survivor
+  }
+}
+
+// The same for corrections: one session's commit alters a pledge, and then someone who began before
+// that commits anything at all. The pledge is as the first one left it.
+pub proof fn late_commit_keeps_correction(
+  before: Snapshot,
+  first: Session,
+  late: Session,
+  at: Size,
+) {
+  require late.began <= before.version, at < before.ledger.all().size
+  claim if first.commit(before) returns corrected
+      and late.commit(corrected.snapshot) returns later {
+    corrected.snapshot.ledger.all()[at] == before.ledger.all()[at]
+      or later.snapshot.ledger.all()[at] == corrected.snapshot.ledger.all()[at]
   }
 }
 

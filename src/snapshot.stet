@@ -89,9 +89,12 @@ pub fn Snapshot.holdings(self, donor: Str) -> Map<Text, List<Pledge>> {
 
 // Every pledge that isn't withdrawn is among the holdings of one live donor, and of no other.
 pub proof fn one_live_donor(snapshot: Snapshot, id: Text, donor: Text) {
-  require not snapshot.pledges_under(id).is_empty(), snapshot.identities.is_live(donor)
+  require not counted_under(snapshot.ledger.all(), id).is_empty(),
+    snapshot.identities.is_live(donor)
   claim snapshot.identities.is_live(snapshot.identities.owner(id))
-  claim snapshot.holdings(donor).has(id) == (donor == snapshot.identities.owner(id))
+  claim if snapshot.holdings(donor) returns held {
+    held.has(id) == (donor == snapshot.identities.owner(id))
+  }
 }
 
 // Undoing a merge straight away gives every pledge back to the donor that had it.
@@ -218,6 +221,14 @@ pub fn Snapshot.apply(edit self, change: Change) -> Event {
     @ledger.entries() == (old self).ledger.entries() + entry_of(change, @version)
   }
 
+  // It counts as it was entered, until it's corrected.
+  claim if succeeds and result is :pledged(_, _, _, _) {
+    @ledger.all().last() is some(added) and added.corrected is none
+  }
+
+  // An edit of an identity that exists is never refused here either.
+  claim if change is :set(wanted) and (old self).identities.has(wanted.id) { succeeds }
+
   // A repeat is always accepted, and changes nothing. Any other use of a taken reference is
   // refused.
   claim (succeeds and result is :repeated(_)) == repeats(change, (old self).ledger.all())
@@ -225,6 +236,10 @@ pub fn Snapshot.apply(edit self, change: Change) -> Event {
   claim if change is :pledge_ref(id, _, reference)
       and not repeats(change, (old self).ledger.all()) {
     succeeds == ((old self).identities.has(id) and (old self).ledger.first_entry(reference) is none)
+  }
+
+  claim if fails and change is :pledge_ref(id, _, reference) and (old self).identities.has(id) {
+    fails Refusal.reference_taken(reference)
   }
 
   // A correction alters just the pledge that it names, which wasn't withdrawn.
@@ -397,6 +412,10 @@ fn Snapshot.merge(edit self, merge: Merge) -> Event {
   if owner == duplicate { fail Refusal.same_donor(duplicate, survivor) }
 
   choices = Field.all.filter_map(field => @choice(merge, owner, field))
+  prove every field: Field {
+    (any choice in choices { choice.field == field }) == @would_choose(merge, field)
+  }
+
   prove every choice in choices { @choice(merge, owner, choice.field) == choice }
   prove every field: Field {
     @merged_detail(merge, field)
@@ -405,6 +424,14 @@ fn Snapshot.merge(edit self, merge: Merge) -> Event {
 
   @take_details(duplicate, owner, choices)
   @identities.merge(duplicate, owner, @version, choices.map(choice => choice.field))
+  prove every field: Field {
+    choices.map(choice => choice.field).has(field) == (old self).would_choose(merge, field)
+  }
+
+  prove every field: Field {
+    @detail(owner, field) == (old self).merged_detail(merge, field)
+  }
+
   prove @identities.leads_to(survivor, owner)
   :merged(Merged { duplicate, survivor, owner, choices })
 }

@@ -1,4 +1,5 @@
 // Adds up pledges, and proves that the sums are those of the ledger.
+import ./changes { Change }
 import ./ledger { Pledge, counted_under }
 import ./money { Total }
 import ./snapshot { Snapshot }
@@ -15,7 +16,8 @@ pub spec fn counted(snapshot: Snapshot) -> [Pledge] {
 
 // Those of them whose identities lead to this donor.
 pub spec fn held_by(snapshot: Snapshot, donor: Text) -> [Pledge] {
-  counted(snapshot).filter(line => snapshot.identities.end_of(line.under()) == donor)
+  snapshot.ledger.all()
+    .filter(line => not line.is_withdrawn() and snapshot.identities.end_of(line.under()) == donor)
 }
 
 pub fn of_donor(snapshot: Snapshot, donor: Str) -> Total {
@@ -25,16 +27,16 @@ pub fn of_donor(snapshot: Snapshot, donor: Str) -> Total {
   members = snapshot.identities.members(donor).keys()
   var total = Total {}
   for at, id in members {
-    invariant adds_up(total, under_any(counted(snapshot), members[..at]))
+    invariant adds_up(total, under_any(snapshot.ledger.all(), members[..at]))
 
-    proof one_more_identity(counted(snapshot), members[..at], id)
+    proof one_more_identity(snapshot.ledger.all(), members[..at], id)
     total.add_total(of_pledges(snapshot.pledges_under(id)))
   }
 
   proof filter_same(
-    counted(snapshot),
-    line => members.has(line.under()),
-    line => snapshot.identities.end_of(line.under()) == donor,
+    snapshot.ledger.all(),
+    line => not line.is_withdrawn() and members.has(line.under()),
+    line => not line.is_withdrawn() and snapshot.identities.end_of(line.under()) == donor,
   )
   total
 }
@@ -77,12 +79,24 @@ pub fn of_all(snapshot: Snapshot) -> Listing {
   Listing { rows, total: all }
 }
 
+// No merge, undo or move changes the total, and nor does an add or an edit.
+pub proof fn total_is_kept(before: Snapshot, change: Change) {
+  require change is :add(_) | :set(_) | :merge(_) | :undo(_)
+    or (change is :correct(wanted) and wanted.action is :move(_))
+  claim if before.after(change) is some(after) {
+    counted(after).size == counted(before).size
+      and cents_in(counted(after)) == cents_in(counted(before))
+  }
+}
+
 spec fn under_any(ledger: [Pledge], ids: [Text]) -> [Pledge] {
-  ledger.filter(line => ids.has(line.under()))
+  ledger.filter(line => not line.is_withdrawn() and ids.has(line.under()))
 }
 
 spec fn held_by_any(snapshot: Snapshot, donors: [Text]) -> [Pledge] {
-  counted(snapshot).filter(line => donors.has(snapshot.identities.end_of(line.under())))
+  snapshot.ledger.all().filter(
+    line => not line.is_withdrawn() and donors.has(snapshot.identities.end_of(line.under()))
+  )
 }
 
 spec fn cents_in(lines: [Pledge]) -> Int { lines.sum(line => line.amount().units) }
@@ -105,10 +119,11 @@ proof fn one_more_donor(snapshot: Snapshot, donors: [Text], donor: Text) {
   )
 
   filters_join(
-    counted(snapshot),
-    line => donors.has(snapshot.identities.end_of(line.under())),
-    line => snapshot.identities.end_of(line.under()) == donor,
-    line => (donors + [donor]).has(snapshot.identities.end_of(line.under())),
+    snapshot.ledger.all(),
+    line => not line.is_withdrawn() and donors.has(snapshot.identities.end_of(line.under())),
+    line => not line.is_withdrawn() and snapshot.identities.end_of(line.under()) == donor,
+    line => not line.is_withdrawn()
+      and (donors + [donor]).has(snapshot.identities.end_of(line.under())),
   )
 }
 
