@@ -336,12 +336,19 @@ pub spec fn Snapshot.after_all(self, changes: [Change]) -> Snapshot? {
 
 // Returns the live donor that `id` stands for.
 pub fn Snapshot.owner(self, id: Str) -> Text {
+  claim succeeds == @identities.has(id)
+  claim if succeeds {
+    result == @identities.end_of(id) and @identities.is_live(result)
+  }
+
   if not @identities.has(id) { fail Refusal.unknown(id) }
   @identities.owner(id)
 }
 
 // Fails unless `id` is a live donor.
 pub fn Snapshot.check_live(self, id: Str) {
+  claim succeeds == @identities.is_live(id)
+
   owner = @owner(id)
   if owner != id { fail Refusal.retired(id, owner) }
 }
@@ -411,29 +418,34 @@ fn Snapshot.merge(edit self, merge: Merge) -> Event {
   owner = @owner(survivor)
   if owner == duplicate { fail Refusal.same_donor(duplicate, survivor) }
 
-  choices = Field.all.filter_map(field => @choice(merge, owner, field))
-  prove every field: Field {
-    (any choice in choices { choice.field == field }) == @would_choose(merge, field)
-  }
-
-  prove every choice in choices { @choice(merge, owner, choice.field) == choice }
-  prove every field: Field {
-    @merged_detail(merge, field)
-      == @detail(if takes(choices, field) { duplicate } else { owner }, field)
-  }
-
+  choices = @choices(merge, owner)
+  chosen = choices.map(choice => choice.field)
+  prove every field: Field { chosen.has(field) == @would_choose(merge, field) }
   @take_details(duplicate, owner, choices)
-  @identities.merge(duplicate, owner, @version, choices.map(choice => choice.field))
-  prove every field: Field {
-    choices.map(choice => choice.field).has(field) == (old self).would_choose(merge, field)
-  }
-
   prove every field: Field {
     @detail(owner, field) == (old self).merged_detail(merge, field)
   }
 
+  @identities.merge(duplicate, owner, @version, chosen)
   prove @identities.leads_to(survivor, owner)
   :merged(Merged { duplicate, survivor, owner, choices })
+}
+
+// Returns how a merge into `owner` settles each detail that needs it.
+fn Snapshot.choices(self, merge: Merge, owner: Str) -> List<Choice> {
+  proved require owner == @identities.end_of(merge.survivor)
+  claim every field: Field {
+    result.map(choice => choice.field).has(field) == @would_choose(merge, field)
+  }
+
+  claim every field: Field {
+    @merged_detail(merge, field)
+      == @detail(if takes(result, field) { merge.duplicate } else { owner }, field)
+  }
+
+  choices = Field.all.filter_map(field => @choice(merge, owner, field))
+  prove every choice in choices { @choice(merge, owner, choice.field) == choice }
+  choices
 }
 
 fn Snapshot.take_details(edit self, duplicate: Str, owner: Str, choices: [Choice]) {
