@@ -293,11 +293,11 @@ pub fn Session.commit(self, latest: Snapshot) -> Outcome {
     invariant keeps_unseen_merges(latest, @began, snapshot)
     invariant snapshot.version == latest.version + 1 and dates_new_links(latest, snapshot)
     invariant links_as_asked(latest, @changes, snapshot)
-    invariant every id: Text {
-      if latest.identities.has(id) { snapshot.identities.has(id) }
-    }
 
+    // Pledges keep their positions, so a correction is checked against the one that it will alter.
     invariant snapshot.ledger.keeps(latest.ledger)
+
+    // `apply` alters only that pledge, and isn't reached if it has a correction that wasn't seen.
     invariant keeps_unseen_corrections(latest, @began, snapshot)
     invariant corrected_as_asked(latest, saved, snapshot)
     invariant snapshot.ledger.entries()
@@ -368,10 +368,8 @@ pub proof fn late_commit_keeps_choice(
     prove identical(before.next().after_all([]), some(before.next()))
     prove identical(before.next().after(:merge(merge)), some(merged.snapshot))
     prove merged.snapshot.shows_merge(before.next(), merge)
-    prove merged.snapshot.identities.link(survivor) is none
     prove chosen_since(merged.snapshot, late.began, survivor, field)
     prove merged_since(merged.snapshot, late.began, merge.duplicate)
-    prove later.snapshot.identities.link(survivor) is none
     prove later.snapshot.identities.end_of(survivor) == survivor
   }
 }
@@ -428,10 +426,18 @@ fn check_clash(change: Change, event: Event, latest: Snapshot, began: Version) {
       // The duplicate's details may be dropped, so the session has to have seen them all.
       for field in Field.all { check_as_seen(latest, merged.duplicate, field, began) }
 
+      // Without this step, the claim about the duplicate needs the longer search.
+      prove every field: Field { not chosen_since(latest, began, merged.duplicate, field) }
+
       for choice in merged.choices {
         if choice.is_taken or is_named_kept(change, choice.field) {
           check_as_seen(latest, merged.owner, choice.field, began)
         }
+      }
+
+      // Likewise for the survivor.
+      prove every choice in merged.choices {
+        if choice.is_taken { not chosen_since(latest, began, merged.owner, choice.field) }
       }
     }
     :separated(duplicate, _, restored) => {

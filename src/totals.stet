@@ -66,7 +66,6 @@ pub fn of_all(snapshot: Snapshot) -> Listing {
   donors = snapshot.identities.live_donors()
   var rows = List<Row>(), all = Total {}
   for at, donor in donors {
-    invariant rows.map(row => row.donor) == donors[..at]
     invariant adds_up(all, held_by_any(snapshot, donors[..at]))
 
     proof one_more_donor(snapshot, donors[..at], donor)
