@@ -36,13 +36,9 @@ pub spec fn Pledge.shows(self, before: Pledge, action: Action, version: Version)
     and @number == before.number
     and @corrected is some(now)
     and now.version == version
-    and now.is_withdrawn == (action is :withdraw)
-    and (if action is :amend(amount) {
-      now.amount == amount
-    } else {
-      now.amount == before.amount()
-    })
-    and if action is :move(to) { now.under == to } else { now.under == before.under() }
+    and @is_withdrawn() == (action is :withdraw)
+    and (if action is :amend(amount) { @amount() == amount } else { @amount() == before.amount() })
+    and if action is :move(to) { @under() == to } else { @under() == before.under() }
 }
 
 pub fn Pledge.name(self) -> Text { @entered.reference else "{@entered.id}@{@number}" }
@@ -204,7 +200,7 @@ proof fn picks_counted(pledges: [Pledge], positions: [Size], id: Text) {
   }
 }
 
-// Changing a pledge doesn't affect an identity that it's under neither before nor after.
+// Changing a pledge only affects the identities that it's under, before and after.
 pub proof fn others_unaffected(pledges: [Pledge], at: Size, now: Pledge, id: Text) {
   require at < pledges.size
   claim if pledges[at].under() != id and now.under() != id {

@@ -223,7 +223,10 @@ pub fn Snapshot.apply(edit self, change: Change) -> Event {
 
   // It counts as it was entered, until it's corrected.
   claim if succeeds and result is :pledged(_, _, _, _) {
-    @ledger.all().last() is some(added) and added.corrected is none
+    @ledger.all().last() is some(added)
+      and added.under() == added.entered.id
+      and added.amount() == added.entered.amount
+      and not added.is_withdrawn()
   }
 
   // An edit of an identity that exists is never refused here either.
