@@ -44,7 +44,8 @@ Names and repeats
   or at commit. It's accepted even if its id is merged, or that pledge was corrected or withdrawn.
 - A repeat is in no version and no history. Its line in the reply is `already had pledge REF`, and
   with only repeats, those lines follow `nothing to commit`.
-- Any other use of a taken reference is refused for that reason, even if its id is merged or unknown.
+- Any other use of a taken reference is refused for that reason, even if its id is merged or
+  unknown.
 - A session that's left open is reported as never committed, even if it has only repeats.
 
 Corrections
@@ -69,8 +70,8 @@ Clashes at commit
 - If a session's pledge turns out to be a repeat, its corrections go to the pledge that was there.
 - If there are refused edits, and nothing else but repeats, the commit is refused with the first
   such edit's reason.
-- An add, a merge or an undo that clashes, or a reference that was taken meanwhile, refuses the whole
-  commit, with the reason for the first of those.
+- An add, a merge or an undo that clashes, or a reference that was taken meanwhile, refuses the
+  whole commit, with the reason for the first of those.
 - Of two sessions that edit one detail, or add one id, the first to commit wins. A forwarded edit
   clashes with a change to that detail in any record that it passes through.
 - A merge is refused if its duplicate or its survivor is no longer live, or the two are already one

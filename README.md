@@ -2,8 +2,9 @@
 
 A versioned store of a charity's donors and pledges. Staff can merge duplicate donors, and separate
 them again, while volunteers' sessions still use the old records. When such a session commits, its
-pledges are forwarded, and an edit that would overwrite a detail chosen in the merge is refused.
-The rest of the session is still saved.
+pledges are forwarded, and an edit that would overwrite a detail chosen in the merge is refused. The
+rest of the session is still saved. A pledge can be amended, withdrawn or moved, and one that has a
+reference is counted once, however often it's entered.
 
 ## Try it
 Build it with `stet build`, and then:
@@ -41,14 +42,23 @@ a comment. The fields are `name`, `email`, `phone` and `address`.
 | `begin` | Starts a session, which sees the store as it is now, and its own changes |
 | `add ID [FIELD=VALUE]...` | Adds a donor, under an id that you choose |
 | `set ID FIELD=VALUE...` | Edits details. `FIELD=` makes one blank |
-| `pledge ID AMOUNT` | Enters a pledge, such as `25` or `12.50` |
+| `pledge ID AMOUNT [ref REF]` | Enters a pledge, such as `25` or `12.50`. REF is its card's number |
+| `amend NAME AMOUNT` | Changes a pledge's amount |
+| `withdraw NAME` | Takes a pledge out of `show` and every total |
+| `move NAME to ID` | Has a pledge count as entered under ID from now on |
 | `merge ID into ID [take FIELD \| keep FIELD]...` | Merges a duplicate into a survivor. `take` uses the duplicate's detail, and `keep` the survivor's. Otherwise the survivor's stays, unless it's blank |
 | `undo ID` | Undoes the merge in which ID was the duplicate |
 | `show ID`, `list` | Prints what the session sees |
-| `commit` | Saves the session's changes as one version. An edit that clashes is refused alone, and any other clash refuses them all |
+| `commit` | Saves the session's changes as one version. An edit or a correction that clashes is refused alone, and any other clash refuses them all |
 | `rollback` | Drops the session's changes |
 
-[NOTES.md](NOTES.md) has the finer rules.
+A pledge's NAME is its reference. One with none is `ID@N` once it's committed, as the Nth such
+pledge first entered under ID. `show` gives the names. Entering a reference again, with the id and
+the amount that it first had, changes nothing, and the reply says `already had pledge REF`. So a
+script of pledges that all have references is safe to run twice.
+
+[NOTES.md](NOTES.md) has the finer rules. Older stores open as they are, but an older release takes
+a journal that has a reference or a correction for a damaged one.
 
 ## If commits are missing
 Each commit notes its version in the file `reported`, beside the journal, before it's reported. If
@@ -77,14 +87,16 @@ have changed.
 4. Enter the lost commits again. Their version numbers will be used afresh.
 
 ## How it works
-A pledge stays under the identity that it was entered under. A merge only links the duplicate to the
-survivor, and an undo removes the link (src/identities.stet, src/snapshot.stet). A session works on
-a cheap copy of the store, and commits by making its changes again on the latest version
-(src/session.stet). Each commit is one checksummed line of `donors.journal` in the store's folder
-(src/journal.stet), and the file `reported` says how far that has to reach (src/reported.stet).
+A pledge stays under the identity that it was entered under, unless it's moved. The ledger keeps
+each one as it was first entered, with its latest correction (src/ledger.stet). A merge only links
+the duplicate to the survivor, and an undo removes the link (src/identities.stet,
+src/snapshot.stet). A session works on a cheap copy of the store, and commits by making its changes
+again on the latest version (src/session.stet). Each commit is one checksummed line of
+`donors.journal` in the store's folder (src/journal.stet), and the file `reported` says how far that
+has to reach (src/reported.stet).
 
 Every command reads the whole journal into memory. With 100,000 donors and 1,000,000 pledges, that
-took 2 seconds and 290 MB. Three odd shapes take time that grows with the square of their size: the
+took 2 seconds and 370 MB. Three odd shapes take time that grows with the square of their size: the
 history of a chain of merges (20 seconds for 20,000), undoing merges that all took a detail for one
 survivor (1 second for 20,000, in every later command too), and committing edits past unseen merges
 into one survivor that didn't choose that detail (4 seconds for 10,000 of each).
@@ -93,20 +105,30 @@ into one survivor that didn't choose that detail (4 seconds for 10,000 of each).
 The proofs are about calls that return, so they don't rule out a panic or running out of memory.
 
 Pledges and totals
-- In every snapshot, each pledge belongs to exactly one live donor.
-- A commit keeps every earlier pledge, and adds just its session's, each with the identity and the
-  amount that it was entered with. No merge, undo or edit adds, removes or alters one.
+- In every snapshot, each pledge that isn't withdrawn belongs to exactly one live donor.
+- A commit keeps every earlier pledge's name and first entry, and adds just its session's pledges
+  that aren't repeats, each with the identity, the amount and the reference that it was entered
+  with. No merge, undo or edit adds, removes or alters one, and no move changes the total.
 - `list` has one row for each live donor. The total in that row, and the one that `show` prints,
-  count just that donor's pledges. The rows add up to `list`'s total, which is all that was ever
-  pledged. Writing a total as digits, and `show`'s lines for single pledges, are only tested.
+  count just that donor's pledges, at their present amounts. The rows add up to `list`'s total,
+  which is every pledge that isn't withdrawn. Writing a total as digits, and `show`'s lines for
+  single pledges, are only tested.
+
+References and corrections
+- No snapshot has a reference twice.
+- A pledge is a repeat just if its reference, id and amount match one as it was first entered. It's
+  then accepted, and changes nothing. Any other use of a taken reference is refused.
+- A correction alters just one pledge, which has the name that it gives and wasn't withdrawn, and
+  only as it asks. That every name finds its pledge, and that `ID@N` is the Nth, are only tested.
+- No commit alters a pledge that was corrected after its session began. That a correction is refused
+  only when NOTES.md says so, and that the rest of its session is then saved, are only tested.
 
 Merges and undos
 - Merges never make a forwarding loop, and following them always ends at a live donor.
 - A commit merges a duplicate only into the survivor that its session named, and never into a donor
   that the survivor has gone into since.
-- An undo gives the duplicate all the pledges that were entered under it, or under an identity
-  that's still merged into it. No other pledge changes hands. Which details it restores is only
-  tested.
+- An undo gives the duplicate all the pledges that are under it, or under an identity that's still
+  merged into it. No other pledge changes hands. Which details it restores is only tested.
 - A merge records its own version and just the details that NOTES.md says it chooses, and leaves the
   survivor with the values that the table above gives. That record stays until the merge is undone.
 - While a merge stands, no session that began before it can change a detail of the survivor that it
@@ -116,18 +138,20 @@ Sessions
 - A session's view is the version at which it began with its own changes, and nothing else. That
   this version is the latest, that each line of a script reaches its session, and the value that an
   edit leaves, are only tested.
-- A pledge is accepted if its donor is live in that view. A session that has entered a pledge, and
-  nothing but pledges and edits, with none refused as it was entered, always has its pledges saved,
-  whatever was committed meanwhile, unless there's trouble with the store. When other sessions are
-  accepted or refused is only tested.
-- A commit's version is the one before it with all of the session's changes except its refused
-  edits, and nothing else. That an edit is refused only if it clashes, and the reply's lines and its
-  count of refused edits, are only tested.
+- A pledge is accepted if its donor is live in that view, and any reference is free. A session that
+  has entered a pledge, and nothing but edits of details and pledges with no reference, with none
+  refused as it was entered, always has its pledges saved, whatever was committed meanwhile, unless
+  there's trouble with the store. If some have references, and not all are repeats, the check at
+  commit can only refuse it for a taken reference. When other sessions are accepted or refused is
+  only tested.
+- A commit's version is the one before it with all of the session's changes except its repeats and
+  its refused edits and corrections, and nothing else. That an edit is refused only if it clashes,
+  and the reply's lines and its count of refused edits, are only tested.
 
 The journal
 - Only a commit adds to the journal. It's checked and written in one turn, and what's written is one
-  line with the changes that passed the check, so with no refused edit. A refused commit writes no
-  line.
+  line with the changes that passed the check, so with no repeat or refused edit. A commit that's
+  refused, or has only repeats, writes no line.
 - That line passes its checksum and reads back as the same commit, and redoing it on the version
   before gives the version that was reported. Finding the lines in the file, and redoing each one
   once and in order, are only tested.
@@ -147,8 +171,8 @@ Histories
 ## What's only tested
 Besides what's named above:
 - Random interleaved sessions are compared with a plain model, through the engine and through the
-  whole command. That covers which commits and edits are refused, every detail, `list` and `show` in
-  sessions and at past versions, and every identity's history.
+  whole command. That covers which commits, edits and corrections are refused, every detail and
+  name, `list` and `show` in sessions and at past versions, and every identity's history.
 - Parsing scripts, the reasons given for refusals, and exit codes.
 - Surviving kills, power cuts and disk errors, and sharing a store between runs. These are
   simulated, and the sharing is also tried with real processes. NOTES.md's rules for the journal
@@ -156,7 +180,7 @@ Besides what's named above:
   search of `stet test --for`, which combines faults, can reach the one about a failed sync.
 - A journal whose end is cut, zeroed or garbled, or whose file is gone, against every command.
 - That a forwarded merge in an older journal keeps its meaning.
-- Speed, with a million pledges, and with 100,000 of each kind of change to one donor.
+- Speed, with a million pledges or references, and 100,000 of each kind of change to one donor.
 
 ## What's checked at run time
 - Whenever the journal is read: each line's checksum, that each commit fits those before it, and
