@@ -57,8 +57,9 @@ pledge first entered under ID. `show` gives the names. Entering a reference agai
 the amount that it first had, changes nothing, and the reply says `already had pledge REF`. So a
 script of pledges that all have references is safe to run twice.
 
-[NOTES.md](NOTES.md) has the finer rules. Older stores open as they are, but an older release takes
-a journal that has a reference or a correction for a damaged one.
+[NOTES.md](NOTES.md) has the finer rules. Older stores open as they are, but an older release can't
+read a journal that has a reference or a correction. It says that the journal is damaged, or that
+commits are missing. Nothing is lost then: use this release, and not the steps below.
 
 ## If commits are missing
 Each commit notes its version in the file `reported`, beside the journal, before it's reported. If
