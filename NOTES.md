@@ -1,11 +1,19 @@
 # Notes
 
 ## Open questions about the spec
-None.
+The ticket for `remove` doesn't say what happens in these cases. Are the answers right?
+- **The donor still has pledges.** Removing it would break rule 1, so it's refused, with
+  `ID still has pledges`. Move or withdraw them first, which the same session can do.
+- **A pledge reaches its commit after its donor was removed.** Saving it would break rule 1, so that
+  commit is refused whole, with `ID was removed`, and its other pledges have to be entered again.
+  Until now, nothing could stop a session of plain pledges. The alternatives are to refuse that
+  pledge alone, or to have it bring the donor back.
+- **Others are merged into the donor.** They go with it, and `undo` still brings each one back. But
+  a removal is refused if its session hadn't seen one of those merges.
 
 ## Rules that must always hold
 1. Every pledge that isn't withdrawn belongs to exactly one live donor, at its present amount, in
-   every snapshot. No merge, undo or move changes the total.
+   every snapshot. No merge, undo, move or removal changes the total.
 2. Merges never make a forwarding loop, however they overlap.
 3. Undoing a merge returns each earlier pledge to the identity that it was entered under. A moved
    pledge counts as entered under the identity that it was last moved to.
@@ -22,6 +30,9 @@ None.
 10. A reference is counted at most once, however many sessions or runs enter it.
 11. No correction overwrites one that its session hadn't seen.
 12. A pledge's name never changes, and is never given to another.
+13. A removal erases nothing from the past: every earlier version, and every event in a history,
+    reads as it did.
+14. A removed donor's id is never given to another donor.
 
 ## Other rules
 Sessions
@@ -61,17 +72,32 @@ Merging
   differs from a value), and each one that was chosen in an earlier merge into the duplicate. A late
   edit of any other detail is forwarded.
 
+Removing
+- A removal is final. It's refused unless its id is live, and the donor has no pledges but withdrawn
+  ones, counting those under identities that are merged into it.
+- A session that sees ID as removed can't edit it, enter a new pledge under it, move one to it,
+  merge it either way or remove it again. The reason is `ID was removed`. A repeat is accepted.
+- `show` prints just `ID was removed`, which isn't a failure, and ID's history ends with that line.
+- An identity that's merged into a removed donor stays merged. Its history has the removal, and both
+  that and `show` end with `who was removed`.
+
 Clashes at commit
 - An edit that clashes is refused alone, and each `FIELD=VALUE` is one edit. The rest commits as one
   version, as if that edit had never been entered, so it's in no version and no history. The reply
   counts the refused edits, and gives each a line in its place, with the id as it was entered.
-- A correction clashes just if another session has corrected that pledge since this one began, and
-  then counts as a refused edit. The reason gives the latest such version.
+- A correction clashes if another session has corrected that pledge since this one began, and then
+  counts as a refused edit. The reason gives the latest such version. Otherwise only a move can
+  clash, if the donor that it would reach has been removed.
+- An edit clashes if the donor that it would reach has been removed, and that reason comes first.
 - If a session's pledge turns out to be a repeat, its corrections go to the pledge that was there.
 - If there are refused edits, and nothing else but repeats, the commit is refused with the first
   such edit's reason.
-- An add, a merge or an undo that clashes, or a reference that was taken meanwhile, refuses the
-  whole commit, with the reason for the first of those.
+- An add, a merge, an undo or a removal that clashes, a reference that was taken meanwhile, or a new
+  pledge that would reach a removed donor, refuses the whole commit, with the reason for the first
+  of those.
+- A removal is never forwarded. It clashes if its donor is no longer live, would still have a
+  pledge, or would take with it an identity that another session has merged since. An edit of the
+  donor since doesn't stop it.
 - Of two sessions that edit one detail, or add one id, the first to commit wins. A forwarded edit
   clashes with a change to that detail in any record that it passes through.
 - A merge is refused if its duplicate or its survivor is no longer live, or the two are already one
