@@ -207,6 +207,7 @@ fn command_for(change: Change) -> Text {
       + merge.taken.map(field => " take {field.name}").join("")
       + merge.kept.map(field => " keep {field.name}").join("")
     :undo(id) => "undo {id}"
+    :remove(id) => "remove {id}"
     :correct(wanted) => match wanted.action {
       :amend(amount) => "amend {wanted.name} {decimal(amount.units)}"
       :withdraw => "withdraw {wanted.name}"

@@ -17,6 +17,7 @@ pub type Change =
   | merge(Merge)
   | undo(duplicate: Text)
   | correct(Correction)
+  | remove(id: Text)
 
 // An empty `value` makes the detail blank.
 pub data Edit { id: Text, field: Field, value: Text }
@@ -40,6 +41,7 @@ pub type Event =
   | amended(name: Text, under: Text, from: Amount, to: Amount)
   | withdrew(name: Text, under: Text, amount: Amount)
   | moved(name: Text, amount: Amount, from: Text, to: Text, owner: Text)
+  | removed(id: Text)
 
 pub data Merged { duplicate: Text, survivor: Text, owner: Text, choices: List<Choice> }
 
@@ -59,4 +61,6 @@ pub type Refusal =
   | no_pledge(name: Text)
   | withdrawn(name: Text)
   | corrected(name: Text, version: Version)
+  | removed(id: Text)
+  | has_pledges(id: Text)
   | spoiled

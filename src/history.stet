@@ -1,5 +1,5 @@
-// An identity's history, which is read straight from the journal. An undo adds to it, and erases
-// nothing.
+// An identity's history, which is read straight from the journal. An undo or a removal adds to it,
+// and erases nothing.
 import ./changes { Change, Event, Field }
 import ./identities { Identities }
 import ./ledger { counted_under }
@@ -16,16 +16,27 @@ pub fn of(folder: Path, id: Str) -> Text {
     }
   })
 
-  if latest.owner(id) == id { return text + "{id} is a live donor\n" }
-  text + "{id} forwards to {latest.identities.route(id)[1..].join(", and then to ")}\n"
+  text + standing(latest, id)
+}
+
+fn standing(latest: Snapshot, id: Str) -> Text {
+  owner = latest.owner(id)
+  is_removed = latest.identities.is_removed(owner)
+  if owner == id {
+    return if is_removed { "{id} was removed\n" } else { "{id} is a live donor\n" }
+  }
+
+  onward = latest.identities.route(id)[1..].join(", and then to ")
+  "{id} forwards to {onward}{if is_removed { ", who was removed" } else { "" }}\n"
 }
 
 // An event concerns the identity that it names, and each one that it was forwarded to. A merge or
-// an undo also concerns all who move with the duplicate, and a correction the identity that its
-// pledge was under. `after` is how the event left things.
+// an undo also concerns all who move with the duplicate, a removal all who go with the donor, and a
+// correction the identity that its pledge was under. `after` is how the event left things.
 fn concerns(event: Event, id: Str, after: Identities) -> Bool {
   match event {
     :added(added) => added == id
+    :removed(donor) => reaches(after, id, donor)
     :edited(wanted, _) => reaches(after, wanted.id, id)
     :pledged(pledger, _, _, _) => reaches(after, pledger, id)
     :repeated(_) => false

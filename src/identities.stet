@@ -1,6 +1,6 @@
 // Which identities exist, and which of them forward to another. An identity is never deleted: a
 // merge retires it by linking it to the survivor, and an undo removes that link. One that has no
-// link is a live donor.
+// link is a donor, who is live unless they've been removed.
 import ./changes { Field, Version }
 import ./shared_map { SharedMap }
 
@@ -8,7 +8,12 @@ import ./shared_map { SharedMap }
 // the details that it settled.
 pub data Link { into: Text, order: Size, version: Version, chosen: List<Field> }
 
-type Identity { link: Link? = none, absorbed: Set<Text> = Set(), last_merge: Version = 0 }
+type Identity {
+  link: Link? = none,
+  absorbed: Set<Text> = Set(),
+  last_merge: Version = 0,
+  is_removed: Bool = false,
+}
 
 pub type Identities { by_id: SharedMap<Identity>, merge_count: Size }
   // A link leads to an identity that exists, and any link onward from there is a later one. So no
@@ -53,7 +58,13 @@ pub fn Identities.has(self, id: Str) -> Bool { @by_id.get(id) is not none }
 
 pub fn Identities.link(self, id: Str) -> Link? { link_in(@by_id, id) }
 
-pub fn Identities.is_live(self, id: Str) -> Bool { @has(id) and @link(id) is none }
+pub fn Identities.is_removed(self, id: Str) -> Bool {
+  @by_id.get(id) is some(identity) and identity.is_removed
+}
+
+pub fn Identities.is_live(self, id: Str) -> Bool {
+  @by_id.get(id) is some(identity) and identity.link is none and not identity.is_removed
+}
 
 // Returns the identities that were merged straight into this one.
 pub fn Identities.absorbed(self, id: Str) -> read Set<Text> {
@@ -96,7 +107,7 @@ pub spec fn Identities.leads_to(self, id: Text, stop: Text) -> Bool {
   id == stop or (@link(id) is some(link) and @leads_to(link.into, stop))
 }
 
-// Returns the live donor that `id` stands for.
+// Returns the donor that `id` stands for.
 pub fn Identities.owner(self, id: Str) -> Text {
   claim terminates
   claim result == @end_of(id)
@@ -113,7 +124,7 @@ pub fn Identities.owner(self, id: Str) -> Text {
   at
 }
 
-// Returns `id` and then each identity that it forwards through, ending with its live donor.
+// Returns `id` and then each identity that it forwards through, ending with its donor.
 pub fn Identities.route(self, id: Str) -> List<Text> {
   claim every stop: Text { result.has(stop) == @leads_to(id, stop) }
 
@@ -193,6 +204,13 @@ pub fn Identities.undo(edit self, duplicate: Str) {
   link = @link(duplicate) else panic("the duplicate is merged")
   @by_id.update(duplicate, Identity {}, restored => restored.link = none)
   @by_id.update(link.into, Identity {}, kept => kept.absorbed.swap_remove(duplicate))
+}
+
+// The identity stays, so that its id is never free again and merges into it can still be undone.
+pub fn Identities.remove(edit self, id: Str) {
+  proved require @is_live(id)
+
+  @by_id.update(id, Identity {}, removed => removed.is_removed = true)
 }
 
 // Returns a live donor's own identity, and every one that forwards to it.

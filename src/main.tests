@@ -834,6 +834,209 @@ test "of three runs that correct one pledge at once, none overwrites what it had
   })
 }
 
+test "a removed donor leaves the list, keeps its past, and takes no more changes" with scenarios {
+  removing = """
+    sam begin
+    sam add ada name=Ada
+    sam add trial name="Try Me"
+    sam pledge ada 25 ref C1
+    sam commit
+    vic begin
+    sam begin
+    sam remove trial
+    sam list
+    sam show trial
+    sam commit
+    vic list
+    vic rollback
+    vic begin
+    vic list
+    """
+  removing_reply = """
+    sam: began at version 0
+    sam: committed version 1
+      added ada
+      set ada's name to "Ada"
+      added trial
+      set trial's name to "Try Me"
+      pledged 25.00 under ada, ref C1
+    vic: began at version 1
+    sam: began at version 1
+    sam: 1 donor, 25.00 in 1 pledge
+      ada "Ada": 25.00 in 1 pledge
+    sam: trial was removed
+    sam: committed version 2
+      removed trial
+    vic: 2 donors, 25.00 in 1 pledge
+      ada "Ada": 25.00 in 1 pledge
+      trial "Try Me": 0.00 in 0 pledges
+    vic: rolled back
+    vic: began at version 2
+    vic: 1 donor, 25.00 in 1 pledge
+      ada "Ada": 25.00 in 1 pledge
+
+    """
+  history = """
+    version 1, sam: added trial
+    version 1, sam: set trial's name to "Try Me"
+    version 2, sam: removed trial
+    trial was removed
+
+    """
+  earlier = """
+    version 1: 2 donors, 25.00 in 1 pledge
+      ada "Ada": 25.00 in 1 pledge
+      trial "Try Me": 0.00 in 0 pledges
+
+    """
+  mistaken = """
+    vic begin
+    vic set trial name=Tom
+    vic pledge trial 5
+    vic move C1 to trial
+    vic merge trial into ada
+    vic merge ada into trial
+    vic remove trial
+    vic add trial
+    vic remove nobody
+    vic add ada2
+    vic merge ada2 into ada
+    vic remove ada2
+    vic commit
+    """
+  mistaken_reply = """
+    vic: began at version 2
+    vic: line 2 refused: trial was removed
+    vic: line 3 refused: trial was removed
+    vic: line 4 refused: trial was removed
+    vic: line 5 refused: trial was removed
+    vic: line 6 refused: trial was removed
+    vic: line 7 refused: trial was removed
+    vic: line 8 refused: the id trial is taken
+    vic: line 9 refused: there is no donor nobody
+    vic: line 12 refused: ada2 is merged into ada
+    vic: commit refused, nothing saved: one of this session's changes was refused
+
+    """
+  scenarios.run(main, autostart: false, () => {
+    expect run_lines(removing) == CommandResult { stdout: removing_reply }
+    expect run_command("-s db history trial") == CommandResult { stdout: history }
+    expect run_command("-s db show trial")
+      == CommandResult { stdout: "version 2: trial was removed\n" }
+    expect run_command("-s db list --at 1") == CommandResult { stdout: earlier }
+    expect run_command("-s db show trial --at 1").stdout
+      == "version 1: trial has 0.00 in 0 pledges\n  name \"Try Me\"\n"
+    expect run_lines(mistaken) == CommandResult { exit_code: 1, stdout: mistaken_reply }
+  })
+}
+
+test "a donor can be removed once its pledge is moved, and a repeat is still accepted"
+    with scenarios {
+  lines = """
+    vic begin
+    vic add ada name=Ada
+    vic add oops
+    vic pledge oops 40 ref C7
+    vic commit
+    sam begin
+    sam move C7 to ada
+    sam remove oops
+    sam commit
+    vic begin
+    vic pledge oops 40 ref C7
+    vic list
+    vic commit
+    """
+  stdout = """
+    vic: began at version 0
+    vic: committed version 1
+      added ada
+      set ada's name to "Ada"
+      added oops
+      pledged 40.00 under oops, ref C7
+    sam: began at version 1
+    sam: committed version 2
+      moved pledge C7 of 40.00 from oops to ada
+      removed oops
+    vic: began at version 2
+    vic: 1 donor, 40.00 in 1 pledge
+      ada "Ada": 40.00 in 1 pledge
+    vic: nothing to commit
+      already had pledge C7
+
+    """
+  scenarios.run(main, autostart: false, () => {
+    expect run_lines(lines) == CommandResult { stdout }
+  })
+}
+
+test "a donor who has pledges isn't removed" with scenarios {
+  stdout = """
+    sam: began at version 1
+    sam: line 2 refused: ada2 still has pledges
+    sam: commit refused, nothing saved: one of this session's changes was refused
+
+    """
+  with_store(() => {
+    expect run_lines("sam begin\nsam remove ada2\nsam commit")
+      == CommandResult { exit_code: 1, stdout }
+  })
+}
+
+test "a removal of two ids stops the script" with scenarios {
+  lines = """
+    sam begin
+    sam add x
+    sam add y
+    sam remove x
+    sam commit
+    sam begin
+    sam remove x y
+    sam commit
+    """
+  stdout = """
+    sam: began at version 0
+    sam: committed version 1
+      added x
+      added y
+      removed x
+    sam: began at version 1
+
+    """
+  stderr = "donors: stopped at line 7: expected SESSION remove ID\n"
+  scenarios.run(main, autostart: false, () => {
+    expect run_lines(lines) == CommandResult { exit_code: 2, stdout, stderr }
+  })
+}
+
+test "a duplicate goes with its removed survivor, until the merge is undone" with scenarios {
+  lines = """
+    s begin
+    s add a
+    s add b
+    s merge a into b
+    s remove b
+    s commit
+    """
+  history = """
+    version 1, s: added a
+    version 1, s: merged a into b
+    version 1, s: removed b
+    a forwards to b, who was removed
+
+    """
+  scenarios.run(main, autostart: false, () => {
+    expect run_lines(lines).exit_code == 0
+    expect run_command("-s db show a")
+      == CommandResult { stdout: "version 1: a is merged into b, who was removed\n" }
+    expect run_command("-s db history a") == CommandResult { stdout: history }
+
+    expect run_lines("s begin\ns undo a\ns commit").exit_code == 0
+    expect run_command("-s db list").stdout
+      == "version 2: 1 donor, 0.00 in 0 pledges\n  a \"\": 0.00 in 0 pledges\n"
+  })
+}
+
 // The model says whether something is refused, but not why.
 fn without_reasons(output: Str) -> Text {
   output.lines()

@@ -13,6 +13,7 @@ pub data ModelEvent { version: Int, session: Text, words: Text, concerned: List<
 pub data Model {
   version: Int = 0,
   ids: List<Text> = [],
+  removed: List<Text> = [],
   merges: List<ModelMerge> = [],
   pledges: List<ModelPledge> = [],
   cards: List<Change> = [],  // each pledge that came with a reference
@@ -31,7 +32,7 @@ fn refuse_if(condition: Bool) {
 }
 
 pub fn Model.is_live(self, id: Str) -> Bool {
-  @ids.has(id) and @merges.all(merge => merge.duplicate != id)
+  @ids.has(id) and not @removed.has(id) and @merges.all(merge => merge.duplicate != id)
 }
 
 // Lists `id` and all that it has been merged into.
@@ -75,6 +76,7 @@ pub fn Model.listing(self) -> Text {
 pub fn Model.profile(self, id: Str, saved: Int) -> Text {
   donor = @owner(id)
   var text: Text = if donor == id { id } else { "{id} is merged into {donor}, who" }
+  if @removed.has(donor) { return text + " was removed\n" }
   text.add(" has {total(@held_by(donor))}\n")
   for field in Field.all {
     if @value(donor, field) != "" { text.add("  {field.name} \"{@value(donor, field)}\"\n") }
@@ -98,8 +100,12 @@ pub fn Model.history(self, id: Str) -> Text {
     .filter(event => event.concerned.has(id))
     .map(event => "version {event.version}, {event.session}: {event.words}\n")
   onward = @line(id)[1..].join(", and then to ")
-  lines.join("")
-    + if @is_live(id) { "{id} is a live donor\n" } else { "{id} forwards to {onward}\n" }
+  lines.join("") + match (onward == "", @removed.has(@owner(id))) {
+    (true, false) => "{id} is a live donor\n"
+    (true, true) => "{id} was removed\n"
+    (false, false) => "{id} forwards to {onward}\n"
+    (false, true) => "{id} forwards to {onward}, who was removed\n"
+  }
 }
 
 fn Model.in_use(self, id: Str, field: Field) -> ModelValue {
@@ -162,6 +168,11 @@ pub fn Model.apply(edit self, change: Change, others: Model, began: Int) {
     :merge(merge) => @merge(merge, others, began)
     :undo(duplicate) => @undo(duplicate, others, began)
     :correct(wanted) => @correct(wanted, others, began)
+    :remove(id) => {
+      refuse_if(not @is_live(id) or not @held_by(id).is_empty())
+      @removed.push(id)
+      @note("removed {id}", @family(id))
+    }
   }
 }
 

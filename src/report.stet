@@ -32,7 +32,7 @@ fn donor_row(snapshot: Snapshot, row: Row) -> Text {
   "  {row.donor} {quoted(snapshot.detail(row.donor, :name))}: {row.total}\n"
 }
 
-// Describes the live donor that `id` stands for. Pledges after version `saved` aren't committed.
+// Describes the donor that `id` stands for. Pledges after version `saved` aren't committed.
 pub fn donor(snapshot: Snapshot, id: Str, saved: Version) -> Text {
   claim succeeds == snapshot.identities.has(id)
   claim if succeeds {
@@ -41,6 +41,8 @@ pub fn donor(snapshot: Snapshot, id: Str, saved: Version) -> Text {
   }
 
   owner = snapshot.owner(id)
+  if snapshot.identities.is_removed(owner) { return "{subject(id, owner)} was removed\n" }
+
   var text = "{subject(id, owner)} has {totals.of_donor(snapshot, owner)}\n"
   for field in Field.all {
     value = snapshot.detail(owner, field)
@@ -115,6 +117,7 @@ pub fn commit(outcome: Outcome) -> Text {
 pub fn event(event: Event) -> Text {
   match event {
     :added(id) => "added {id}"
+    :removed(id) => "removed {id}"
     :edited(wanted, owner) => setting(wanted) + forwarding(wanted.id, owner)
     :pledged(id, amount, none, owner) => "pledged {amount} under {id}{forwarding(id, owner)}"
     :pledged(id, amount, some(reference), owner) =>
@@ -176,6 +179,8 @@ pub fn refusal(refusal: Refusal) -> Text {
     :no_pledge(name) => "there is no pledge {name}"
     :withdrawn(name) => "pledge {name} was withdrawn"
     :corrected(name, version) => "pledge {name} was corrected in version {version}"
+    :removed(id) => "{id} was removed"
+    :has_pledges(id) => "{id} still has pledges"
     :spoiled => "one of this session's changes was refused"
   }
 }

@@ -21,6 +21,7 @@ table Verb | operands: Str {
   move     | " NAME to ID"
   merge    | " ID into ID [take FIELD | keep FIELD]..."
   undo     | " ID"
+  remove   | " ID"
   show     | " ID"
   list     | ""
   commit   | ""
@@ -59,6 +60,7 @@ fn parse_command(verb: Verb, words: [Text]) -> Command {
     (:move, [name, "to", id]) => correction(name, :move(parse_id(id)))
     (:merge, [from, "into", to, ..]) => :stage([:merge(parse_merge(from, to, words[3..]))])
     (:undo, [id]) => :stage([:undo(parse_id(id))])
+    (:remove, [id]) => :stage([:remove(parse_id(id))])
     else => fail usage(verb)
   }
 }

@@ -16,6 +16,7 @@ expect command("ann amend a@1 2.5") == :stage([amend("a@1", 2.50)])
 expect command("ann withdraw c1") == :stage([withdraw("c1")])
 expect command("ann move c1 to b") == :stage([move("c1", "b")])
 expect command("ann undo a") == :stage([:undo("a")])
+expect command("ann remove a") == :stage([:remove("a")])
 expect command(`ann add a email="o'neil = #1"`) == :stage([:add("a"), email("a", "o'neil = #1")])
 expect command("ann set a email= phone=1") == :stage([email("a", ""), phone("a", "1")])
 expect command("ann merge a into b") == :stage([merge("a", "b")])
@@ -28,6 +29,7 @@ test "each mistake is explained" {
   expect mistake("ann add a name=O'Neil") == "a quote or an escape isn't finished"
   expect mistake(each("begin", "ann frob")).starts_with("expected a session's name")
   expect mistake("ann commit now") == "expected SESSION commit"
+  expect mistake(each("ann remove", "ann remove a b")) == "expected SESSION remove ID"
   expect mistake("ann set a") == "expected SESSION set ID FIELD=VALUE..."
   expect mistake("ann set a name=Ada King") == `expected FIELD=VALUE, but found "King"`
   expect mistake("ann set a age=3") == `"age" isn't one of the fields: name, email, phone, address`

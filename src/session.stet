@@ -129,7 +129,7 @@ fn apply_as_seen(edit view: Snapshot, change: Change) {
       _ = view.correctable(wanted.name)
       view.check_live(to)
     }
-    :add(_) | :undo(_) => {}
+    :add(_) | :undo(_) | :remove(_) => {}
   }
 
   _ = view.apply(change)
@@ -417,7 +417,7 @@ fn check_clash(change: Change, event: Event, latest: Snapshot, began: Version) {
   }
 
   match event {
-    :added(_) | :edited(_, _) | :pledged(_, _, _, _) | :repeated(_) => {}
+    :added(_) | :edited(_, _) | :pledged(_, _, _, _) | :repeated(_) | :removed(_) => {}
     :amended(_, _, _, _) | :withdrew(_, _, _) | :moved(_, _, _, _, _) => {}
     :merged(merged) => {
       // Nobody has said that the duplicate is the donor that its survivor went into.

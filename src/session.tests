@@ -202,3 +202,21 @@ test "a move needs its pledge, and then a live donor" {
   expect staged(latest, [move("r", "b")]) fails Refusal.retired("b", "c")
   expect staged(latest, [move("r", "x")]) fails Refusal.unknown("x")
 }
+
+test "a donor can't be removed while it holds a pledge, under any of its identities" {
+  expect staged(pledged(), [:remove("a")]) fails Refusal.has_pledges("a")
+  expect staged(pledged(), [withdraw("r"), :remove("a")]) fails Refusal.has_pledges("a")
+  expect staged(pledged(), [move("r", "b"), :remove("b")]) fails Refusal.has_pledges("b")
+  expect staged(start(), [:pledge("b", 1), :remove("b")]) fails Refusal.has_pledges("b")
+
+  chain = [merge("a", "b"), merge("b", "c"), :remove("c")]
+  expect staged(pledged(), chain) fails Refusal.has_pledges("c")
+}
+
+test "it can be once they're withdrawn, moved or separated" {
+  emptied = committed(pledged(), [withdraw("a@1"), move("r", "b"), :remove("a")])
+  expect emptied.identities.live_donors() == ["b", "c"]
+
+  separated = committed(pledged(), [merge("a", "b"), :undo("a"), :remove("b")])
+  expect separated.identities.live_donors() == ["a", "c"]
+}

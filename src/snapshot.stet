@@ -114,7 +114,7 @@ pub proof fn undo_reverses_merge(before: Snapshot, merge: Merge, id: Text) {
 // Whether the event that led to this snapshot could have written that detail.
 pub spec fn Snapshot.may_write(self, event: Event, id: Text, field: Field) -> Bool {
   match event {
-    :added(_) | :pledged(_, _, _, _) | :repeated(_) => false
+    :added(_) | :pledged(_, _, _, _) | :repeated(_) | :removed(_) => false
     :amended(_, _, _, _) | :withdrew(_, _, _) | :moved(_, _, _, _, _) => false
     :edited(wanted, _) => wanted.field == field and @identities.leads_to(wanted.id, id)
     :merged(merged) => @identities.leads_to(merged.survivor, id) and takes(merged.choices, field)
@@ -180,6 +180,7 @@ pub spec fn describes(event: Event, change: Change, before: Identities) -> Bool 
       and before.link(duplicate) is some(link)
       and link.into == from
     :correct(_) => event is :amended(_, _, _, _) | :withdrew(_, _, _) | :moved(_, _, _, _, _)
+    :remove(id) => event == :removed(id)
   }
 }
 
@@ -320,6 +321,7 @@ pub fn Snapshot.apply(edit self, change: Change) -> Event {
     :merge(merge) => @merge(merge)
     :undo(duplicate) => @undo(duplicate)
     :correct(wanted) => @correct(wanted)
+    :remove(id) => @remove(id)
   }
 }
 
@@ -337,7 +339,7 @@ pub spec fn Snapshot.after_all(self, changes: [Change]) -> Snapshot? {
   (try @after_all(changes[..changes.size - 1])).after(last)
 }
 
-// Returns the live donor that `id` stands for.
+// Returns the donor that `id` stands for, who may have been removed.
 pub fn Snapshot.owner(self, id: Str) -> Text {
   claim succeeds == @identities.has(id)
   claim if succeeds {
@@ -348,12 +350,20 @@ pub fn Snapshot.owner(self, id: Str) -> Text {
   @identities.owner(id)
 }
 
+// Returns the live donor that a change to `id` reaches.
+pub fn Snapshot.live_owner(self, id: Str) -> Text {
+  owner = @owner(id)
+  if @identities.is_removed(owner) { fail Refusal.removed(owner) }
+  owner
+}
+
 // Fails unless `id` is a live donor.
 pub fn Snapshot.check_live(self, id: Str) {
   claim succeeds == @identities.is_live(id)
 
   owner = @owner(id)
   if owner != id { fail Refusal.retired(id, owner) }
+  if @identities.is_removed(id) { fail Refusal.removed(id) }
 }
 
 fn Snapshot.add(edit self, id: Str) -> Event {
@@ -362,9 +372,17 @@ fn Snapshot.add(edit self, id: Str) -> Event {
   :added(id)
 }
 
+// A pledge that's still counted needs a live donor, so it has to be moved or withdrawn first.
+fn Snapshot.remove(edit self, id: Str) -> Event {
+  @check_live(id)
+  if @holdings(id).any((_, pledges) => not pledges.is_empty()) { fail Refusal.has_pledges(id) }
+  @identities.remove(id)
+  :removed(id)
+}
+
 // A forwarded edit is written at each stop, so it's in the right place whichever merge is undone.
 fn Snapshot.set(edit self, wanted: Edit) -> Event {
-  owner = @owner(wanted.id)
+  owner = @live_owner(wanted.id)
   entry = Entry { value: wanted.value, source: wanted.id }
   for stop in @identities.route(wanted.id) { @write_detail(stop, wanted.field, entry) }
   :edited(wanted, owner)
@@ -385,7 +403,7 @@ fn Snapshot.pledge(edit self, id: Str, amount: Amount, reference: Reference?) ->
     return :repeated(card)
   }
 
-  owner = @owner(id)
+  owner = @live_owner(id)
   @ledger.enter(Entered { id, amount, reference, version: @version })
   :pledged(id, amount, reference, owner)
 }
@@ -405,7 +423,7 @@ fn Snapshot.correct(edit self, wanted: Correction) -> Event {
   event: Event = match action {
     :amend(amount) => :amended(name, before.under(), before.amount(), amount)
     :withdraw => :withdrew(name, before.under(), before.amount())
-    :move(to) => :moved(name, before.amount(), before.under(), to, @owner(to))
+    :move(to) => :moved(name, before.amount(), before.under(), to, @live_owner(to))
   }
 
   @ledger.correct(at, action, @version)
@@ -418,7 +436,7 @@ fn Snapshot.merge(edit self, merge: Merge) -> Event {
 
   Merge { duplicate, survivor, .. } = merge
   @check_live(duplicate)
-  owner = @owner(survivor)
+  owner = @live_owner(survivor)
   if owner == duplicate { fail Refusal.same_donor(duplicate, survivor) }
 
   choices = @choices(merge, owner)
