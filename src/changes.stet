@@ -63,4 +63,5 @@ pub type Refusal =
   | corrected(name: Text, version: Version)
   | removed(id: Text)
   | has_pledges(id: Text)
+  | merged_meanwhile(id: Text, into: Text, version: Version)
   | spoiled

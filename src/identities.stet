@@ -213,9 +213,9 @@ pub fn Identities.remove(edit self, id: Str) {
   @by_id.update(id, Identity {}, removed => removed.is_removed = true)
 }
 
-// Returns a live donor's own identity, and every one that forwards to it.
+// Returns a donor's own identity, and every one that forwards to it.
 pub fn Identities.members(self, donor: Str) -> Set<Text> {
-  require @is_live(donor)
+  require @has(donor), @link(donor) is none
   claim every id: Text { result.has(id) == (@end_of(id) == donor) }
 
   var found = Set<Text>(), waiting: List<Text> = [donor]

@@ -1037,6 +1037,85 @@ test "a duplicate goes with its removed survivor, until the merge is undone" wit
   })
 }
 
+test "a second removal is refused whole, and a late edit alone" with scenarios {
+  lines = """
+    sam begin
+    sam add ada
+    sam add oops
+    sam commit
+    sam begin
+    vic begin
+    wes begin
+    sam remove oops
+    vic remove oops
+    vic add bob
+    wes set oops phone=555-0100
+    wes set ada phone=555-0101
+    sam commit
+    vic commit
+    wes commit
+    """
+  stdout = """
+    sam: began at version 0
+    sam: committed version 1
+      added ada
+      added oops
+    sam: began at version 1
+    vic: began at version 1
+    wes: began at version 1
+    sam: committed version 2
+      removed oops
+    vic: commit refused, nothing saved: oops was removed
+    wes: committed version 3, with 1 edit refused
+      refused to set oops's phone to "555-0100": oops was removed
+      set ada's phone to "555-0101"
+
+    """
+  scenarios.run(main, autostart: false, () => {
+    expect run_lines(lines) == CommandResult { exit_code: 1, stdout }
+  })
+}
+
+test "a removal that's refused at commit says what it hadn't seen" with scenarios {
+  lines = """
+    vic begin
+    wes begin
+    sam begin
+    sam withdraw ada2@1
+    sam merge ada2 into ada
+    sam commit
+    vic remove ada
+    vic commit
+    wes pledge ada 5
+    sam begin
+    sam undo ada2
+    sam remove ada
+    wes commit
+    sam commit
+    """
+  with_store(() => {
+    expect run_lines(lines).stdout.lines().filter(line => line.contains("refused")) == [
+      "vic: commit refused, nothing saved: ada2 was merged into ada in version 2",
+      "sam: commit refused, nothing saved: ada still has pledges",
+    ]
+  })
+}
+
+test "of a removal and a pledge that race for one donor, just one is saved" with scenarios {
+  scripts = ["sam begin\nsam remove ada\nsam commit", "vic begin\nvic pledge ada 5\nvic commit"]
+  with_store(() => {
+    codes = simulate(only: [], () => tasks.map_index(2, at => run_lines(scripts[at]).exit_code))
+    expect codes.sorted() == [0, 1]
+    total = if codes[0] == 0 {
+      "1 donor, 10.00 in 1 pledge"
+    } else {
+      "2 donors, 15.00 in 2 pledges"
+    }
+
+    expect run_command("-s db list").stdout.starts_with("version 2: {total}\n")
+  })
+}
+
 // The model says whether something is refused, but not why.
 fn without_reasons(output: Str) -> Text {
   output.lines()

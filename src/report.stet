@@ -181,6 +181,7 @@ pub fn refusal(refusal: Refusal) -> Text {
     :corrected(name, version) => "pledge {name} was corrected in version {version}"
     :removed(id) => "{id} was removed"
     :has_pledges(id) => "{id} still has pledges"
+    :merged_meanwhile(id, into, version) => "{id} was merged into {into} in version {version}"
     :spoiled => "one of this session's changes was refused"
   }
 }

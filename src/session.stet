@@ -311,7 +311,7 @@ pub fn Session.commit(self, latest: Snapshot) -> Outcome {
     }
 
     if change is :set(wanted) {
-      check_route(latest, snapshot.identities.route(wanted.id), wanted.field, @began) catch reason {
+      check_edit(latest, snapshot, wanted, @began) catch reason {
         verdicts.push(:refused(wanted, reason))
         continue
       }
@@ -322,6 +322,13 @@ pub fn Session.commit(self, latest: Snapshot) -> Outcome {
         verdicts.push(:not_corrected(wanted, :corrected(wanted.name, version)))
         continue
       }
+
+      if wanted.action is :move(to) {
+        _ = snapshot.live_owner(to) catch reason {
+          verdicts.push(:not_corrected(wanted, reason))
+          continue
+        }
+      }
     }
 
     event = snapshot.apply(change)
@@ -331,6 +338,7 @@ pub fn Session.commit(self, latest: Snapshot) -> Outcome {
     }
 
     check_clash(change, event, latest, @began)
+    if event is :removed(id) { check_members_seen(latest, snapshot, id, @began) }
     saved.push(change)
     verdicts.push(:made(event))
   }
@@ -458,12 +466,26 @@ fn unseen_correction(latest: Snapshot, position: Size, began: Version) -> Versio
   if pledge.is_corrected_after(began) { pledge.version() } else { none }
 }
 
-fn check_route(latest: Snapshot, route: [Text], field: Field, began: Version) {
-  claim if succeeds {
-    every stop in route { not chosen_since(latest, began, stop, field) }
+// Fails if an edit that's about to be made to `next` clashes with what was committed after `began`.
+fn check_edit(latest: Snapshot, next: Snapshot, wanted: Edit, began: Version) {
+  claim every stop: Text {
+    if succeeds and next.identities.leads_to(wanted.id, stop) {
+      not chosen_since(latest, began, stop, wanted.field)
+    }
   }
 
-  for stop in route { check_as_seen(latest, stop, field, began) }
+  _ = next.live_owner(wanted.id)
+  for stop in next.identities.route(wanted.id) { check_as_seen(latest, stop, wanted.field, began) }
+}
+
+// A removal takes with it all who are merged into the donor, so its session has to have seen those
+// merges. Otherwise it could take someone whom it knew as a donor in their own right.
+fn check_members_seen(latest: Snapshot, next: Snapshot, donor: Str, began: Version) {
+  for id in next.identities.members(donor) {
+    if latest.identities.link(id) is some(link) and link.version > began {
+      fail Refusal.merged_meanwhile(id, link.into, link.version)
+    }
+  }
 }
 
 fn is_named_kept(change: Change, field: Field) -> Bool {

@@ -220,3 +220,49 @@ test "it can be once they're withdrawn, moved or separated" {
   separated = committed(pledged(), [merge("a", "b"), :undo("a"), :remove("b")])
   expect separated.identities.live_donors() == ["a", "c"]
 }
+
+test "a late pledge or merge that would reach a removed donor refuses the whole commit" {
+  late = each(Change.pledge("a", 5), :pledge_ref("a", 5, "r"), merge("a", "c"), merge("c", "a"))
+  expect race([:remove("a")], [:pledge("c", 1), late]) fails Refusal.removed("a")
+  expect race([merge("a", "b"), :remove("b")], [:pledge("a", 5)]) fails Refusal.removed("b")
+}
+
+test "a late repeat is accepted, though its donor has been removed" {
+  card = Change.pledge_ref("a", 5, "r")
+  next = race([card, move("r", "b"), :remove("a")], [card, :pledge("c", 1)])
+  expect next.pledges_under("b").size == 1 and next.pledges_under("c").size == 1
+}
+
+test "a late edit or move that would reach a removed donor is refused alone" {
+  latest = committed(pledged(), [phone("b", "1"), merge("c", "b"), :remove("b")])
+  id = each("b", "c")
+  late = staged(pledged(), [each(phone(id, "2"), move("r", id)), :pledge("a", 5)])
+  outcome = late.commit(latest)
+  expect outcome.verdicts[0].reason() == Refusal.removed("b")
+  expect outcome.snapshot.pledges_under("a").size == 3
+}
+
+test "a late removal is refused if its donor has got a pledge, by any route" {
+  first = each(Change.pledge("b", 5), move("r", "b"), merge("a", "b"))
+  expect race([first], [:remove("b")], pledged()) fails Refusal.has_pledges("b")
+
+  // The move clashes, so the pledge is still there.
+  emptying = [withdraw("a@1"), move("r", "b"), :remove("a")]
+  expect race([amend("r", 3)], emptying, pledged()) fails Refusal.has_pledges("a")
+}
+
+test "a late removal takes nobody that its session didn't mean to" {
+  expect race([merge("a", "b")], [:remove("a")]) fails Refusal.retired("a", "b")
+  expect race([merge("a", "b")], [:remove("b")]) fails Refusal.merged_meanwhile("a", "b", 2)
+
+  blank = committed(start(), [:add("x"), :add("y")])
+  late = [merge("y", "c"), :remove("c")]
+  expect race([merge("x", "y")], late, blank) fails Refusal.merged_meanwhile("x", "y", 3)
+}
+
+test "a removal doesn't clash with an edit, an undo or a merge that it saw" {
+  merged = committed(start(), [merge("a", "b")])
+  expect race([phone("b", "1")], [:remove("b")], merged).identities.live_donors() == ["c"]
+  expect race([:undo("a")], [:remove("b")], merged).identities.live_donors() == ["a", "c"]
+  expect race([:remove("b")], [:undo("a")], merged).identities.live_donors() == ["a", "c"]
+}
