@@ -23,9 +23,22 @@ fn random_name(edit rng: random.Rng, view: Model) -> Text {
   rng.choice(if rng.below(4) == 0 { names[..] } else { names.last_items(1) }) else "r0"
 }
 
-pub fn random_change(edit rng: random.Rng, view: Model) -> Change {
-  id = ids[rng.below(ids.size)]
-  survivor = ids[rng.below(ids.size)]
+// A removal is for good, so an appeal that has them keeps adding donors, and works on the newest.
+fn random_with_removals(edit rng: random.Rng, view: Model) -> Change {
+  newest = view.ids.last_items(3)
+  id = newest[rng.below(newest.size)]
+  match rng.below(12) {
+    0 => :add("n{view.ids.size}")
+    1 | 2 => :remove(id)
+    3 => move(rng.choice(view.names()) else "r0", id)
+    4 | 5 => :merge(Merge { duplicate: id, survivor: newest[rng.below(newest.size)] })
+    else => random_change(edit rng, view, newest)
+  }
+}
+
+pub fn random_change(edit rng: random.Rng, view: Model, among: [Text] = ids) -> Change {
+  id = among[rng.below(among.size)]
+  survivor = among[rng.below(among.size)]
   field = Field.all[rng.below(2)]
   match rng.below(16) {
     0 => :add(id)
@@ -110,7 +123,7 @@ data Sitting {
 }
 
 // Adds some donors, and then interleaves four short sessions, which all commit in the end.
-pub fn Appeal.random(seed: u64, step_count: Int) -> Appeal {
+pub fn Appeal.random(seed: u64, step_count: Int, has_removals: Bool = false) -> Appeal {
   var rng = random.new(seed), appeal = Appeal {}, open = Map<Text, Sitting>()
   var setup = appeal.begin("setup")
   for id in ids[1..] { appeal.stage(edit setup, :add(id)) }
@@ -125,7 +138,12 @@ pub fn Appeal.random(seed: u64, step_count: Int) -> Appeal {
     }
 
     // Most changes that would be refused give way to a look, so that most sessions can commit.
-    change = random_change(edit rng, sitting.view)
+    change = if has_removals {
+      random_with_removals(edit rng, sitting.view)
+    } else {
+      random_change(edit rng, sitting.view)
+    }
+
     if staged_in(sitting.view, change) is not none or rng.below(20) == 0 {
       appeal.stage(edit sitting, change)
     } else if rng.below(4) == 0 {
@@ -238,6 +256,13 @@ test "random appeals have late pledges, late edits, clashes, undos and correctio
     "refused to withdraw",
     "refused to move",
   ] {
+    expect output.contains(words)
+  }
+}
+
+test "those with removals have removed donors, and duplicates that went with them" {
+  output = [1, 2, 3].map(seed => Appeal.random(u64(seed), 800, has_removals: true).output).join("")
+  for words in ["  removed ", ", who was removed", "refused to set", "refused to move"] {
     expect output.contains(words)
   }
 }

@@ -1129,9 +1129,7 @@ fn without_reasons(output: Str) -> Text {
     .join("")
 }
 
-test "all that a random appeal prints matches the model, then and afterward" (seed: u64)
-    with scenarios {
-  appeal = Appeal.random(seed, 800)
+fn expect_as_modeled(appeal: Appeal) {
   scenarios.run(main, autostart: false, () => {
     ran = run_lines(appeal.script)
     expect without_reasons(ran.stdout) == appeal.output
@@ -1151,6 +1149,15 @@ test "all that a random appeal prints matches the model, then and afterward" (se
       expect run_command("-s db history {id}").stdout == latest.history(id)
     }
   })
+}
+
+test "all that a random appeal prints matches the model, then and afterward" (seed: u64)
+    with scenarios {
+  expect_as_modeled(Appeal.random(seed, 800))
+}
+
+test "the same holds for an appeal in which donors are removed" (seed: u64) with scenarios {
+  expect_as_modeled(Appeal.random(seed, 800, has_removals: true))
 }
 
 // Scripts that may run at the same time.

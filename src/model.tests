@@ -158,6 +158,7 @@ pub fn Model.apply(edit self, change: Change, others: Model, began: Int) {
       @pledge(reference, id, amount.units)
     }
     :set(Edit { id, field, value }) => {
+      refuse_if(@removed.has(@owner(id)))
       for holder in @line(id) {
         refuse_if(others.has_news(holder, field, began))
         @write(ModelValue { holder, field, value, source: id })
@@ -170,6 +171,7 @@ pub fn Model.apply(edit self, change: Change, others: Model, began: Int) {
     :correct(wanted) => @correct(wanted, others, began)
     :remove(id) => {
       refuse_if(not @is_live(id) or not @held_by(id).is_empty())
+      refuse_if(others.merges.any(it => it.version > began and @owner(it.duplicate) == id))
       @removed.push(id)
       @note("removed {id}", @family(id))
     }
@@ -177,6 +179,7 @@ pub fn Model.apply(edit self, change: Change, others: Model, began: Int) {
 }
 
 fn Model.pledge(edit self, name: Str, id: Str, cents: Int) {
+  refuse_if(@removed.has(@owner(id)))
   @pledges.push(ModelPledge { name, under: id, holder: @owner(id), cents, version: @version })
   card = if name == "" { "" } else { ", ref {name}" }
   @note("pledged {decimal(cents)} under {id}{card}{@forwarding(id)}", @line(id))
@@ -202,6 +205,7 @@ fn Model.correct(edit self, wanted: Correction, others: Model, began: Int) {
       @note("withdrew pledge {name} of {amount} under {was.under}", @line(was.under))
     }
     :move(to) => {
+      refuse_if(@removed.has(@owner(to)))
       @pledges[at] = ModelPledge { ..was, under: to, holder: @owner(to), version: @version }
       @note(
         "moved pledge {name} of {amount} from {was.under} to {to}{@forwarding(to)}",

@@ -56,3 +56,18 @@ code=0
 [ "$code" = 1 ]
 grep -qx 'vic: committed version 7, with 100,000 edits refused' out
 expect_listed 'version 7: 1 donor, 300,000.00 in 300,000 pledges' < /dev/null
+
+# 100,000 donors are removed, while a volunteer edits each of them.
+code=0
+{
+  echo 'sam begin'
+  repeat 'sam add tN'
+  printf 'sam commit\nvic begin\nsam begin\n'
+  repeat 'sam remove tN'
+  echo 'sam commit'
+  repeat 'vic set tN name=Late'
+  printf 'vic pledge one 1\nvic commit\n'
+} | timeout 30 "$PROGRAM" --store db run > out || code=$?
+[ "$code" = 1 ]
+[ "$(grep -c 'was removed$' out)" = 100000 ]
+expect_listed 'version 10: 1 donor, 300,001.00 in 300,001 pledges' < /dev/null
