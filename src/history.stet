@@ -54,7 +54,8 @@ fn reaches(identities: Identities, from: Str, to: Str) -> Bool {
 }
 
 // A history leaves out nothing that matters. If it skips a change, that change didn't add the
-// identity, give it another donor, or alter its details or the pledges that it holds.
+// identity, give it another donor, remove its donor, or alter its details or the pledges that it
+// holds.
 pub fn omits_nothing(before: Snapshot, change: Change, id: Text) -> ProofOnly<Bool> {
   claim result
 
@@ -98,6 +99,7 @@ pub fn omits_nothing(before: Snapshot, change: Change, id: Text) -> ProofOnly<Bo
 spec fn is_untouched(before: Snapshot, after: Snapshot, id: Text) -> Bool {
   after.identities.has(id) == before.identities.has(id)
     and after.identities.end_of(id) == before.identities.end_of(id)
+    and after.identities.has_live_donor(id) == before.identities.has_live_donor(id)
     and (every field: Field { after.detail(id, field) == before.detail(id, field) })
     and counted_under(after.ledger.all(), id) == counted_under(before.ledger.all(), id)
     and every other: Text {

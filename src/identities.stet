@@ -36,6 +36,13 @@ pub type Identities { by_id: SharedMap<Identity>, merge_count: Size }
     if link_in(@by_id, id) is some(link) { link.version <= last_merge_in(@by_id, link.into) }
   }
 
+  // A removed donor is merged into nobody.
+  claim every id: Text { not removed_in(@by_id, id) or link_in(@by_id, id) is none }
+
+fn removed_in(by_id: SharedMap<Identity>, id: Str) -> Bool {
+  by_id.get(id) is some(identity) and identity.is_removed
+}
+
 fn last_merge_in(by_id: SharedMap<Identity>, id: Str) -> Version {
   by_id.get(id)?.last_merge else 0
 }
@@ -58,11 +65,11 @@ pub fn Identities.has(self, id: Str) -> Bool { @by_id.get(id) is not none }
 
 pub fn Identities.link(self, id: Str) -> Link? { link_in(@by_id, id) }
 
-pub fn Identities.is_removed(self, id: Str) -> Bool {
-  @by_id.get(id) is some(identity) and identity.is_removed
-}
+pub fn Identities.is_removed(self, id: Str) -> Bool { removed_in(@by_id, id) }
 
 pub fn Identities.is_live(self, id: Str) -> Bool {
+  claim result == (@has(id) and @link(id) is none and not @is_removed(id))
+
   @by_id.get(id) is some(identity) and identity.link is none and not identity.is_removed
 }
 
@@ -100,6 +107,11 @@ pub spec fn Identities.end_of(self, id: Text) -> Text {
   if @link(id) is some(link) { @end_of(link.into) } else { id }
 }
 
+// Whether `id` exists, and the donor at the end of its links hasn't been removed.
+pub spec fn Identities.has_live_donor(self, id: Text) -> Bool {
+  @has(id) and not @is_removed(@end_of(id))
+}
+
 // Whether the links from `id` reach `stop`, or it's `stop` itself.
 pub spec fn Identities.leads_to(self, id: Text, stop: Text) -> Bool {
   decreases @hops_left(id)
@@ -111,7 +123,7 @@ pub spec fn Identities.leads_to(self, id: Text, stop: Text) -> Bool {
 pub fn Identities.owner(self, id: Str) -> Text {
   claim terminates
   claim result == @end_of(id)
-  claim if @has(id) { @is_live(result) }
+  claim if @has(id) { @is_live(result) or @is_removed(result) }
 
   var at: Text = id
   while @link(at) is some(link) {
@@ -146,6 +158,7 @@ pub fn Identities.add(edit self, id: Str) {
   proved require not @has(id)
   claim every other: Text { @has(other) == (other == id or (old self).has(other)) }
   claim every other: Text { @link(other) == (old self).link(other) }
+  claim every other: Text { @is_removed(other) == (old self).is_removed(other) }
   claim every other: Text { @end_of(other) == (old self).end_of(other) } by {
     links_kept(old self, self, other)
   }
@@ -175,6 +188,7 @@ pub fn Identities.merge(
 
   claim every id: Text { id == duplicate or @link(id) == (old self).link(id) }
   claim every id: Text { @has(id) == (old self).has(id) }
+  claim every id: Text { @is_removed(id) == (old self).is_removed(id) }
 
   link = Link { into: survivor, order: @merge_count, version, chosen }
   @by_id.update(duplicate, Identity {}, retired => retired.link = link)
@@ -200,6 +214,7 @@ pub fn Identities.undo(edit self, duplicate: Str) {
 
   claim every id: Text { id == duplicate or @link(id) == (old self).link(id) }
   claim every id: Text { @has(id) == (old self).has(id) }
+  claim every id: Text { @is_removed(id) == (old self).is_removed(id) }
 
   link = @link(duplicate) else panic("the duplicate is merged")
   @by_id.update(duplicate, Identity {}, restored => restored.link = none)
@@ -209,6 +224,15 @@ pub fn Identities.undo(edit self, duplicate: Str) {
 // The identity stays, so that its id is never free again and merges into it can still be undone.
 pub fn Identities.remove(edit self, id: Str) {
   proved require @is_live(id)
+  claim every other: Text {
+    @is_removed(other) == (other == id or (old self).is_removed(other))
+  }
+
+  claim every other: Text { @has(other) == (old self).has(other) }
+  claim every other: Text { @link(other) == (old self).link(other) }
+  claim every other: Text { @end_of(other) == (old self).end_of(other) } by {
+    links_kept(old self, self, other)
+  }
 
   @by_id.update(id, Identity {}, removed => removed.is_removed = true)
 }

@@ -37,7 +37,11 @@ pub fn donor(snapshot: Snapshot, id: Str, saved: Version) -> Text {
   claim succeeds == snapshot.identities.has(id)
   claim if succeeds {
     spec owner = snapshot.identities.owner(id)
-    result.starts_with("{subject(id, owner)} has {totals.of_donor(snapshot, owner)}\n")
+    if snapshot.identities.is_removed(owner) {
+      result == "{subject(id, owner)} was removed\n"
+    } else {
+      result.starts_with("{subject(id, owner)} has {totals.of_donor(snapshot, owner)}\n")
+    }
   }
 
   owner = snapshot.owner(id)

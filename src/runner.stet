@@ -82,11 +82,14 @@ fn Runner.commit(edit self, name: Str) -> Text {
     }
   }
 
-  // Pledges that were accepted as they were entered are never refused now, even beside edits.
+  // Pledges that were accepted as they were entered are never refused now, even beside edits,
+  // unless one of their donors has been removed.
   claim if (old @sessions).get(name) is some(session)
       and not session.is_spoiled
       and is_pledge_batch(session.changes) {
-    never fails Refusal
+    if fails Refusal(_) {
+      fails Refusal.removed(_) and @store.removed_donor_of(session)
+    }
   }
 
   session = @end(name)

@@ -40,6 +40,15 @@ pub spec fn is_pledge_batch(changes: [Change]) -> Bool {
     and (changes.is_empty() or any change in changes { change is :pledge(_, _) })
 }
 
+// Whether one of these changes is a new pledge whose donor has been removed, as `latest` has it.
+pub spec fn pledges_to_removed(changes: [Change], latest: Snapshot) -> Bool {
+  any change in changes {
+    change is :pledge(id, _) | :pledge_ref(id, _, _)
+      and is_new_pledge(change, latest)
+      and latest.identities.is_removed(latest.identities.end_of(id))
+  }
+}
+
 // What came of one change at its commit. Only an edit or a correction can be refused alone.
 pub type Verdict =
   | made(Event)
@@ -163,6 +172,7 @@ spec fn keeps_unseen_merges(latest: Snapshot, began: Version, next: Snapshot) ->
     and every id: Text, field: Field {
       if chosen_since(latest, began, id, field) and latest.identities.link(id) is none {
         next.identities.link(id) is none
+          and next.identities.is_removed(id) == latest.identities.is_removed(id)
       }
     }
 }
@@ -184,6 +194,16 @@ spec fn links_as_asked(latest: Snapshot, changes: [Change], next: Snapshot) -> B
       any change in changes {
         change is :merge(merge) and merge.duplicate == id and merge.survivor == link.into
       }
+    }
+  }
+}
+
+// Whether each donor that's removed in `next` was removed already, or is named by one of these
+// removals.
+spec fn removed_as_asked(latest: Snapshot, changes: [Change], next: Snapshot) -> Bool {
+  every id: Text {
+    if next.identities.is_removed(id) and not latest.identities.is_removed(id) {
+      any change in changes { change is :remove(donor) and donor == id }
     }
   }
 }
@@ -217,7 +237,7 @@ pub fn Session.commit(self, latest: Snapshot) -> Outcome {
     }
   }
 
-  // Nor does it get round that, by undoing that merge or by merging its survivor away.
+  // Nor does it get round that, by undoing that merge or by merging or removing its survivor.
   claim if succeeds { keeps_unseen_merges(latest, @began, result.snapshot) }
 
   // Its own merges are dated after every session that has begun so far.
@@ -228,15 +248,21 @@ pub fn Session.commit(self, latest: Snapshot) -> Outcome {
   // Nobody is merged into a donor whom the session didn't name as their survivor.
   claim if succeeds { links_as_asked(latest, @changes, result.snapshot) }
 
-  // A batch of pledges can always commit, whatever has been merged, undone or edited.
+  // Nobody is removed whom the session didn't name.
+  claim if succeeds { removed_as_asked(latest, @changes, result.snapshot) }
+
+  // A batch of pledges can always commit, whatever has been merged, undone or edited, unless one of
+  // their donors has been removed.
   claim if not @is_spoiled
+      and not pledges_to_removed(@changes, latest)
       and is_pledge_batch(@changes)
       and every change in @changes { is_entry_for(change, latest) } {
     succeeds
   }
 
-  // If some have references, and not all are repeats, only a taken reference can stop it.
+  // If some have references, and not all are repeats, only a taken reference can stop it too.
   claim if not @is_spoiled
+      and not pledges_to_removed(@changes, latest)
       and (every change in @changes {
         is_entry_for(change, latest)
           or (change is :pledge_ref(id, _, _) and latest.identities.has(id))
@@ -246,7 +272,10 @@ pub fn Session.commit(self, latest: Snapshot) -> Outcome {
   }
 
   // Those identities exist in every version that follows the one that it saw.
-  claim if not @is_spoiled and is_pledge_batch(@changes) and latest.keeps(@start) { succeeds }
+  claim if not @is_spoiled and is_pledge_batch(@changes) and latest.keeps(@start) {
+    succeeds or (fails Refusal.removed(_) and pledges_to_removed(@changes, latest))
+  }
+
   claim if @is_spoiled { fails }
 
   // No commit overwrites a correction that its session hadn't seen.
@@ -293,6 +322,14 @@ pub fn Session.commit(self, latest: Snapshot) -> Outcome {
     invariant keeps_unseen_merges(latest, @began, snapshot)
     invariant snapshot.version == latest.version + 1 and dates_new_links(latest, snapshot)
     invariant links_as_asked(latest, @changes, snapshot)
+    invariant removed_as_asked(latest, @changes, snapshot)
+
+    // Pledges and edits leave every identity with the donor that it had.
+    invariant if every done in @changes[..at] {
+      done is :pledge(_, _) | :pledge_ref(_, _, _) | :set(_)
+    } {
+      identical(snapshot.identities, latest.identities)
+    }
 
     // Pledges keep their positions, so a correction is checked against the one that it will alter.
     invariant snapshot.ledger.keeps(latest.ledger)
@@ -331,6 +368,14 @@ pub fn Session.commit(self, latest: Snapshot) -> Outcome {
       }
     }
 
+    prove if change is :pledge(id, _) | :pledge_ref(id, _, _)
+        and is_new_pledge(change, latest)
+        and identical(snapshot.identities, latest.identities)
+        and latest.identities.has(id) {
+      snapshot.identities.has_live_donor(id) or pledges_to_removed(@changes, latest)
+    }
+
+    prove if repeats(change, latest.ledger.all()) { repeats(change, snapshot.ledger.all()) }
     event = snapshot.apply(change)
     if event is :repeated(reference) {
       verdicts.push(:repeated(reference))
@@ -468,6 +513,7 @@ fn unseen_correction(latest: Snapshot, position: Size, began: Version) -> Versio
 
 // Fails if an edit that's about to be made to `next` clashes with what was committed after `began`.
 fn check_edit(latest: Snapshot, next: Snapshot, wanted: Edit, began: Version) {
+  claim if succeeds { next.identities.has_live_donor(wanted.id) }
   claim every stop: Text {
     if succeeds and next.identities.leads_to(wanted.id, stop) {
       not chosen_since(latest, began, stop, wanted.field)
@@ -481,6 +527,10 @@ fn check_edit(latest: Snapshot, next: Snapshot, wanted: Edit, began: Version) {
 // A removal takes with it all who are merged into the donor, so its session has to have seen those
 // merges. Otherwise it could take someone whom it knew as a donor in their own right.
 fn check_members_seen(latest: Snapshot, next: Snapshot, donor: Str, began: Version) {
+  claim every id: Text {
+    if succeeds and next.identities.end_of(id) == donor { not merged_since(latest, began, id) }
+  }
+
   for id in next.identities.members(donor) {
     if latest.identities.link(id) is some(link) and link.version > began {
       fail Refusal.merged_meanwhile(id, link.into, link.version)
@@ -507,6 +557,13 @@ fn check_not_chosen(latest: Snapshot, id: Str, field: Field, began: Version) {
     link = latest.identities.link(duplicate) else panic("an absorbed identity has a link")
     if link.version > began and link.chosen.has(field) {
       fail Refusal.chosen(id, field, duplicate, link.version)
+    }
+  }
+
+  prove every duplicate: Text {
+    if latest.identities.absorbed(id).has(duplicate)
+        and latest.identities.link(duplicate) is some(link) {
+      link.version <= began or not link.chosen.has(field)
     }
   }
 }

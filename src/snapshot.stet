@@ -20,6 +20,11 @@ pub type Snapshot {
 }
   claim every pledge in @ledger.all() { @identities.has(pledge.under()) }
 
+  // No pledge that's still counted is left with a removed donor.
+  claim every pledge in @ledger.all() {
+    pledge.is_withdrawn() or @identities.has_live_donor(pledge.under())
+  }
+
 // What some changes enter in the ledger, if they're made in this version.
 pub spec fn entries_of(changes: [Change], version: Version) -> [Entered] {
   changes.flat_map(change => entry_of(change, version))
@@ -56,10 +61,11 @@ pub fn Snapshot.new() -> Snapshot {
 // Returns a copy to which the next version's changes can be applied.
 pub fn Snapshot.next(take self) -> Snapshot { Snapshot { ..self, version: @version + 1 } }
 
-// Whether this has all the identities and pledges that `earlier` had.
+// Whether this has all the identities and pledges that `earlier` had, and all its removals.
 pub spec fn Snapshot.keeps(self, earlier: Snapshot) -> Bool {
   @ledger.keeps(earlier.ledger) and every id: Text {
-    if earlier.identities.has(id) { @identities.has(id) }
+    (if earlier.identities.has(id) { @identities.has(id) })
+      and if earlier.identities.is_removed(id) { @identities.is_removed(id) }
   }
 }
 
@@ -85,6 +91,12 @@ pub fn Snapshot.holdings(self, donor: Str) -> Map<Text, List<Pledge>> {
   var holdings = Map<Text, List<Pledge>>()
   for id in @identities.members(donor) { holdings[id] = @pledges_under(id) }
   holdings
+}
+
+pub spec fn Snapshot.holds_pledge(self, donor: Text) -> Bool {
+  any pledge in @ledger.all() {
+    not pledge.is_withdrawn() and @identities.end_of(pledge.under()) == donor
+  }
 }
 
 // Every pledge that isn't withdrawn is among the holdings of one live donor, and of no other.
@@ -216,8 +228,13 @@ pub fn Snapshot.apply(edit self, change: Change) -> Event {
   claim @version == old @version
   claim if succeeds { describes(result, change, (old self).identities) }
 
-  // A pledge to an identity that exists is never refused, and is recorded once.
-  claim if change is :pledge(id, _) and (old self).identities.has(id) { succeeds }
+  // A pledge to an identity that exists is refused just if its donor was removed, and is recorded
+  // once.
+  claim if change is :pledge(id, _) { succeeds == (old self).identities.has_live_donor(id) }
+  claim if fails and change is :pledge(id, _) and (old self).identities.has(id) {
+    fails Refusal.removed(_)
+  }
+
   claim if succeeds and result is not :repeated(_) {
     @ledger.entries() == (old self).ledger.entries() + entry_of(change, @version)
   }
@@ -230,8 +247,8 @@ pub fn Snapshot.apply(edit self, change: Change) -> Event {
       and not added.is_withdrawn()
   }
 
-  // An edit of an identity that exists is never refused here either.
-  claim if change is :set(wanted) and (old self).identities.has(wanted.id) { succeeds }
+  // The same goes for an edit.
+  claim if change is :set(wanted) { succeeds == (old self).identities.has_live_donor(wanted.id) }
 
   // A repeat is always accepted, and changes nothing. Any other use of a taken reference is
   // refused.
@@ -239,11 +256,17 @@ pub fn Snapshot.apply(edit self, change: Change) -> Event {
   claim if succeeds and result is :repeated(_) { identical(self, old self) }
   claim if change is :pledge_ref(id, _, reference)
       and not repeats(change, (old self).ledger.all()) {
-    succeeds == ((old self).identities.has(id) and (old self).ledger.first_entry(reference) is none)
+    succeeds
+      == ((old self).identities.has_live_donor(id)
+        and (old self).ledger.first_entry(reference) is none)
   }
 
   claim if fails and change is :pledge_ref(id, _, reference) and (old self).identities.has(id) {
-    fails Refusal.reference_taken(reference)
+    if (old self).ledger.first_entry(reference) is none {
+      fails Refusal.removed(_)
+    } else {
+      fails Refusal.reference_taken(reference)
+    }
   }
 
   // A correction alters just the pledge that it names, which wasn't withdrawn.
@@ -258,7 +281,13 @@ pub fn Snapshot.apply(edit self, change: Change) -> Event {
 
   // Nothing else adds, removes or alters a pledge, so nothing else changes the total.
   claim change is :correct(_) or (old self).ledger.all().is_prefix_of(@ledger.all())
-  claim if change is :add(_) | :set(_) | :merge(_) | :undo(_) { identical(@ledger, old @ledger) }
+  claim if change is :add(_) | :set(_) | :merge(_) | :undo(_) | :remove(_) {
+    identical(@ledger, old @ledger)
+  }
+
+  claim if change is :pledge(_, _) | :pledge_ref(_, _, _) | :set(_) {
+    identical(@identities, old @identities)
+  }
 
   // An undo gives the duplicate back all that it brought, and nothing else changes hands.
   claim if change is :undo(duplicate) {
@@ -278,7 +307,7 @@ pub fn Snapshot.apply(edit self, change: Change) -> Event {
     spec before = (old self).identities
     succeeds
       == (before.is_live(merge.duplicate)
-        and before.has(merge.survivor)
+        and before.has_live_donor(merge.survivor)
         and before.end_of(merge.survivor) != merge.duplicate)
   }
 
@@ -302,7 +331,21 @@ pub fn Snapshot.apply(edit self, change: Change) -> Event {
       or @identities.link(id) == (old self).identities.link(id)
   }
 
-  // No identity is ever removed, and no detail changes unless the event accounts for it.
+  // A donor can be removed just if it's live and holds no pledge. That's for good, and nobody else
+  // is removed with it.
+  claim if change is :remove(id) {
+    succeeds == ((old self).identities.is_live(id) and not (old self).holds_pledge(id))
+  }
+
+  claim every id: Text {
+    @identities.is_removed(id)
+      == ((old self).identities.is_removed(id) or (succeeds and change == :remove(id)))
+  }
+
+  // An id is only given once, even if its donor has been removed.
+  claim if change is :add(id) { succeeds == not (old self).identities.has(id) }
+
+  // No identity is ever deleted, and no detail changes unless the event accounts for it.
   claim every id: Text {
     @identities.has(id) == ((old self).identities.has(id) or change == :add(id))
   }
@@ -343,7 +386,8 @@ pub spec fn Snapshot.after_all(self, changes: [Change]) -> Snapshot? {
 pub fn Snapshot.owner(self, id: Str) -> Text {
   claim succeeds == @identities.has(id)
   claim if succeeds {
-    result == @identities.end_of(id) and @identities.is_live(result)
+    result == @identities.end_of(id)
+      and (@identities.is_live(result) or @identities.is_removed(result))
   }
 
   if not @identities.has(id) { fail Refusal.unknown(id) }
@@ -352,6 +396,11 @@ pub fn Snapshot.owner(self, id: Str) -> Text {
 
 // Returns the live donor that a change to `id` reaches.
 pub fn Snapshot.live_owner(self, id: Str) -> Text {
+  claim succeeds == @identities.has_live_donor(id)
+  claim if succeeds {
+    result == @identities.end_of(id) and @identities.is_live(result)
+  }
+
   owner = @owner(id)
   if @identities.is_removed(owner) { fail Refusal.removed(owner) }
   owner
@@ -375,9 +424,25 @@ fn Snapshot.add(edit self, id: Str) -> Event {
 // A pledge that's still counted needs a live donor, so it has to be moved or withdrawn first.
 fn Snapshot.remove(edit self, id: Str) -> Event {
   @check_live(id)
-  if @holdings(id).any((_, pledges) => not pledges.is_empty()) { fail Refusal.has_pledges(id) }
+  if @has_pledges(id) { fail Refusal.has_pledges(id) }
   @identities.remove(id)
   :removed(id)
+}
+
+fn Snapshot.has_pledges(self, donor: Str) -> Bool {
+  require @identities.is_live(donor)
+  claim result == @holds_pledge(donor)
+
+  members = @identities.members(donor).keys()
+  for at, id in members {
+    invariant every pledge in @ledger.all() {
+      pledge.is_withdrawn() or not members[..at].has(pledge.under())
+    }
+
+    if not @pledges_under(id).is_empty() { return true }
+  }
+
+  false
 }
 
 // A forwarded edit is written at each stop, so it's in the right place whichever merge is undone.

@@ -2,7 +2,7 @@
 import ./changes { Event, Refusal, Version }
 import ./journal { Journal, Turn }
 import ./records { Commit }
-import ./session { Outcome, Session, is_pledge_batch }
+import ./session { Outcome, Session, is_pledge_batch, pledges_to_removed }
 import ./snapshot { Snapshot }
 
 pub unique type Store { journal: Journal, latest: Snapshot }
@@ -11,6 +11,11 @@ pub unique type Store { journal: Journal, latest: Snapshot }
 
 // Whether the store has all that this session began with.
 pub spec fn Store.follows(self, session: Session) -> Bool { @latest.keeps(session.start) }
+
+// Whether one of this session's pledges is for a donor who has been removed.
+pub spec fn Store.removed_donor_of(self, session: Session) -> Bool {
+  pledges_to_removed(session.changes, @latest)
+}
 
 // Opens the store in this folder, and makes it if it's missing.
 pub fn Store.open(folder: Path) -> Store {
@@ -73,11 +78,12 @@ pub fn Store.commit(edit self, session: Session) -> Outcome {
     Journal.append returned _ and identical(@latest, result.snapshot)
   }
 
-  // A batch of pledges is never refused, whatever was committed after it began.
+  // A batch of pledges is never refused, whatever was committed after it began, unless that removed
+  // one of their donors.
   claim if (old self).follows(session)
       and not session.is_spoiled
       and is_pledge_batch(session.changes) {
-    never fails Refusal
+    if fails Refusal(_) { fails Refusal.removed(_) and @removed_donor_of(session) }
   }
 
   var turn = @take_turn()

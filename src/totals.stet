@@ -78,9 +78,9 @@ pub fn of_all(snapshot: Snapshot) -> Listing {
   Listing { rows, total: all }
 }
 
-// No merge, undo or move changes the total, and nor does an add or an edit.
+// No merge, undo, move or removal changes the total, and nor does an add or an edit.
 pub proof fn total_is_kept(before: Snapshot, change: Change) {
-  require change is :add(_) | :set(_) | :merge(_) | :undo(_)
+  require change is :add(_) | :set(_) | :merge(_) | :undo(_) | :remove(_)
     or (change is :correct(wanted) and wanted.action is :move(_))
   claim if before.after(change) is some(after) {
     counted(after).size == counted(before).size
