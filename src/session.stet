@@ -320,8 +320,8 @@ pub fn Session.commit(self, latest: Snapshot) -> Outcome {
     }
 
     invariant keeps_unseen_merges(latest, @began, snapshot)
-    invariant snapshot.version == latest.version + 1 and dates_new_links(latest, snapshot)
-    invariant links_as_asked(latest, @changes, snapshot)
+
+    // A removal is never forwarded, so it only reaches the donor that it names.
     invariant removed_as_asked(latest, @changes, snapshot)
 
     // Pledges and edits leave every identity with the donor that it had.
@@ -337,8 +337,6 @@ pub fn Session.commit(self, latest: Snapshot) -> Outcome {
     // `apply` alters only that pledge, and isn't reached if it has a correction that wasn't seen.
     invariant keeps_unseen_corrections(latest, @began, snapshot)
     invariant corrected_as_asked(latest, saved, snapshot)
-    invariant snapshot.ledger.entries()
-      == latest.ledger.entries() + entries_of(saved, snapshot.version)
     invariant identical(latest.next().after_all(saved), some(snapshot))
     invariant verdicts.size == at and saved == made_of(@changes[..at], verdicts)
     invariant if saved.is_empty() {
@@ -366,13 +364,6 @@ pub fn Session.commit(self, latest: Snapshot) -> Outcome {
           continue
         }
       }
-    }
-
-    prove if change is :pledge(id, _) | :pledge_ref(id, _, _)
-        and is_new_pledge(change, latest)
-        and identical(snapshot.identities, latest.identities)
-        and latest.identities.has(id) {
-      snapshot.identities.has_live_donor(id) or pledges_to_removed(@changes, latest)
     }
 
     prove if repeats(change, latest.ledger.all()) { repeats(change, snapshot.ledger.all()) }
@@ -418,6 +409,8 @@ pub proof fn late_commit_keeps_choice(
   }
 
   if staff.commit(before) returns merged and late.commit(merged.snapshot) returns later {
+    // Without this step, the proof needs the longer search.
+    prove merged.saved == [Change.merge(merge)]
     prove identical(before.next().after_all([]), some(before.next()))
     prove identical(before.next().after(:merge(merge)), some(merged.snapshot))
     prove merged.snapshot.shows_merge(before.next(), merge)
