@@ -4,7 +4,8 @@ A versioned store of a charity's donors and pledges. Staff can merge duplicate d
 them again, while volunteers' sessions still use the old records. When such a session commits, its
 pledges are forwarded, and an edit that would overwrite a detail chosen in the merge is refused. The
 rest of the session is still saved. A pledge can be amended, withdrawn or moved, and one that has a
-reference is counted once, however often it's entered.
+reference is counted once, however often it's entered. A donor who was added by mistake can be
+removed.
 
 ## Try it
 Build it with `stet build`, and then:
@@ -48,6 +49,7 @@ a comment. The fields are `name`, `email`, `phone` and `address`.
 | `move NAME to ID` | Has a pledge count as entered under ID from now on |
 | `merge ID into ID [take FIELD \| keep FIELD]...` | Merges a duplicate into a survivor. `take` uses the duplicate's detail, and `keep` the survivor's. Otherwise the survivor's stays, unless it's blank |
 | `undo ID` | Undoes the merge in which ID was the duplicate |
+| `remove ID` | Takes a donor out of `list` for good. Its pledges have to be moved or withdrawn first. Its history and earlier versions stay, and its id is never free again |
 | `show ID`, `list` | Prints what the session sees |
 | `commit` | Saves the session's changes as one version. An edit or a correction that clashes is refused alone, and any other clash refuses them all |
 | `rollback` | Drops the session's changes |
@@ -57,9 +59,12 @@ pledge first entered under ID. `show` gives the names. Entering a reference agai
 the amount that it first had, changes nothing, and the reply says `already had pledge REF`. So a
 script of pledges that all have references is safe to run twice.
 
+If a donor is removed while another session is open, that session's edits of the donor and moves to
+it are refused alone. A new pledge to it refuses the whole commit, with `ID was removed`.
+
 [NOTES.md](NOTES.md) has the finer rules. Older stores open as they are, but an older release can't
-read a journal that has a reference or a correction. It says that the journal is damaged, or that
-commits are missing. Nothing is lost then: use this release, and not the steps below.
+read a journal that has a reference, a correction or a removal. It says that the journal is damaged,
+or that commits are missing. Nothing is lost then: use this release, and not the steps below.
 
 ## If commits are missing
 Each commit notes its version in the file `reported`, beside the journal, before it's reported. If
@@ -91,10 +96,10 @@ have changed.
 A pledge stays under the identity that it was entered under, unless it's moved. The ledger keeps
 each one as it was first entered, with its latest correction (src/ledger.stet). A merge only links
 the duplicate to the survivor, and an undo removes the link (src/identities.stet,
-src/snapshot.stet). A session works on a cheap copy of the store, and commits by making its changes
-again on the latest version (src/session.stet). Each commit is one checksummed line of
-`donors.journal` in the store's folder (src/journal.stet), and the file `reported` says how far that
-has to reach (src/reported.stet).
+src/snapshot.stet). A removal only marks the identity. A session works on a cheap copy of the store,
+and commits by making its changes again on the latest version (src/session.stet). Each commit is one
+checksummed line of `donors.journal` in the store's folder (src/journal.stet), and the file
+`reported` says how far that has to reach (src/reported.stet).
 
 Every command reads the whole journal into memory. With 100,000 donors and 1,000,000 pledges, that
 took 2 seconds and 370 MB. Three odd shapes take time that grows with the square of their size: the
@@ -109,7 +114,7 @@ Pledges and totals
 - In every snapshot, each pledge that isn't withdrawn belongs to exactly one live donor.
 - A commit keeps every earlier pledge's name and first entry, and adds just its session's pledges
   that aren't repeats, each with the identity, the amount and the reference that it was entered
-  with. No merge, undo or edit adds, removes or alters one, and no move changes the total.
+  with. No merge, undo, edit or removal adds, drops or alters one, and no move changes the total.
 - `list` has one row for each live donor. The total in that row, and the one that `show` prints,
   count just that donor's pledges, at their present amounts. The rows add up to `list`'s total,
   which is every pledge that isn't withdrawn. Writing a total as digits, and `show`'s lines for
@@ -125,7 +130,8 @@ References and corrections
   only when NOTES.md says so, and that the rest of its session is then saved, are only tested.
 
 Merges and undos
-- Merges never make a forwarding loop, and following them always ends at a live donor.
+- Merges never make a forwarding loop, and following them always ends at a donor, who is live or was
+  removed.
 - A commit merges a duplicate only into the survivor that its session named, and never into a donor
   that the survivor has gone into since.
 - An undo gives the duplicate all the pledges that are under it, or under an identity that's still
@@ -133,7 +139,14 @@ Merges and undos
 - A merge records its own version and just the details that NOTES.md says it chooses, and leaves the
   survivor with the values that the table above gives. That record stays until the merge is undone.
 - While a merge stands, no session that began before it can change a detail of the survivor that it
-  chose, undo it, or merge away a survivor for whom it chose a detail.
+  chose, undo it, or merge away or remove a survivor for whom it chose a detail.
+
+Removals
+- A donor can be removed just if it's live and holds no pledge that isn't withdrawn. A commit
+  removes only donors that its session named. Its other clashes at commit are only tested.
+- A removal alters no pledge, detail or merge. The donor stays removed, and its id can't be added
+  again. That earlier versions and histories then read as they did is only tested.
+- No edit, new pledge or merge reaches a removed donor, and `show` says just that it was removed.
 
 Sessions
 - A session's view is the version at which it began with its own changes, and nothing else. That
@@ -142,9 +155,9 @@ Sessions
 - A pledge is accepted if its donor is live in that view, and any reference is free. A session that
   has entered a pledge, and nothing but edits of details and pledges with no reference, with none
   refused as it was entered, always has its pledges saved, whatever was committed meanwhile, unless
-  there's trouble with the store. If some have references, and not all are repeats, the check at
-  commit can only refuse it for a taken reference. When other sessions are accepted or refused is
-  only tested.
+  one of their donors has been removed or there's trouble with the store. If some have references,
+  not all are repeats, and no new one's donor has been removed, the check at commit can only refuse
+  it for a taken reference. When other sessions are accepted or refused is only tested.
 - A commit's version is the one before it with all of the session's changes except its repeats and
   its refused edits and corrections, and nothing else. That an edit is refused only if it clashes,
   and the reply's lines and its count of refused edits, are only tested.
@@ -166,14 +179,15 @@ The journal
 
 Histories
 - The rule that picks a history's events skips no change that added the identity, gave it another
-  donor, or altered its details or the pledges that it holds. What else it picks, and reading and
-  printing the events, are only tested.
+  donor, removed its donor, or altered its details or the pledges that it holds. What else it picks,
+  and reading and printing the events, are only tested.
 
 ## What's only tested
 Besides what's named above:
 - Random interleaved sessions are compared with a plain model, through the engine and through the
   whole command. That covers which commits, edits and corrections are refused, every detail and
-  name, `list` and `show` in sessions and at past versions, and every identity's history.
+  name, `list` and `show` in sessions and at past versions, and every identity's history. Those with
+  removals only go through the whole command.
 - Parsing scripts, the reasons given for refusals, and exit codes.
 - Surviving kills, power cuts and disk errors, and sharing a store between runs. These are
   simulated, and the sharing is also tried with real processes. NOTES.md's rules for the journal
@@ -181,7 +195,8 @@ Besides what's named above:
   search of `stet test --for`, which combines faults, can reach the one about a failed sync.
 - A journal whose end is cut, zeroed or garbled, or whose file is gone, against every command.
 - That a forwarded merge in an older journal keeps its meaning.
-- Speed, with a million pledges or references, and 100,000 of each kind of change to one donor.
+- Speed, with a million pledges or references, 100,000 of each kind of change to one donor, and
+  100,000 removals.
 
 ## What's checked at run time
 - Whenever the journal is read: each line's checksum, that each commit fits those before it, and
