@@ -108,7 +108,12 @@ survivor (1 second for 20,000, in every later command too), and committing edits
 into one survivor that didn't choose that detail (4 seconds for 10,000 of each).
 
 ## What's proved
-The proofs are about calls that return, so they don't rule out a panic or running out of memory.
+A snapshot is the store at one version, or as one session sees it. These gaps apply to every rule:
+- The proofs don't rule out a panic, or running out of memory.
+- Reading a script, passing each line to its session, and picking the version that `begin`, `list`
+  and `show` use (the latest, or the one after `--at`), are only tested.
+- Most rules say what can't happen. That a valid change is accepted, and then saved, is only proved
+  for pledges, as far as "Sessions" says. Otherwise it's only tested.
 
 Pledges and totals
 - In every snapshot, each pledge that isn't withdrawn belongs to exactly one live donor.
@@ -122,12 +127,11 @@ Pledges and totals
 
 References and corrections
 - No snapshot has a reference twice.
-- A pledge is a repeat just if its reference, id and amount match one as it was first entered. It's
-  then accepted, and changes nothing. Any other use of a taken reference is refused.
+- A pledge is a repeat exactly when its reference, id and amount match one as it was first entered.
+  A repeat is accepted on entry, and changes nothing. Any other use of a taken reference is refused.
 - A correction alters just one pledge, which has the name that it gives and wasn't withdrawn, and
   only as it asks. That every name finds its pledge, and that `ID@N` is the Nth, are only tested.
-- No commit alters a pledge that was corrected after its session began. That a correction is refused
-  only when NOTES.md says so, and that the rest of its session is then saved, are only tested.
+- No commit alters a pledge that was corrected after its session began.
 
 Merges and undos
 - Merges never make a forwarding loop, and following them always ends at a donor, who is live or was
@@ -136,51 +140,51 @@ Merges and undos
   that the survivor has gone into since.
 - An undo gives the duplicate all the pledges that are under it, or under an identity that's still
   merged into it. No other pledge changes hands. Which details it restores is only tested.
-- A merge records its own version and just the details that NOTES.md says it chooses, and leaves the
-  survivor with the values that the table above gives. That record stays until the merge is undone.
-- While a merge stands, no session that began before it can change a detail of the survivor that it
-  chose, undo it, or merge away or remove a survivor for whom it chose a detail.
+- A merge leaves the survivor with the details that the table under "Scripts" gives. Until it's
+  undone, it keeps a record of its version and of which details it chose, by the rule in NOTES.md.
+- While a merge stands, a session that began before it can't undo it, or change a detail that it
+  chose for the survivor. If it chose any, that session can't merge away or remove the survivor.
 
 Removals
-- A donor can be removed just if it's live and holds no pledge that isn't withdrawn. A commit
-  removes only donors that its session named. Its other clashes at commit are only tested.
+- A donor is only removed if it's live, and any pledges that it holds are withdrawn.
+- A commit removes only donors that its session named, but their merged duplicates go with them.
+  That it's refused if the session hadn't seen one of those merges is only tested, unless that merge
+  chose one of the donor's details.
 - A removal alters no pledge, detail or merge. The donor stays removed, and its id can't be added
   again. That earlier versions and histories then read as they did is only tested.
 - No edit, new pledge or merge reaches a removed donor, and `show` says just that it was removed.
 
 Sessions
-- A session's view is the version at which it began with its own changes, and nothing else. That
-  this version is the latest, that each line of a script reaches its session, and the value that an
-  edit leaves, are only tested.
-- A pledge is accepted if its donor is live in that view, and any reference is free. A session that
-  has entered a pledge, and nothing but edits of details and pledges with no reference, with none
-  refused as it was entered, always has its pledges saved, whatever was committed meanwhile, unless
-  one of their donors has been removed or there's trouble with the store. If some have references,
-  not all are repeats, and no new one's donor has been removed, the check at commit can only refuse
-  it for a taken reference. When other sessions are accepted or refused is only tested.
-- A commit's version is the one before it with all of the session's changes except its repeats and
-  its refused edits and corrections, and nothing else. That an edit is refused only if it clashes,
-  and the reply's lines and its count of refused edits, are only tested.
+- A session sees the version at which it began, its own changes, and nothing else. The value that an
+  edit leaves is only tested.
+- A pledge is accepted on entry if the session sees its donor as live, and any reference as free.
+- If a session has only pledges and edits of details, and none was refused on entry, its commit
+  saves the pledges, whatever was merged or edited meanwhile. Only a removed donor, a taken
+  reference or trouble with the store can stop it. This is proved when none of its pledges has a
+  reference, and only tested when one has.
+- A commit saves all of its session's changes together, apart from repeats and refused edits and
+  corrections, and it changes nothing else. The reply's lines, and its count of refused edits, are
+  only tested.
 
 The journal
-- Only a commit adds to the journal. It's checked and written in one turn, and what's written is one
-  line with the changes that passed the check, so with no repeat or refused edit. A commit that's
-  refused, or has only repeats, writes no line.
-- That line passes its checksum and reads back as the same commit, and redoing it on the version
-  before gives the version that was reported. Finding the lines in the file, and redoing each one
+- Only a commit adds to the journal, and it keeps the journal locked from its check for clashes to
+  its write. It writes one line, with just the changes that it saves. A commit that's refused, or
+  has only repeats, writes no line.
+- That line passes its checksum and reads back as the same commit, and replaying it on the version
+  before gives the version that was reported. Finding the lines in the file, and replaying each one
   once and in order, are only tested.
 - A commit is only reported once its line has been synced. That this outlasts a crash is only
   tested, and so is syncing what `list`, `show` and `history` read.
-- Those three commands give up their shared lock before they redo any commit.
+- Those three commands unlock the journal before they replay it, so that commits needn't wait.
 - A commit's version is written to `reported` after its line has been synced and before it's
-  reported, in a form that reads back. No reading of the journal, and no turn at it, succeeds unless
-  it reaches the version that was read from `reported`. Reading that file, leaving the journal
+  reported, in a form that reads back. Reading the journal, or adding to it, fails if it stops short
+  of the version that was read from `reported`. Reading that file, leaving a short journal
   untouched, and that kills, power cuts and other runs raise no false alarm, are only tested.
 
 Histories
-- The rule that picks a history's events skips no change that added the identity, gave it another
-  donor, removed its donor, or altered its details or the pledges that it holds. What else it picks,
-  and reading and printing the events, are only tested.
+- A history picks every change that added the identity, gave it another donor, removed its donor, or
+  altered its details or the pledges that it holds. That it leaves out unrelated changes, and
+  reading and printing the ones that it picks, are only tested.
 
 ## What's only tested
 Besides what's named above:
