@@ -225,6 +225,107 @@ test "an add that clashes refuses the whole commit, and gives the reason" with s
   })
 }
 
+test "a merge is refused if an undo has turned its survivor into someone else" with scenarios {
+  lines = """
+    s begin
+    s add b name=Bob
+    s add a name=Ada
+    s add c name=Ada
+    s pledge c 5
+    s merge a into b take name
+    s commit
+    v begin
+    v merge c into b
+    s begin
+    s undo a
+    s commit
+    v commit
+    v begin
+    v list
+    """
+  stdout = """
+    s: began at version 0
+    s: committed version 1
+      added b
+      set b's name to "Bob"
+      added a
+      set a's name to "Ada"
+      added c
+      set c's name to "Ada"
+      pledged 5.00 under c
+      merged a into b, taking name "Ada"
+    v: began at version 1
+    s: began at version 1
+    s: committed version 2
+      separated a from b, returning b's name to "Bob"
+    v: commit refused, nothing saved: b's name was changed in version 2
+    v: began at version 2
+    v: 3 donors, 5.00 in 1 pledge
+      a "Ada": 0.00 in 0 pledges
+      b "Bob": 0.00 in 0 pledges
+      c "Ada": 5.00 in 1 pledge
+
+    """
+  scenarios.run(main, autostart: false, () => {
+    expect run_lines(lines) == CommandResult { exit_code: 1, stdout }
+  })
+}
+
+test "an unseen edit of the survivor stops a merge, but a merge that kept details doesn't"
+    with scenarios {
+  lines = """
+    s begin
+    s add b name=Bea
+    s add x
+    s add y
+    s add z email=new
+    s commit
+    u begin
+    u merge y into b
+    v begin
+    v merge z into b
+    s begin
+    s merge x into b
+    s commit
+    u commit
+    s begin
+    s set b email=other
+    s commit
+    s begin
+    s set b phone=1
+    s commit
+    v commit
+    """
+  stdout = """
+    s: began at version 0
+    s: committed version 1
+      added b
+      set b's name to "Bea"
+      added x
+      added y
+      added z
+      set z's email to "new"
+    u: began at version 1
+    v: began at version 1
+    s: began at version 1
+    s: committed version 2
+      merged x into b, keeping name "Bea"
+    u: committed version 3
+      merged y into b, keeping name "Bea"
+    s: began at version 3
+    s: committed version 4
+      set b's email to "other"
+    s: began at version 4
+    s: committed version 5
+      set b's phone to "1"
+    v: commit refused, nothing saved: b's email was changed in version 4
+
+    """
+  scenarios.run(main, autostart: false, () => {
+    expect run_lines(lines) == CommandResult { exit_code: 1, stdout }
+  })
+}
+
 test "a merge is refused if its survivor has been merged away meanwhile" with scenarios {
   lines = """
     s begin
