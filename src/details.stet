@@ -36,6 +36,10 @@ pub fn Details.give_back(edit self, sources: Set<Text>, version: Version) -> Lis
   }
 
   claim every field: Field {
+    @changed(field) == if result.has(field) { version } else { (old self).changed(field) }
+  }
+
+  claim every field: Field {
     if @entry(field) is some(entry) { not sources.has(entry.source) }
   }
 

@@ -124,8 +124,12 @@ fn Model.chose(self, id: Str, field: Field, since: Int) -> Bool {
   @merges.any(merge => merge.into == id and merge.version > since and merge.chosen.has(field))
 }
 
+fn Model.has_changed(self, id: Str, field: Field, since: Int) -> Bool {
+  (@changed.get((id, field)) else 0) > since
+}
+
 fn Model.has_news(self, id: Str, field: Field, since: Int) -> Bool {
-  @chose(id, field, since) or (@changed.get((id, field)) else 0) > since
+  @chose(id, field, since) or @has_changed(id, field, since)
 }
 
 // Lists the names that pledges have, or had before they were withdrawn.
@@ -228,7 +232,7 @@ fn Model.merge(edit self, merge: Merge, others: Model, began: Int) {
     is_named = merge.taken.has(field) or merge.kept.has(field)
     is_taken = if is_named { merge.taken.has(field) } else { held == "" and offered.value != "" }
 
-    refuse_if(others.has_news(duplicate, field, began))
+    refuse_if(others.has_news(duplicate, field, began) or others.has_changed(into, field, began))
     refuse_if((is_named or is_taken) and others.has_news(into, field, began))
     if is_named or held != offered.value or @chose(duplicate, field, 0) { chosen.push(field) }
     if is_taken { @write(ModelValue { ..offered, holder: into }) }

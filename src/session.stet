@@ -177,6 +177,27 @@ spec fn keeps_unseen_merges(latest: Snapshot, began: Version, next: Snapshot) ->
     }
 }
 
+// Whether this change rests on who `id` is, so that it would be wrong if that were someone else.
+spec fn rests_on(change: Change, id: Text) -> Bool {
+  change is :merge(merge) and (merge.duplicate == id or merge.survivor == id)
+}
+
+// Whether each donor on whom one of its changes rests still has the details that it began with.
+pub spec fn Session.knows_its_donors(self, latest: Snapshot) -> Bool {
+  every change in @changes {
+    every id: Text, field: Field {
+      if rests_on(change, id) { latest.detail(id, field) == @start.detail(id, field) }
+    }
+  }
+}
+
+// Whether no donor on whom this change rests has had a detail changed after `began`.
+spec fn is_up_to_date(change: Change, latest: Snapshot, began: Version) -> Bool {
+  every id: Text, field: Field {
+    if rests_on(change, id) { latest.detail_changed(id, field) <= began }
+  }
+}
+
 // Whether each link in `next` is as `latest` has it, or else has the version of `next`.
 spec fn dates_new_links(latest: Snapshot, next: Snapshot) -> Bool {
   every id: Text {
@@ -247,6 +268,15 @@ pub fn Session.commit(self, latest: Snapshot) -> Outcome {
 
   // Nobody is merged into a donor whom the session didn't name as their survivor.
   claim if succeeds { links_as_asked(latest, @changes, result.snapshot) }
+
+  // No merge commits if a donor that it names has had a detail changed that the session hadn't
+  // seen.
+  claim if succeeds {
+    every change in @changes { is_up_to_date(change, latest, @began) }
+  }
+
+  // Its own changes to details are dated after every session that has begun so far.
+  claim if succeeds { result.snapshot.dates_changes(latest, latest.version) }
 
   // Nobody is removed whom the session didn't name.
   claim if succeeds { removed_as_asked(latest, @changes, result.snapshot) }
@@ -320,6 +350,9 @@ pub fn Session.commit(self, latest: Snapshot) -> Outcome {
     }
 
     invariant keeps_unseen_merges(latest, @began, snapshot)
+    invariant dates_new_links(latest, snapshot)
+    invariant every done in @changes[..at] { is_up_to_date(done, latest, @began) }
+    invariant snapshot.dates_changes(latest, latest.version)
 
     // A removal is never forwarded, so it only reaches the donor that it names.
     invariant removed_as_asked(latest, @changes, snapshot)
@@ -333,6 +366,8 @@ pub fn Session.commit(self, latest: Snapshot) -> Outcome {
 
     // Pledges keep their positions, so a correction is checked against the one that it will alter.
     invariant snapshot.ledger.keeps(latest.ledger)
+    invariant snapshot.ledger.entries()
+      == latest.ledger.entries() + entries_of(saved, snapshot.version)
 
     // `apply` alters only that pledge, and isn't reached if it has a correction that wasn't seen.
     invariant keeps_unseen_corrections(latest, @began, snapshot)
@@ -455,6 +490,13 @@ fn check_clash(change: Change, event: Event, latest: Snapshot, began: Version) {
   claim every field: Field {
     if succeeds and event is :merged(merged) {
       merged.owner == merged.survivor and not chosen_since(latest, began, merged.duplicate, field)
+    }
+  }
+
+  claim every field: Field {
+    if succeeds and event is :merged(merged) {
+      latest.detail_changed(merged.duplicate, field) <= began
+        and latest.detail_changed(merged.survivor, field) <= began
     }
   }
 

@@ -79,6 +79,15 @@ pub fn Snapshot.detail_changed(self, id: Str, field: Field) -> Version {
   @details.get(id)?.changed(field) else 0
 }
 
+// Whether each detail is as `earlier` has it, or else is dated after version `since`.
+pub spec fn Snapshot.dates_changes(self, earlier: Snapshot, since: Int) -> Bool {
+  @version >= since and every id: Text, field: Field {
+    @detail_changed(id, field) > since
+      or (@detail(id, field) == earlier.detail(id, field)
+        and @detail_changed(id, field) == earlier.detail_changed(id, field))
+  }
+}
+
 // Returns the pledges that count under this identity, whoever holds them now.
 pub fn Snapshot.pledges_under(self, id: Str) -> List<Pledge> { @ledger.under(id) }
 
@@ -356,6 +365,9 @@ pub fn Snapshot.apply(edit self, change: Change) -> Event {
     }
   }
 
+  // Whatever changes a detail dates it, so that a late session can tell.
+  claim @dates_changes(old self, @version - 1)
+
   match change {
     :add(id) => @add(id)
     :set(change_of_detail) => @set(change_of_detail)
@@ -447,6 +459,8 @@ fn Snapshot.has_pledges(self, donor: Str) -> Bool {
 
 // A forwarded edit is written at each stop, so it's in the right place whichever merge is undone.
 fn Snapshot.set(edit self, wanted: Edit) -> Event {
+  claim @dates_changes(old self, @version - 1)
+
   owner = @live_owner(wanted.id)
   entry = Entry { value: wanted.value, source: wanted.id }
   for stop in @identities.route(wanted.id) { @write_detail(stop, wanted.field, entry) }
@@ -455,6 +469,7 @@ fn Snapshot.set(edit self, wanted: Edit) -> Event {
 
 fn Snapshot.write_detail(edit self, id: Str, field: Field, entry: Entry) {
   claim @detail(id, field) == entry.value
+  claim @dates_changes(old self, @version - 1)
   claim every other: Text, which: Field {
     (other == id and which == field) or @detail(other, which) == (old self).detail(other, which)
   }
@@ -498,6 +513,7 @@ fn Snapshot.correct(edit self, wanted: Correction) -> Event {
 // No session can commit a merge whose survivor is forwarded, but an older journal may hold one.
 fn Snapshot.merge(edit self, merge: Merge) -> Event {
   claim if succeeds { @shows_merge(old self, merge) }
+  claim @dates_changes(old self, @version - 1)
 
   Merge { duplicate, survivor, .. } = merge
   @check_live(duplicate)
@@ -536,6 +552,7 @@ fn Snapshot.choices(self, merge: Merge, owner: Str) -> List<Choice> {
 
 fn Snapshot.take_details(edit self, duplicate: Str, owner: Str, choices: [Choice]) {
   proved require duplicate != owner
+  claim @dates_changes(old self, @version - 1)
   claim every field: Field {
     if takes(choices, field) { @detail(owner, field) == (old self).detail(duplicate, field) }
   }
@@ -587,6 +604,8 @@ pub fn Snapshot.was_chosen(self, duplicate: Str, field: Field) -> Bool {
 }
 
 fn Snapshot.undo(edit self, duplicate: Str) -> Event {
+  claim @dates_changes(old self, @version - 1)
+
   if not @identities.has(duplicate) { fail Refusal.unknown(duplicate) }
   link = @identities.link(duplicate) else fail Refusal.not_merged(duplicate)
   @identities.undo(duplicate)
@@ -601,6 +620,7 @@ fn Snapshot.undo(edit self, duplicate: Str) -> Event {
 // Drops the details of `holder` that came from `leaving`, and returns what took their places.
 fn Snapshot.give_back(edit self, holder: Str, leaving: Set<Text>) -> List<Edit> {
   claim every restored in result { restored.id == holder }
+  claim @dates_changes(old self, @version - 1)
   claim every id: Text, field: Field {
     lists(result, id, field) or @detail(id, field) == (old self).detail(id, field)
   }

@@ -9,8 +9,13 @@ pub unique type Store { journal: Journal, latest: Snapshot }
   // Whatever other runs have written, no identity or pledge is ever dropped.
   claim every method { @latest.keeps(old @latest) }
 
-// Whether the store has all that this session began with.
-pub spec fn Store.follows(self, session: Session) -> Bool { @latest.keeps(session.start) }
+  // Nor does a detail change without its date.
+  claim every method { @latest.dates_changes(old @latest, (old @latest).version) }
+
+// Whether the store has all that this session began with, and can tell which details have changed.
+pub spec fn Store.follows(self, session: Session) -> Bool {
+  @latest.keeps(session.start) and @latest.dates_changes(session.start, session.began)
+}
 
 // Whether one of this session's pledges is for a donor who has been removed.
 pub spec fn Store.removed_donor_of(self, session: Session) -> Bool {
@@ -60,6 +65,12 @@ pub fn Store.commit(edit self, session: Session) -> Outcome {
       and not commit.changes.is_empty()
       and commit.version == latest.version + 1
       and identical(latest.next().after_all(commit.changes), some(outcome.snapshot))
+  }
+
+  // Nobody is merged whose details aren't those that the session began with.
+  claim before Journal.append(_, _, _) {
+    last Session.commit(_, latest) returned _
+      and if (old self).follows(session) { session.knows_its_donors(latest) }
   }
 
   // No other run can get in between the check and the write.
@@ -133,6 +144,7 @@ pub fn read(folder: Path, until: Version?, visit: fn(Snapshot, Str, Event)) -> S
 // Applies a saved commit, and returns false if it doesn't fit the commits before it.
 fn redo(edit snapshot: Snapshot, commit: Commit, visit: fn(Snapshot, Event)) -> Bool {
   claim snapshot.keeps(old snapshot)
+  claim snapshot.dates_changes(old snapshot, (old snapshot).version)
   claim result == ((old snapshot).next().after_all(commit.changes) is not none)
   claim if result {
     identical((old snapshot).next().after_all(commit.changes), some(snapshot))
