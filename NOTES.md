@@ -33,6 +33,7 @@ The ticket for `remove` doesn't say what happens in these cases. Are the answers
 13. A removal erases nothing from the past: every earlier version, and every event in a history,
     reads as it did.
 14. A removed donor's id is never given to another donor.
+15. No merge commits if a donor that it names has had a detail changed that its session hadn't seen.
 
 ## Other rules
 Sessions
@@ -104,6 +105,10 @@ Clashes at commit
   donor. The reason names the live donor, as the session's earlier changes would have left it.
 - A merge is refused if any of the duplicate's details has been changed or chosen since, or one of
   the survivor's that the merge takes or names.
+- Failing those reasons, a merge is refused if any of the survivor's details has been changed since.
+  The reason gives the first such of name, email, phone and address, with its latest change.
+- A detail is changed by an edit, or a merge that takes it, even if the value stays the same, and by
+  an undo that alters it. A merge that keeps a detail doesn't change it.
 - An undo is refused if that merge has been undone since, even if it was then made again, or if it
   would change a detail that has been chosen since.
 

@@ -527,6 +527,8 @@ fn check_clash(change: Change, event: Event, latest: Snapshot, began: Version) {
       prove every choice in merged.choices {
         if choice.is_taken { not chosen_since(latest, began, merged.owner, choice.field) }
       }
+
+      check_same_donor(latest, merged.survivor, began)
     }
     :separated(duplicate, _, restored) => {
       if latest.identities.link(duplicate) is some(link) and link.version > began {
@@ -580,6 +582,17 @@ fn is_named_kept(change: Change, field: Field) -> Bool {
 // Fails if a detail has been chosen or changed after `began`.
 fn check_as_seen(latest: Snapshot, id: Str, field: Field, began: Version) {
   check_not_chosen(latest, id, field, began)
+  check_unchanged(latest, id, field, began)
+}
+
+// Details say who a donor is, so one that has had any changed may not be whom the session meant.
+fn check_same_donor(latest: Snapshot, id: Str, began: Version) {
+  claim succeeds == every field: Field { latest.detail_changed(id, field) <= began }
+
+  for field in Field.all { check_unchanged(latest, id, field, began) }
+}
+
+fn check_unchanged(latest: Snapshot, id: Str, field: Field, began: Version) {
   changed = latest.detail_changed(id, field)
   if changed > began { fail Refusal.changed(id, field, changed) }
 }

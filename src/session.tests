@@ -59,8 +59,8 @@ test "of two edits of one detail, the first to commit wins" {
 }
 
 test "a merge goes on as if a refused edit before it had never been entered" {
-  merged = race([phone("b", "1")], [phone("b", "2"), merge("a", "b")])
-  expect merged.identities.owner("a") == "b" and merged.detail("b", :phone) == "1"
+  merged = race([merge("c", "b")], [email("b", ""), merge("a", "b")])
+  expect merged.identities.owner("a") == "b" and merged.detail("b", :email) == "B"
 }
 
 test "a merge that clashes refuses the whole commit, for its own reason" {
@@ -105,6 +105,26 @@ test "a late merge doesn't overwrite what was chosen for its survivor" {
 test "a late merge doesn't drop a detail that it never saw" {
   expect race([email("a", "new")], [merge("a", "b")]) fails Refusal.changed("a", :email, 2)
   expect race([merge("c", "a")], [merge("a", "b")]) fails Refusal.chosen("a", :email, "c", 2)
+}
+
+test "a late merge is refused however its survivor's detail was changed" {
+  merged = committed(start(), [:add("d"), merge_taking_email("d", "b")])
+  first = each(email("b", "new"), email("b", ""), merge_taking_email("c", "b"), Change.undo("d"))
+  expect race([first], [:add("x"), merge("x", "b")], merged) fails Refusal.changed("b", :email, 3)
+}
+
+test "the session's own edit doesn't hide that change" {
+  late = [phone("b", "2"), merge("a", "b")]
+  expect race([phone("b", "1")], late) fails Refusal.changed("b", :phone, 2)
+}
+
+test "the reason gives the survivor's first such detail, unless the merge has another clash" {
+  edited = committed(start(), [phone("b", "1"), email("b", "1")])
+  latest = committed(committed(edited, [email("b", "2")]), [phone("b", "2")])
+  expect staged(start(), [merge("a", "b")]).commit(latest) fails Refusal.changed("b", :email, 3)
+
+  naming = Change.merge(Merge { duplicate: "a", survivor: "b", kept: [:phone] })
+  expect staged(start(), [naming]).commit(latest) fails Refusal.changed("b", :phone, 4)
 }
 
 test "an undo only undoes the merge that its session saw" {
