@@ -1177,6 +1177,111 @@ test "a second removal is refused whole, and a late edit alone" with scenarios {
   })
 }
 
+test "a pledge to a removed donor is refused alone, and uses up no name or reference"
+    with scenarios {
+  lines = """
+    s begin
+    s add a
+    s add b
+    s add t
+    s commit
+    v begin
+    v pledge b 100
+    v pledge a 5 ref R
+    v pledge t 6
+    v pledge b 7 ref X
+    w begin
+    w pledge a 8
+    s begin
+    s merge a into t
+    s remove t
+    s commit
+    v commit
+    w commit
+    s begin
+    s undo a
+    s pledge a 9
+    s pledge b 4 ref R
+    s commit
+    s begin
+    s show a
+    s list
+    """
+  stdout = """
+    s: began at version 0
+    s: committed version 1
+      added a
+      added b
+      added t
+    v: began at version 1
+    w: began at version 1
+    s: began at version 1
+    s: committed version 2
+      merged a into t
+      removed t
+    v: committed version 3, with 2 pledges refused
+      pledged 100.00 under b
+      refused to pledge 5.00 under a, ref R: t was removed
+      refused to pledge 6.00 under t: t was removed
+      pledged 7.00 under b, ref X
+    w: commit refused, nothing saved: t was removed
+    s: began at version 3
+    s: committed version 4
+      separated a from t
+      pledged 9.00 under a
+      pledged 4.00 under b, ref R
+    s: began at version 4
+    s: a has 9.00 in 1 pledge
+      pledge a@1 of 9.00 under a, in version 4
+    s: 2 donors, 120.00 in 4 pledges
+      a "": 9.00 in 1 pledge
+      b "": 111.00 in 3 pledges
+
+    """
+  scenarios.run(main, autostart: false, () => {
+    expect run_lines(lines) == CommandResult { exit_code: 1, stdout }
+  })
+}
+
+test "its session's corrections of it are refused edits, and it's in no history" with scenarios {
+  lines = """
+    s begin
+    s add a
+    s add b
+    s commit
+    v begin
+    v set a phone=1
+    v pledge a 5 ref R
+    v move R to b
+    v pledge b 20
+    s begin
+    s remove a
+    s commit
+    v commit
+    """
+  stdout = """
+    s: began at version 0
+    s: committed version 1
+      added a
+      added b
+    v: began at version 1
+    s: began at version 1
+    s: committed version 2
+      removed a
+    v: committed version 3, with 1 pledge and 2 edits refused
+      refused to set a's phone to "1": a was removed
+      refused to pledge 5.00 under a, ref R: a was removed
+      refused to move pledge R: there is no pledge R
+      pledged 20.00 under b
+
+    """
+  scenarios.run(main, autostart: false, () => {
+    expect run_lines(lines) == CommandResult { exit_code: 1, stdout }
+    expect run_command("-s db history a")
+      == CommandResult { stdout: "version 1, s: added a\nversion 2, s: removed a\na was removed\n" }
+  })
+}
+
 test "a removal that's refused at commit says what it hadn't seen" with scenarios {
   lines = """
     vic begin
