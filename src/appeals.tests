@@ -76,6 +76,18 @@ pub fn staged_in(take view: Model, change: Change) -> Model? {
 // With only repeats, `next` is the version that was there before.
 pub data Committed { next: Model, lines: List<Text> = [], refused_count: Int = 0 }
 
+// How the reply's first line ends.
+fn Committed.ending(self) -> Text {
+  pledges = @lines.count(line => line.starts_with("refused to pledge"))
+  edits = @refused_count - pledges
+  match (pledges, edits) {
+    (0, 0) => "\n"
+    (_, 0) => ", with {pledges.with_noun("pledge")} refused\n"
+    (0, _) => ", with {edits.with_noun("edit")} refused\n"
+    else => ", with {pledges.with_noun("pledge")} and {edits.with_noun("edit")} refused\n"
+  }
+}
+
 // Returns none if the whole commit is refused.
 pub fn committed_in(latest: Model, session: Str, began: Int, changes: [Change]) -> Committed? {
   var done = Committed { next: Model { ..latest, version: latest.version + 1, session } }
@@ -90,6 +102,9 @@ pub fn committed_in(latest: Model, session: Str, began: Int, changes: [Change]) 
       done.lines.push(match change {
         :set(Edit { id, field, value }) => "refused to set {id}'s {field.name} to \"{value}\""
         :correct(wanted) => "refused to {command_for(change).cut(' ').0} pledge {wanted.name}"
+        :pledge(id, amount) => "refused to pledge {decimal(amount.units)} under {id}"
+        :pledge_ref(id, amount, reference) if not done.next.is_taken(reference) =>
+          "refused to pledge {decimal(amount.units)} under {id}, ref {reference}"
         else => return none
       })
 
@@ -157,6 +172,47 @@ pub fn Appeal.random(seed: u64, step_count: Int, has_removals: Bool = false) -> 
   appeal
 }
 
+// Short sessions seldom pledge to a donor just as it's removed. So in each of these rounds, a
+// volunteer enters a batch for some new donors while staff clear them up.
+pub fn Appeal.of_batches(seed: u64, round_count: Int) -> Appeal {
+  var rng = random.new(seed), appeal = Appeal {}
+  for round in 0..round_count {
+    donors = ids[..3].map(id => "{id}{round}")
+    var setup = appeal.begin("setup")
+    for id in donors { appeal.stage(edit setup, :add(id)) }
+    appeal.commit(setup)
+
+    var staff = appeal.begin("staff"), volunteer = appeal.begin("volunteer")
+    for _ in 0..=rng.below(8) {
+      id = donors[rng.below(3)]
+      card = "r{round}-{rng.below(2)}"
+      appeal.stage_if_valid(edit volunteer, random_entry(edit rng, donors[rng.below(3)], card))
+      appeal.stage_if_valid(edit staff, match rng.below(4) {
+        0 => :merge(Merge { duplicate: id, survivor: donors[rng.below(3)] })
+        1 => random_entry(edit rng, id, card)
+        else => :remove(id)
+      })
+    }
+
+    for sitting in if rng.below(4) == 0 { [volunteer, staff] } else { [staff, volunteer] } {
+      appeal.commit(sitting)
+    }
+  }
+
+  appeal
+}
+
+fn random_entry(edit rng: random.Rng, id: Str, card: Str) -> Change {
+  match rng.below(8) {
+    0 => :pledge(id, 7)
+    1 => :set(Edit { id, field: Field.all[rng.below(4)], value: "x" })
+    2 => amend(card, 6)
+    3 => move(card, id)
+    4 => withdraw(card)
+    else => :pledge_ref(id, 5, card)
+  }
+}
+
 pub fn Appeal.latest(self) -> Model { @versions[@versions.size - 1] }
 
 fn Appeal.begin(edit self, name: Str) -> Sitting {
@@ -186,6 +242,10 @@ fn Appeal.stage(edit self, edit sitting: Sitting, change: Change) {
   }
 }
 
+fn Appeal.stage_if_valid(edit self, edit sitting: Sitting, change: Change) {
+  if staged_in(sitting.view, change) is not none { @stage(edit sitting, change) }
+}
+
 fn Appeal.commit(edit self, sitting: Sitting) {
   Sitting { name, began, changes, is_spoiled, .. } = sitting
   @script.add("{name} commit\n")
@@ -200,12 +260,7 @@ fn Appeal.commit(edit self, sitting: Sitting) {
         "{name}: nothing to commit"
       }
     )
-    @output.add(match done.refused_count {
-      0 => "\n"
-      1 => ", with 1 edit refused\n"
-      else => ", with {done.refused_count} edits refused\n"
-    })
-
+    @output.add(done.ending())
     for line in done.lines { @output.add("  {line}\n") }
     if done.refused_count > 0 { @has_refusal = true }
     if is_new { @versions.push(done.next) }
@@ -263,6 +318,21 @@ test "random appeals have late pledges, late edits, clashes, undos and correctio
 test "those with removals have removed donors, and duplicates that went with them" {
   output = [1, 2, 3].map(seed => Appeal.random(u64(seed), 800, has_removals: true).output).join("")
   for words in ["  removed ", ", who was removed", "refused to set", "refused to move"] {
+    expect output.contains(words)
+  }
+}
+
+test "batches have pledges that are refused alone, and corrections of those" {
+  output = [1, 2, 3].map(seed => Appeal.of_batches(u64(seed), 30).output).join("")
+  for words in [
+    "refused to pledge 5.00",
+    "refused to pledge 7.00",
+    "refused to amend",
+    "refused to withdraw",
+    "2 pledges refused",
+    "1 pledge and 1 edit refused",
+    "volunteer: commit refused",
+  ] {
     expect output.contains(words)
   }
 }

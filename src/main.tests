@@ -1366,6 +1366,10 @@ test "the same holds for an appeal in which donors are removed" (seed: u64) with
   expect_as_modeled(Appeal.random(seed, 800, has_removals: true))
 }
 
+test "and for batches of pledges whose donors are being removed" (seed: u64) with scenarios {
+  expect_as_modeled(Appeal.of_batches(seed, 30))
+}
+
 // Scripts that may run at the same time.
 table Rival | lines: Str {
   merging   | "sam begin\nsam merge ada2 into ada\nsam commit"

@@ -132,6 +132,10 @@ fn Model.has_news(self, id: Str, field: Field, since: Int) -> Bool {
   @chose(id, field, since) or @has_changed(id, field, since)
 }
 
+pub fn Model.is_taken(self, reference: Str) -> Bool {
+  @cards.any(card => card is :pledge_ref(_, _, taken) and taken == reference)
+}
+
 // Lists the names that pledges have, or had before they were withdrawn.
 pub fn Model.names(self) -> List<Text> {
   @withdrawn + @pledges.map(it => it.name).filter(name => name != "")
@@ -157,7 +161,7 @@ pub fn Model.apply(edit self, change: Change, others: Model, began: Int) {
     }
     :pledge(id, amount) => @pledge("", id, amount.units)
     :pledge_ref(id, amount, reference) => if not @cards.has(change) {
-      refuse_if(@cards.any(card => card is :pledge_ref(_, _, taken) and taken == reference))
+      refuse_if(@is_taken(reference))
       @cards.push(change)
       @pledge(reference, id, amount.units)
     }

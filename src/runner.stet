@@ -82,14 +82,12 @@ fn Runner.commit(edit self, name: Str) -> Text {
     }
   }
 
-  // Pledges that were accepted as they were entered are never refused now, even beside edits,
-  // unless one of their donors has been removed.
+  // A batch of pledges that were accepted as they were entered is never refused now, even beside
+  // edits, unless all of their donors have been removed.
   claim if (old @sessions).get(name) is some(session)
       and not session.is_spoiled
       and is_pledge_batch(session.changes) {
-    if fails Refusal(_) {
-      fails Refusal.removed(_) and @store.removed_donor_of(session)
-    }
+    if fails Refusal(_) { @store.removed_every_donor_of(session) }
   }
 
   session = @end(name)

@@ -40,12 +40,16 @@ pub spec fn is_pledge_batch(changes: [Change]) -> Bool {
     and (changes.is_empty() or any change in changes { change is :pledge(_, _) })
 }
 
-// Whether one of these changes is a new pledge whose donor has been removed, as `latest` has it.
-pub spec fn pledges_to_removed(changes: [Change], latest: Snapshot) -> Bool {
-  any change in changes {
-    change is :pledge(id, _) | :pledge_ref(id, _, _)
-      and is_new_pledge(change, latest)
-      and latest.identities.is_removed(latest.identities.end_of(id))
+// Whether this is a pledge whose donor hasn't been removed, as `latest` has it.
+spec fn is_for_live_donor(change: Change, latest: Snapshot) -> Bool {
+  change is :pledge(id, _) | :pledge_ref(id, _, _)
+    and not latest.identities.is_removed(latest.identities.end_of(id))
+}
+
+// Whether these changes have new pledges, and the donor of every one has been removed.
+pub spec fn pledges_only_to_removed(changes: [Change], latest: Snapshot) -> Bool {
+  (any change in changes { is_new_pledge(change, latest) }) and every change in changes {
+    not (is_new_pledge(change, latest) and is_for_live_donor(change, latest))
   }
 }
 
@@ -281,10 +285,10 @@ pub fn Session.commit(self, latest: Snapshot) -> Outcome {
   // Nobody is removed whom the session didn't name.
   claim if succeeds { removed_as_asked(latest, @changes, result.snapshot) }
 
-  // A batch of pledges can always commit, whatever has been merged, undone or edited, unless one of
-  // their donors has been removed.
+  // A batch of pledges can always commit, whatever has been merged, undone, edited or removed,
+  // unless none of them has a donor left.
   claim if not @is_spoiled
-      and not pledges_to_removed(@changes, latest)
+      and not pledges_only_to_removed(@changes, latest)
       and is_pledge_batch(@changes)
       and every change in @changes { is_entry_for(change, latest) } {
     succeeds
@@ -292,7 +296,7 @@ pub fn Session.commit(self, latest: Snapshot) -> Outcome {
 
   // If some have references, and not all are repeats, only a taken reference can stop it too.
   claim if not @is_spoiled
-      and not pledges_to_removed(@changes, latest)
+      and not pledges_only_to_removed(@changes, latest)
       and (every change in @changes {
         is_entry_for(change, latest)
           or (change is :pledge_ref(id, _, _) and latest.identities.has(id))
@@ -303,7 +307,17 @@ pub fn Session.commit(self, latest: Snapshot) -> Outcome {
 
   // Those identities exist in every version that follows the one that it saw.
   claim if not @is_spoiled and is_pledge_batch(@changes) and latest.keeps(@start) {
-    succeeds or (fails Refusal.removed(_) and pledges_to_removed(@changes, latest))
+    succeeds or pledges_only_to_removed(@changes, latest)
+  }
+
+  // No removal costs a session of pledges and edits its pledges to other donors.
+  claim if succeeds
+      and every change in @changes { change is :pledge(_, _) | :pledge_ref(_, _, _) | :set(_) } {
+    every at, change in @changes {
+      if is_for_live_donor(change, latest) {
+        result.verdicts.get(at) is some(:made(_) | :repeated(_))
+      }
+    }
   }
 
   claim if @is_spoiled { fails }
@@ -361,7 +375,9 @@ pub fn Session.commit(self, latest: Snapshot) -> Outcome {
     invariant if every done in @changes[..at] {
       done is :pledge(_, _) | :pledge_ref(_, _, _) | :set(_)
     } {
-      identical(snapshot.identities, latest.identities)
+      identical(snapshot.identities, latest.identities) and every n, done in @changes[..at] {
+        if is_for_live_donor(done, latest) { verdicts.get(n) is some(:made(_) | :repeated(_)) }
+      }
     }
 
     // Pledges keep their positions, so a correction is checked against the one that it will alter.

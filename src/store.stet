@@ -2,7 +2,7 @@
 import ./changes { Event, Refusal, Version }
 import ./journal { Journal, Turn }
 import ./records { Commit }
-import ./session { Outcome, Session, is_pledge_batch, pledges_to_removed }
+import ./session { Outcome, Session, is_pledge_batch, pledges_only_to_removed }
 import ./snapshot { Snapshot }
 
 pub unique type Store { journal: Journal, latest: Snapshot }
@@ -17,9 +17,9 @@ pub spec fn Store.follows(self, session: Session) -> Bool {
   @latest.keeps(session.start) and @latest.dates_changes(session.start, session.began)
 }
 
-// Whether one of this session's pledges is for a donor who has been removed.
-pub spec fn Store.removed_donor_of(self, session: Session) -> Bool {
-  pledges_to_removed(session.changes, @latest)
+// Whether this session has new pledges, and each is for a donor who has been removed.
+pub spec fn Store.removed_every_donor_of(self, session: Session) -> Bool {
+  pledges_only_to_removed(session.changes, @latest)
 }
 
 // Opens the store in this folder, and makes it if it's missing.
@@ -90,11 +90,11 @@ pub fn Store.commit(edit self, session: Session) -> Outcome {
   }
 
   // A batch of pledges is never refused, whatever was committed after it began, unless that removed
-  // one of their donors.
+  // all of their donors.
   claim if (old self).follows(session)
       and not session.is_spoiled
       and is_pledge_batch(session.changes) {
-    if fails Refusal(_) { fails Refusal.removed(_) and @removed_donor_of(session) }
+    if fails Refusal(_) { @removed_every_donor_of(session) }
   }
 
   var turn = @take_turn()
