@@ -4,10 +4,6 @@
 The ticket for `remove` doesn't say what happens in these cases. Are the answers right?
 - **The donor still has pledges.** Removing it would break rule 1, so it's refused, with
   `ID still has pledges`. Move or withdraw them first, which the same session can do.
-- **A pledge reaches its commit after its donor was removed.** Saving it would break rule 1, so that
-  commit is refused whole, with `ID was removed`, and its other pledges have to be entered again.
-  Until now, nothing could stop a session of plain pledges. The alternatives are to refuse that
-  pledge alone, or to have it bring the donor back.
 - **Others are merged into the donor.** They go with it, and `undo` still brings each one back. But
   a removal is refused if its session hadn't seen one of those merges.
 
@@ -22,8 +18,8 @@ The ticket for `remove` doesn't say what happens in these cases. Are the answers
    refused whole.
 5. A detail that was chosen in a merge is never overwritten by someone who hadn't seen that merge.
 6. A session sees the donors as they were when it began, and its own changes, and nothing else.
-7. A refused edit or correction changes nothing, and all that a commit reports as saved is saved
-   together.
+7. A refused pledge, edit or correction changes nothing, and all that a commit reports as saved is
+   saved together.
 8. Once a commit is reported or shown, a crash doesn't lose it.
 9. Within the limit that README.md gives, no command succeeds on a store that has lost a reported
    commit. No kill, power cut or other run, by itself, makes a store seem to have lost one.
@@ -34,6 +30,7 @@ The ticket for `remove` doesn't say what happens in these cases. Are the answers
     reads as it did.
 14. A removed donor's id is never given to another donor.
 15. No merge commits if a donor that it names has had a detail changed that its session hadn't seen.
+16. An unseen removal never costs a session of pledges and edits its pledges to other donors.
 
 ## Other rules
 Sessions
@@ -87,15 +84,18 @@ Clashes at commit
   version, as if that edit had never been entered, so it's in no version and no history. The reply
   counts the refused edits, and gives each a line in its place, with the id as it was entered.
 - A correction clashes if another session has corrected that pledge since this one began, and then
-  counts as a refused edit. The reason gives the latest such version. Otherwise only a move can
-  clash, if the donor that it would reach has been removed.
+  counts as a refused edit. The reason gives the latest such version. A move also clashes if the
+  donor that it would reach has been removed.
+- A new pledge that would reach a removed donor is refused alone, unless its reference is taken. Its
+  line has the id as entered, and names the removed donor. It's in no version or history, and uses
+  up no name or reference, so if its session entered it twice, it's refused twice.
+- That session's corrections of it are refused edits, with `there is no pledge REF`.
 - An edit clashes if the donor that it would reach has been removed, and that reason comes first.
 - If a session's pledge turns out to be a repeat, its corrections go to the pledge that was there.
-- If there are refused edits, and nothing else but repeats, the commit is refused with the first
-  such edit's reason.
-- An add, a merge, an undo or a removal that clashes, a reference that was taken meanwhile, or a new
-  pledge that would reach a removed donor, refuses the whole commit, with the reason for the first
-  of those.
+- If there are refused pledges or edits, and nothing else but repeats, the commit is refused with
+  the first one's reason.
+- An add, a merge, an undo or a removal that clashes, or a reference that was taken meanwhile,
+  refuses the whole commit, with the reason for the first of those.
 - A removal is never forwarded. It clashes if its donor is no longer live, would still have a
   pledge, or would take with it an identity that another session has merged since. An edit of the
   donor since doesn't stop it.

@@ -51,7 +51,7 @@ a comment. The fields are `name`, `email`, `phone` and `address`.
 | `undo ID` | Undoes the merge in which ID was the duplicate |
 | `remove ID` | Takes a donor out of `list` for good. Its pledges have to be moved or withdrawn first. Its history and earlier versions stay, and its id is never free again |
 | `show ID`, `list` | Prints what the session sees |
-| `commit` | Saves the session's changes as one version. An edit or a correction that clashes is refused alone, and any other clash refuses them all |
+| `commit` | Saves the session's changes as one version. An edit or a correction that clashes is refused alone, as is a pledge to a removed donor. Any other clash refuses them all |
 | `rollback` | Drops the session's changes |
 
 A pledge's NAME is its reference. One with none is `ID@N` once it's committed, as the Nth such
@@ -59,8 +59,8 @@ pledge first entered under ID. `show` gives the names. Entering a reference agai
 the amount that it first had, changes nothing, and the reply says `already had pledge REF`. So a
 script of pledges that all have references is safe to run twice.
 
-If a donor is removed while another session is open, that session's edits of the donor and moves to
-it are refused alone. A new pledge to it refuses the whole commit, with `ID was removed`.
+If a donor is removed while another session is open, that session's pledges to the donor, edits of
+it and moves to it are refused alone. The reply counts them and lists them, and the rest is saved.
 
 [NOTES.md](NOTES.md) has the finer rules. Older stores open as they are, but an older release can't
 read a journal that has a reference, a correction or a removal. It says that the journal is damaged,

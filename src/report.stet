@@ -1,6 +1,7 @@
 // Puts snapshots, events and refusals into words.
-import ./changes { Action, Edit, Event, Field, Merged, Refusal, Version }
+import ./changes { Action, Edit, Event, Field, Merged, Reference, Refusal, Version }
 import ./ledger { Pledge }
+import ./money { Amount }
 import ./session { Outcome }
 import ./snapshot { Snapshot }
 import ./totals { Listing, Row }
@@ -82,7 +83,7 @@ fn subject(id: Str, owner: Str) -> Text {
 }
 
 // Whether a reply begins with the outcome's version if it made one, and adds to that line just if
-// edits were refused.
+// something was refused.
 pub spec fn announces(reply: Text, outcome: Outcome) -> Bool {
   if outcome.saved.is_empty() {
     reply.starts_with("nothing to commit\n")
@@ -97,8 +98,12 @@ pub spec fn announces(reply: Text, outcome: Outcome) -> Bool {
 pub fn commit(outcome: Outcome) -> Text {
   claim announces(result, outcome)
 
-  count = outcome.refused_count()
-  refusals = if count > 0 { ", with {count.with_noun("edit", "edits")} refused" } else { "" }
+  refusals = if outcome.refused_count() > 0 {
+    ", with {refused_counts(outcome)} refused"
+  } else {
+    ""
+  }
+
   var text = if outcome.saved.is_empty() {
     "nothing to commit\n"
   } else {
@@ -112,10 +117,22 @@ pub fn commit(outcome: Outcome) -> Text {
       :refused(wanted, reason) => "  refused to {setting(wanted)}: {refusal(reason)}\n"
       :not_corrected(wanted, reason) =>
         "  refused to {verb(wanted.action)} pledge {wanted.name}: {refusal(reason)}\n"
+      :not_pledged(id, amount, reference, reason) =>
+        "  refused to pledge {pledging(id, amount, reference)}: {refusal(reason)}\n"
     })
   }
 
   text
+}
+
+// A correction counts as an edit.
+fn refused_counts(outcome: Outcome) -> Text {
+  pledges = outcome.verdicts.count(verdict => verdict is :not_pledged(_, _, _, _))
+  edits = outcome.refused_count() - pledges
+  var counts = List<Text>()
+  if pledges > 0 { counts.push(pledges.with_noun("pledge", "pledges")) }
+  if edits > 0 { counts.push(edits.with_noun("edit", "edits")) }
+  counts.join(" and ")
 }
 
 pub fn event(event: Event) -> Text {
@@ -123,9 +140,8 @@ pub fn event(event: Event) -> Text {
     :added(id) => "added {id}"
     :removed(id) => "removed {id}"
     :edited(wanted, owner) => setting(wanted) + forwarding(wanted.id, owner)
-    :pledged(id, amount, none, owner) => "pledged {amount} under {id}{forwarding(id, owner)}"
-    :pledged(id, amount, some(reference), owner) =>
-      "pledged {amount} under {id}, ref {reference}{forwarding(id, owner)}"
+    :pledged(id, amount, reference, owner) =>
+      "pledged {pledging(id, amount, reference)}{forwarding(id, owner)}"
     :repeated(reference) => "already had pledge {reference}"
     :amended(name, under, from, to) => "amended pledge {name} under {under} from {from} to {to}"
     :withdrew(name, under, amount) => "withdrew pledge {name} of {amount} under {under}"
@@ -151,6 +167,10 @@ table verb(action: Action) -> Str {
 
 fn setting(wanted: Edit) -> Text {
   "set {wanted.id}'s {wanted.field.name} to {quoted(wanted.value)}"
+}
+
+fn pledging(id: Str, amount: Amount, reference: Reference?) -> Text {
+  if reference is some(card) { "{amount} under {id}, ref {card}" } else { "{amount} under {id}" }
 }
 
 fn merge(merged: Merged) -> Text {

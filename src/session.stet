@@ -2,6 +2,7 @@
 // again on the latest snapshot, which forwards its pledges and edits through any merges made since
 // it began.
 import ./changes { Change, Correction, Edit, Event, Field, Merge, Reference, Refusal, Version }
+import ./money { Amount }
 import ./snapshot { Snapshot, entries_of, lists, repeats, takes }
 
 pub type Session {
@@ -53,15 +54,20 @@ pub spec fn pledges_only_to_removed(changes: [Change], latest: Snapshot) -> Bool
   }
 }
 
-// What came of one change at its commit. Only an edit or a correction can be refused alone.
+// What came of one change at its commit. Only a pledge, an edit or a correction is refused alone.
 pub type Verdict =
   | made(Event)
   | repeated(Reference)
   | refused(Edit, Refusal)
   | not_corrected(Correction, Refusal)
+  | not_pledged(id: Text, Amount, Reference?, Refusal)
 
 pub fn Verdict.reason(self) -> Refusal? {
-  if self is :refused(_, reason) | :not_corrected(_, reason) { reason } else { none }
+  if self is :refused(_, reason) | :not_corrected(_, reason) | :not_pledged(_, _, _, reason) {
+    reason
+  } else {
+    none
+  }
 }
 
 // The version that a commit would make, the changes that make it, and a verdict on each change that
@@ -88,6 +94,10 @@ spec fn is_verdict_on(verdict: Verdict, change: Change, next: Snapshot) -> Bool 
       change is :pledge_ref(_, _, card) and card == reference and repeats(change, next.ledger.all())
     :refused(wanted, _) => change == :set(wanted)
     :not_corrected(wanted, _) => change == :correct(wanted)
+    :not_pledged(id, amount, none, reason) =>
+      change == :pledge(id, amount) and reason is :removed(_)
+    :not_pledged(id, amount, some(reference), reason) =>
+      change == :pledge_ref(id, amount, reference) and reason is :removed(_)
   }
 }
 
@@ -252,8 +262,9 @@ spec fn corrected_as_asked(latest: Snapshot, changes: [Change], next: Snapshot) 
   }
 }
 
-// Works out the version that follows `latest`, leaving out each repeat, and each edit or correction
-// that clashes. Any other clash refuses the whole session, and so do those if nothing is left.
+// Works out the version that follows `latest`, leaving out each repeat, each edit or correction
+// that clashes, and each pledge whose donor has been removed. Any other clash refuses the whole
+// session, and so do those if nothing is left.
 pub fn Session.commit(self, latest: Snapshot) -> Outcome {
   // No commit overwrites a detail that was chosen in a merge which its session hadn't seen.
   claim every id: Text, field: Field {
@@ -336,7 +347,8 @@ pub fn Session.commit(self, latest: Snapshot) -> Outcome {
 
   claim if succeeds { result.snapshot.keeps(latest) }
 
-  // Each change has a verdict, and only edits, corrections and repeats are left out.
+  // Each change has a verdict. Only edits, corrections, repeats and pledges to removed donors are
+  // left out.
   claim if succeeds {
     result.verdicts.size == @changes.size
       and result.saved == made_of(@changes, result.verdicts)
@@ -392,7 +404,9 @@ pub fn Session.commit(self, latest: Snapshot) -> Outcome {
     invariant verdicts.size == at and saved == made_of(@changes[..at], verdicts)
     invariant if saved.is_empty() {
       (every verdict in verdicts { verdict is not :made(_) })
-        and every done in @changes[..at] { not is_new_pledge(done, latest) }
+        and every done in @changes[..at] {
+          not (is_new_pledge(done, latest) and is_for_live_donor(done, latest))
+        }
         and identical(snapshot.ledger, latest.ledger)
     }
 
@@ -408,17 +422,14 @@ pub fn Session.commit(self, latest: Snapshot) -> Outcome {
         verdicts.push(:not_corrected(wanted, :corrected(wanted.name, version)))
         continue
       }
-
-      if wanted.action is :move(to) {
-        _ = snapshot.live_owner(to) catch reason {
-          verdicts.push(:not_corrected(wanted, reason))
-          continue
-        }
-      }
     }
 
     prove if repeats(change, latest.ledger.all()) { repeats(change, snapshot.ledger.all()) }
-    event = snapshot.apply(change)
+    event = snapshot.apply(change) catch reason {
+      verdicts.push(refused_alone(change, reason) else fail reason)
+      continue
+    }
+
     if event is :repeated(reference) {
       verdicts.push(:repeated(reference))
       continue
@@ -435,6 +446,16 @@ pub fn Session.commit(self, latest: Snapshot) -> Outcome {
   }
 
   Outcome { snapshot, saved, verdicts }
+}
+
+// Returns the verdict on a change that can no longer be made, or none if that stops its commit.
+fn refused_alone(change: Change, reason: Refusal) -> Verdict? {
+  match (change, reason) {
+    (:pledge(id, amount), :removed(_)) => :not_pledged(id, amount, none, reason)
+    (:pledge_ref(id, amount, reference), :removed(_)) => :not_pledged(id, amount, reference, reason)
+    (:correct(wanted), _) => :not_corrected(wanted, reason)
+    else => none
+  }
 }
 
 // The harm, in words that don't depend on what a merge records: staff settle a detail by merging,

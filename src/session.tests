@@ -241,10 +241,30 @@ test "it can be once they're withdrawn, moved or separated" {
   expect separated.identities.live_donors() == ["a", "c"]
 }
 
-test "a late pledge or merge that would reach a removed donor refuses the whole commit" {
-  late = each(Change.pledge("a", 5), :pledge_ref("a", 5, "r"), merge("a", "c"), merge("c", "a"))
+test "a late merge that would reach a removed donor refuses the whole commit" {
+  late = each(merge("a", "c"), merge("c", "a"))
   expect race([:remove("a")], [:pledge("c", 1), late]) fails Refusal.removed("a")
+}
+
+test "a late pledge that would is refused alone, each time that it was entered" {
+  late = each(Change.pledge("a", 5), :pledge_ref("a", 5, "r"))
+  outcome =
+    staged(start(), [late, :pledge("c", 1), late]).commit(committed(start(), [:remove("a")]))
+  expect outcome.saved == [Change.pledge("c", 1)] and outcome.refused_count() == 2
+}
+
+test "if that leaves nothing to save, the first reason refuses the commit" {
   expect race([merge("a", "b"), :remove("b")], [:pledge("a", 5)]) fails Refusal.removed("b")
+
+  card = Change.pledge_ref("c", 5, "r")
+  first = [card, phone("b", "1"), :remove("a")]
+  expect race(first, [card, :pledge("a", 5), phone("b", "2")]) fails Refusal.removed("a")
+  expect race(first, [phone("b", "2"), :pledge("a", 5)]) fails Refusal.changed("b", :phone, 2)
+}
+
+test "a taken reference refuses the whole commit, though its donor has been removed" {
+  late = [Change.pledge("c", 1), :pledge_ref("a", 5, "r")]
+  expect race([:pledge_ref("b", 5, "r"), :remove("a")], late) fails Refusal.reference_taken("r")
 }
 
 test "a late repeat is accepted, though its donor has been removed" {

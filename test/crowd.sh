@@ -57,7 +57,7 @@ code=0
 grep -qx 'vic: committed version 7, with 100,000 edits refused' out
 expect_listed 'version 7: 1 donor, 300,000.00 in 300,000 pledges' < /dev/null
 
-# 100,000 donors are removed, while a volunteer edits each of them.
+# 100,000 donors are removed, while a volunteer edits each of them and pledges to each.
 code=0
 {
   echo 'sam begin'
@@ -65,9 +65,10 @@ code=0
   printf 'sam commit\nvic begin\nsam begin\n'
   repeat 'sam remove tN'
   echo 'sam commit'
-  repeat 'vic set tN name=Late'
+  repeat 'vic set tN name=Late\nvic pledge tN 1 ref cardN\nvic amend cardN 2'
   printf 'vic pledge one 1\nvic commit\n'
 } | timeout 30 "$PROGRAM" --store db run > out || code=$?
 [ "$code" = 1 ]
-[ "$(grep -c 'was removed$' out)" = 100000 ]
+grep -qx 'vic: committed version 10, with 100,000 pledges and 200,000 edits refused' out
+[ "$(grep -c 'was removed$' out)" = 200000 ]
 expect_listed 'version 10: 1 donor, 300,001.00 in 300,001 pledges' < /dev/null
