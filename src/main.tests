@@ -1282,6 +1282,45 @@ test "its session's corrections of it are refused edits, and it's in no history"
   })
 }
 
+test "a removal is refused if its donor has been filled in meanwhile" with scenarios {
+  lines = """
+    s begin
+    s add a
+    s commit
+    s begin
+    s remove a
+    s add n
+    v begin
+    v set a email=r@x name=Real
+    v commit
+    s commit
+    s begin
+    s list
+    s remove a
+    s commit
+    """
+  stdout = """
+    s: began at version 0
+    s: committed version 1
+      added a
+    s: began at version 1
+    v: began at version 1
+    v: committed version 2
+      set a's email to "r@x"
+      set a's name to "Real"
+    s: commit refused, nothing saved: a's name was changed in version 2
+    s: began at version 2
+    s: 1 donor, 0.00 in 0 pledges
+      a "Real": 0.00 in 0 pledges
+    s: committed version 3
+      removed a
+
+    """
+  scenarios.run(main, autostart: false, () => {
+    expect run_lines(lines) == CommandResult { exit_code: 1, stdout }
+  })
+}
+
 test "a removal that's refused at commit says what it hadn't seen" with scenarios {
   lines = """
     vic begin
