@@ -180,6 +180,7 @@ pub fn Model.apply(edit self, change: Change, others: Model, began: Int) {
     :remove(id) => {
       refuse_if(not @is_live(id) or not @held_by(id).is_empty())
       refuse_if(others.merges.any(it => it.version > began and @owner(it.duplicate) == id))
+      refuse_if(Field.all.any(field => others.has_changed(id, field, began)))
       @removed.push(id)
       @note("removed {id}", @family(id))
     }

@@ -193,7 +193,8 @@ spec fn keeps_unseen_merges(latest: Snapshot, began: Version, next: Snapshot) ->
 
 // Whether this change rests on who `id` is, so that it would be wrong if that were someone else.
 spec fn rests_on(change: Change, id: Text) -> Bool {
-  change is :merge(merge) and (merge.duplicate == id or merge.survivor == id)
+  change == :remove(id)
+    or (change is :merge(merge) and (merge.duplicate == id or merge.survivor == id))
 }
 
 // Whether each donor on whom one of its changes rests still has the details that it began with.
@@ -284,8 +285,8 @@ pub fn Session.commit(self, latest: Snapshot) -> Outcome {
   // Nobody is merged into a donor whom the session didn't name as their survivor.
   claim if succeeds { links_as_asked(latest, @changes, result.snapshot) }
 
-  // No merge commits if a donor that it names has had a detail changed that the session hadn't
-  // seen.
+  // No merge or removal commits if a donor that it names has had a detail changed that the session
+  // hadn't seen.
   claim if succeeds {
     every change in @changes { is_up_to_date(change, latest, @began) }
   }

@@ -67,7 +67,7 @@ pub fn Store.commit(edit self, session: Session) -> Outcome {
       and identical(latest.next().after_all(commit.changes), some(outcome.snapshot))
   }
 
-  // Nobody is merged whose details aren't those that the session began with.
+  // Nobody is merged or removed whose details aren't those that the session began with.
   claim before Journal.append(_, _, _) {
     last Session.commit(_, latest) returned _
       and if (old self).follows(session) { session.knows_its_donors(latest) }
