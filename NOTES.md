@@ -29,7 +29,8 @@ The ticket for `remove` doesn't say what happens in these cases. Are the answers
 13. A removal erases nothing from the past: every earlier version, and every event in a history,
     reads as it did.
 14. A removed donor's id is never given to another donor.
-15. No merge commits if a donor that it names has had a detail changed that its session hadn't seen.
+15. No merge or removal commits if a donor that it names has had a detail changed that its session
+    hadn't seen.
 16. An unseen removal never costs a session of pledges and edits its pledges to other donors.
 
 ## Other rules
@@ -97,16 +98,16 @@ Clashes at commit
 - An add, a merge, an undo or a removal that clashes, or a reference that was taken meanwhile,
   refuses the whole commit, with the reason for the first of those.
 - A removal is never forwarded. It clashes if its donor is no longer live, would still have a
-  pledge, or would take with it an identity that another session has merged since. An edit of the
-  donor since doesn't stop it.
+  pledge, or would take with it an identity that another session has merged since.
 - Of two sessions that edit one detail, or add one id, the first to commit wins. A forwarded edit
   clashes with a change to that detail in any record that it passes through.
 - A merge is refused if its duplicate or its survivor is no longer live, or the two are already one
   donor. The reason names the live donor, as the session's earlier changes would have left it.
 - A merge is refused if any of the duplicate's details has been changed or chosen since, or one of
   the survivor's that the merge takes or names.
-- Failing those reasons, a merge is refused if any of the survivor's details has been changed since.
-  The reason gives the first such of name, email, phone and address, with its latest change.
+- Failing those reasons, a merge is refused if any of the survivor's details has been changed since,
+  and a removal if any of its donor's has. The reason gives the first such of name, email, phone and
+  address, with its latest change.
 - A detail is changed by an edit, or a merge that takes it, even if the value stays the same, and by
   an undo that alters it. A merge that keeps a detail doesn't change it.
 - An undo is refused if that merge has been undone since, even if it was then made again, or if it

@@ -401,6 +401,24 @@ test "a merge that an earlier release forwarded keeps its meaning" with scenario
   })
 }
 
+test "so do a late merge and a late removal that would now be refused" with scenarios {
+  saved = """
+    08e371da\t\{"version":1,"session":"s","changes":[\{"add":"b"},\{"set":\{"id":"b","field":"name","value":"Bob"}},\{"add":"a"},\{"set":\{"id":"a","field":"name","value":"Ada"}},\{"add":"c"},\{"set":\{"id":"c","field":"name","value":"Ada"}},\{"add":"e"},\{"pledge":["c",5.00]},\{"merge":\{"duplicate":"a","survivor":"b","taken":["name"],"kept":[]}}]}
+    c0e5ecde\t\{"version":2,"session":"s","changes":[\{"undo":"a"},\{"set":\{"id":"e","field":"name","value":"Real"}}]}
+    2fb7f0e4\t\{"version":3,"session":"v","changes":[\{"merge":\{"duplicate":"c","survivor":"b","taken":[],"kept":[]}},\{"remove":"e"}]}
+
+    """
+  stdout = """
+    version 3: 2 donors, 5.00 in 1 pledge
+      a "Ada": 0.00 in 0 pledges
+      b "Bob": 5.00 in 1 pledge
+
+    """
+  scenarios.run(main, autostart: false, files: [("db/donors.journal", saved)], () => {
+    expect run_command("-s db list") == CommandResult { stdout }
+  })
+}
+
 test "a refused change spoils its session, but a failed look doesn't" with scenarios {
   spoiled = """
     vic: began at version 1

@@ -437,7 +437,11 @@ pub fn Session.commit(self, latest: Snapshot) -> Outcome {
     }
 
     check_clash(change, event, latest, @began)
-    if event is :removed(id) { check_members_seen(latest, snapshot, id, @began) }
+    if event is :removed(id) {
+      check_members_seen(latest, snapshot, id, @began)
+      check_same_donor(latest, id, @began)
+    }
+
     saved.push(change)
     verdicts.push(:made(event))
   }

@@ -300,9 +300,22 @@ test "a late removal takes nobody that its session didn't mean to" {
   expect race([merge("x", "y")], late, blank) fails Refusal.merged_meanwhile("x", "y", 3)
 }
 
-test "a removal doesn't clash with an edit, an undo or a merge that it saw" {
+test "a late removal is refused if an edit or an undo has changed one of its donor's details" {
+  expect race([phone("b", "1")], [:remove("b")]) fails Refusal.changed("b", :phone, 2)
+
+  merged = committed(start(), [merge_taking_email("a", "b")])
+  expect race([:undo("a")], [:remove("b")], merged) fails Refusal.changed("b", :email, 3)
+}
+
+test "any other reason to refuse it comes first" {
+  (edited, late) = (phone("b", "1"), [Change.remove("b")])
+  expect race([edited, :pledge("b", 1)], late) fails Refusal.has_pledges("b")
+  expect race([edited, :remove("b")], late) fails Refusal.removed("b")
+  expect race([merge_taking_email("a", "b")], late) fails Refusal.merged_meanwhile("a", "b", 2)
+}
+
+test "a removal doesn't clash with a merge that it saw, or an undo that changes no detail" {
   merged = committed(start(), [merge("a", "b")])
-  expect race([phone("b", "1")], [:remove("b")], merged).identities.live_donors() == ["c"]
   expect race([:undo("a")], [:remove("b")], merged).identities.live_donors() == ["a", "c"]
   expect race([:remove("b")], [:undo("a")], merged).identities.live_donors() == ["a", "c"]
 }
