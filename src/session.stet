@@ -43,14 +43,15 @@ pub spec fn is_pledge_batch(changes: [Change]) -> Bool {
 
 // Whether this is a pledge whose donor hasn't been removed, as `latest` has it.
 spec fn is_for_live_donor(change: Change, latest: Snapshot) -> Bool {
-  change is :pledge(id, _) | :pledge_ref(id, _, _)
-    and not latest.identities.is_removed(latest.identities.end_of(id))
+  change is :pledge(id, _) | :pledge_ref(id, _, _) and latest.identities.has_live_donor(id)
 }
 
 // Whether these changes have new pledges, and the donor of every one has been removed.
 pub spec fn pledges_only_to_removed(changes: [Change], latest: Snapshot) -> Bool {
   (any change in changes { is_new_pledge(change, latest) }) and every change in changes {
-    not (is_new_pledge(change, latest) and is_for_live_donor(change, latest))
+    if is_new_pledge(change, latest) and change is :pledge(id, _) | :pledge_ref(id, _, _) {
+      latest.identities.is_removed(latest.identities.end_of(id))
+    }
   }
 }
 
