@@ -467,6 +467,23 @@ test "a mistake stops the script" with scenarios {
   })
 }
 
+test "a pledge that follows a comment and a bare carriage return stops the script" with scenarios {
+  lines = "# donors\r\ns begin\r\ns add a\r\ns commit\r\n"
+    + "s begin\ns pledge a 5\n# cards\rs pledge a 100\ns commit\n"
+  stdout = """
+    s: began at version 0
+    s: committed version 1
+      added a
+    s: began at version 1
+    s: never committed, nothing saved
+
+    """
+  stderr = "donors: stopped at line 7: the line goes on after a carriage return\n"
+  scenarios.run(main, autostart: false, () => {
+    expect run_lines(lines) == CommandResult { exit_code: 2, stdout, stderr }
+  })
+}
+
 test "a refusal says what stood in the way" with scenarios {
   lines = """
     sam begin
