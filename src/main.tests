@@ -484,6 +484,45 @@ test "a pledge that follows a comment and a bare carriage return stops the scrip
   })
 }
 
+table TypedLine | words: Str                   | pledge_count: Int {
+  blank         | " \t"                        | 0
+  comment       | "# cards"                    | 0
+  pledge        | "vic pledge ada 1"           | 1
+  noted         | "vic pledge ada 1 # by post" | 1
+}
+
+table Ending | mark: Str {
+  lf         | "\n"
+  crlf       | "\r\n"
+  cr         | "\r"
+}
+
+test "however a script's lines end, it saves each pledge that a reader sees, or says where it stopped" (
+  typed: List<(TypedLine, Ending)>,
+) with scenarios {
+  var lines = "vic begin\n", line_number = 2, is_after_return = false, stop: Int? = none
+  for (line, ending) in typed {
+    lines.add("{line.words}{ending.mark}")
+    if is_after_return and line != :blank and stop is none { stop = line_number }
+    is_after_return = ending == :cr
+    if not is_after_return { line_number += 1 }
+  }
+
+  with_store(() => {
+    ran = run_lines(lines + "\nvic commit")
+    if stop is some(at) {
+      expect ran.exit_code == 2
+      expect ran.stderr
+        == "donors: stopped at line {at}: the line goes on after a carriage return\n"
+    } else {
+      expect ran.exit_code == 0
+    }
+
+    count = if stop is none { typed.sum(((line, _)) => line.pledge_count) } else { 0 }
+    expect run_command("-s db show ada").stdout.count("  pledge ") == count
+  })
+}
+
 test "a refusal says what stood in the way" with scenarios {
   lines = """
     sam begin

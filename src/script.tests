@@ -47,4 +47,14 @@ test "each mistake is explained" {
   expect mistake("ann add " + each("''", "'a b'", "name=Ada", `$'a\e'`)).contains("can't be an id")
 }
 
+test "only white space may follow a carriage return, even in a comment or in quotes" {
+  line = `ann set a name="A B" email='c d' # a note`
+  at = each(0..line.size)
+  expect mistake("{line[..at]}\r{line[at..]}" + each("", "\r")).contains("carriage return")
+  expect command(line + each("\r", "\r\r", "\r \t\r", "\r\u{a0}")) == command(line)
+}
+
+expect mistake(concat(["# a note\r", [0xff]])).contains("carriage return")
+expect command(`ann set a email=$'a\rb'`) == :stage([email("a", "a\rb")])
+
 test "no line makes it panic" (verb: Verb, rest: Text) { _ = mistake("ann {verb.name} {rest}") }
