@@ -38,6 +38,10 @@ the output.
 Each line is a session's name and then one of these. Words are quoted as in a shell, and `#` begins
 a comment. The fields are `name`, `email`, `phone` and `address`.
 
+A line ends with LF or CRLF. A carriage return with anything but white space after it, before the
+next line feed, makes that line unreadable, even in a comment or in quotes. The script stops there,
+with exit code 2.
+
 | Command | What it does |
 |-|-|
 | `begin` | Starts a session, which sees the store as it is now, and its own changes |

@@ -30,6 +30,10 @@ table Verb | operands: Str {
 
 // Returns none for a blank line or a comment.
 pub fn parse(line: [u8]) -> Statement? {
+  if has_text_after_return(line) {
+    fail Mistake { message: "the line goes on after a carriage return" }
+  }
+
   text = line.utf8() else fail Mistake { message: "the line isn't UTF-8" }
   words = shlex.split(text, skip_comments: true)
     else fail Mistake { message: "a quote or an escape isn't finished" }
@@ -41,6 +45,11 @@ pub fn parse(line: [u8]) -> Statement? {
   }
 
   Statement { session: parse_id(words[0]), command: parse_command(verb, words[2..]) }
+}
+
+// Such text looks like a line of its own, but a comment or a quote would swallow it.
+fn has_text_after_return(line: [u8]) -> Bool {
+  line.cut('\r') is (_, some(rest)) and not rest.utf8_lossy().char_list().all(c => c.is_space())
 }
 
 fn parse_command(verb: Verb, words: [Text]) -> Command {
