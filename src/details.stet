@@ -8,9 +8,11 @@ pub data Entry { value: Text, source: Text }
 // The last entry is the one in use. Those before it come back if its source is separated.
 type Detail { entries: List<Entry> = [], changed: Version = 0 }
 
-pub type Details { by_field: Map<Field, Detail> }
+// `lenders` are the merged identities from which a value has reached this record. One stays listed
+// if its value is overwritten here, since that may have been passed on.
+pub type Details { by_field: Map<Field, Detail>, pub readonly lenders: Frozen<Set<Text>> }
 
-pub fn Details.new() -> Details { Details { by_field: Map() } }
+pub fn Details.new() -> Details { Details { by_field: Map(), lenders: Frozen.of(Set<Text>()) } }
 
 pub fn Details.entry(self, field: Field) -> Entry? { (try @by_field.get(field)).entries.last() }
 
@@ -21,6 +23,10 @@ pub fn Details.changed(self, field: Field) -> Version { @by_field.get(field)?.ch
 
 // `holder` is the identity whose details these are.
 pub fn Details.write(edit self, holder: Str, field: Field, take entry: Entry, version: Version) {
+  if entry.source != holder {
+    _ = @lenders.edit_value(lenders => lenders.add(entry.source))
+  }
+
   edit detail = @by_field.get_or_insert(field, Detail {})
 
   // No undo can take away the holder's own entry, so nothing before it could come back.
@@ -41,6 +47,10 @@ pub fn Details.give_back(edit self, sources: Set<Text>, version: Version) -> Lis
 
   claim every field: Field {
     if @entry(field) is some(entry) { not sources.has(entry.source) }
+  }
+
+  for source in sources {
+    _ = @lenders.edit_value(lenders => lenders.swap_remove(source))
   }
 
   var changed = List<Field>()

@@ -610,11 +610,29 @@ fn Snapshot.undo(edit self, duplicate: Str) -> Event {
   link = @identities.link(duplicate) else fail Refusal.not_merged(duplicate)
   @identities.undo(duplicate)
 
-  leaving = @identities.members(duplicate)
-  var restored = List<Edit>()
-  for stop in @identities.route(link.into) { restored.append(@give_back(stop, leaving)) }
+  var leaving = Set<Text>()
+  leaving.add(duplicate)
+  if @details.get(duplicate) is some(details) { leaving.add_all(details.lenders.value) }
+
+  // A value only travels one link at a time, so it's nowhere beyond a record that it never reached.
+  var stop = copy link.into, restored = List<Edit>()
+  loop {
+    invariant every id: Text {
+      if @identities.leads_to(stop, id) { @identities.leads_to(link.into, id) }
+    }
+
+    leaving.retain(source => @has_borrowed(stop, source))
+    if leaving.is_empty() { break }
+    restored.append(@give_back(stop, leaving))
+    onward = @identities.link(stop) else break
+    stop = onward.into
+  }
 
   :separated(duplicate, link.into, restored)
+}
+
+fn Snapshot.has_borrowed(self, holder: Str, source: Str) -> Bool {
+  @details.get(holder) is some(details) and details.lenders.has(source)
 }
 
 // Drops the details of `holder` that came from `leaving`, and returns what took their places.
