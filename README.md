@@ -106,10 +106,17 @@ checksummed line of `donors.journal` in the store's folder (src/journal.stet), a
 `reported` says how far that has to reach (src/reported.stet).
 
 Every command reads the whole journal into memory. With 100,000 donors and 1,000,000 pledges, that
-took 2 seconds and 370 MB. Three odd shapes take time that grows with the square of their size: the
-history of a chain of merges (20 seconds for 20,000), undoing merges that all took a detail for one
-survivor (1 second for 20,000, in every later command too), and committing edits past unseen merges
-into one survivor that didn't choose that detail (4 seconds for 10,000 of each).
+took 2 seconds and 370 MB. Undoing a chain of 20,000 merges takes a fraction of a second, and so
+does each later command. Some odd shapes take time that grows with the square of their size:
+- Undoing merges that all took a detail for one survivor (1 second for 20,000, in every later
+  command too).
+- Forwarding a late pledge from each donor in a chain of merges (half a second for 5,000, in every
+  later command too).
+- Committing edits past unseen merges into one survivor that didn't choose that detail (4 seconds
+  for 10,000 of each).
+- Merging into one survivor with a commit for each merge (8 seconds for 20,000).
+- The history of a survivor that gains and loses a large family again and again (5 seconds for
+  20,000 identities, 500 times).
 
 ## What's proved
 A snapshot is the store at one version, or as one session sees it. These gaps apply to every rule:
@@ -187,8 +194,8 @@ The journal
 
 Histories
 - A history picks every change that added the identity, gave it another donor, removed its donor, or
-  altered its details or the pledges that it holds. That it leaves out unrelated changes, and
-  reading and printing the ones that it picks, are only tested.
+  altered its details or the pledges that it holds. That it's given each change in order, that it
+  leaves out unrelated ones, and printing the ones that it picks, are only tested.
 
 ## What's only tested
 Besides what's named above:
@@ -203,8 +210,8 @@ Besides what's named above:
   search of `stet test --for`, which combines faults, can reach the one about a failed sync.
 - A journal whose end is cut, zeroed or garbled, or whose file is gone, against every command.
 - That a forwarded merge in an older journal keeps its meaning.
-- Speed, with a million pledges or references, 100,000 of each kind of change to one donor, and
-  100,000 removals.
+- Speed, with a million pledges or references, 100,000 of each kind of change to one donor, 100,000
+  removals, and chains of 20,000 merges that are undone.
 
 ## What's checked at run time
 - Whenever the journal is read: each line's checksum, that each commit fits those before it, and

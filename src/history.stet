@@ -1,7 +1,7 @@
 // An identity's history, which is read straight from the journal. An undo or a removal adds to it,
 // and erases nothing.
 import ./changes { Change, Event, Field }
-import ./identities { Identities }
+import ./kin { Kin }
 import ./ledger { counted_under }
 import ./report
 import ./snapshot { Snapshot }
@@ -9,9 +9,10 @@ import ./store
 
 // Lists every committed event that concerned `id`, and then where it stands now.
 pub fn of(folder: Path, id: Str) -> Text {
-  var text = ""
+  var text = "", kin = Kin.new(id)
   latest = store.read(folder, none, (snapshot, session, event) => {
-    if concerns(event, id, snapshot.identities) {
+    kin.follow(event, snapshot.identities)
+    if concerns(event, kin) {
       text.add("version {snapshot.version}, {session}: {report.event(event)}\n")
     }
   })
@@ -32,36 +33,32 @@ fn standing(latest: Snapshot, id: Str) -> Text {
 
 // An event concerns the identity that it names, and each one that it was forwarded to. A merge or
 // an undo also concerns all who move with the duplicate, a removal all who go with the donor, and a
-// correction the identity that its pledge was under. `after` is how the event left things.
-fn concerns(event: Event, id: Str, after: Identities) -> Bool {
+// correction the identity that its pledge was under. `kin` are as the event left them.
+fn concerns(event: Event, kin: Kin) -> Bool {
   match event {
-    :added(added) => added == id
-    :removed(donor) => reaches(after, id, donor)
-    :edited(wanted, _) => reaches(after, wanted.id, id)
-    :pledged(pledger, _, _, _) => reaches(after, pledger, id)
+    :added(added) => added == kin.id
+    :removed(donor) => kin.onward.has(donor)
+    :edited(wanted, _) => kin.behind.has(wanted.id)
+    :pledged(pledger, _, _, _) => kin.behind.has(pledger)
     :repeated(_) => false
-    :amended(_, under, _, _) | :withdrew(_, under, _) => reaches(after, under, id)
-    :moved(_, _, from, to, _) => reaches(after, from, id) or reaches(after, to, id)
-    :merged(merged) => reaches(after, merged.survivor, id) or reaches(after, id, merged.duplicate)
-    :separated(duplicate, from, _) => reaches(after, from, id) or reaches(after, id, duplicate)
+    :amended(_, under, _, _) | :withdrew(_, under, _) => kin.behind.has(under)
+    :moved(_, _, from, to, _) => kin.behind.has(from) or kin.behind.has(to)
+    :merged(merged) => kin.behind.has(merged.survivor) or kin.onward.has(merged.duplicate)
+    :separated(duplicate, from, _) => kin.behind.has(from) or kin.onward.has(duplicate)
   }
-}
-
-fn reaches(identities: Identities, from: Str, to: Str) -> Bool {
-  claim result == identities.leads_to(from, to)
-
-  identities.route(from).has(to)
 }
 
 // A history leaves out nothing that matters. If it skips a change, that change didn't add the
 // identity, give it another donor, remove its donor, or alter its details or the pledges that it
 // holds.
-pub fn omits_nothing(before: Snapshot, change: Change, id: Text) -> ProofOnly<Bool> {
+pub fn omits_nothing(before: Snapshot, change: Change, kin: Kin) -> ProofOnly<Bool> {
+  proved require if before.after(change) is some(changed) { kin.is_true_of(changed.identities) }
   claim result
 
+  id = kin.id
   var after = copy before
   event = after.apply(change) catch _ { return proof_only(true) }
-  if concerns(event, id, after.identities) { return proof_only(true) }
+  if concerns(event, kin) { return proof_only(true) }
   proof if event is :merged(_) { after.identities.passes_earlier_donor(before.identities, id) }
   proof if event is :separated(duplicate, from, _) {
     before.identities.along_route(from, duplicate)

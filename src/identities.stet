@@ -237,16 +237,20 @@ pub fn Identities.remove(edit self, id: Str) {
   @by_id.update(id, Identity {}, removed => removed.is_removed = true)
 }
 
-// Returns a donor's own identity, and every one that forwards to it.
-pub fn Identities.members(self, donor: Str) -> Set<Text> {
-  require @has(donor), @link(donor) is none
-  claim every id: Text { result.has(id) == (@end_of(id) == donor) }
+// Returns an identity, and every one that forwards to it or through it.
+pub fn Identities.members(self, head: Str) -> Set<Text> {
+  claim every id: Text { result.has(id) == @leads_to(id, head) }
+  claim every id: Text {
+    if @link(head) is none { result.has(id) == (@end_of(id) == head) }
+  } by {
+    @along_route(id, head)
+  }
 
-  var found = Set<Text>(), waiting: List<Text> = [donor]
+  var found = Set<Text>(), waiting: List<Text> = [head]
   while not waiting.is_empty() {
-    invariant every id in waiting { @end_of(id) == donor }
-    invariant every id in found { @end_of(id) == donor }
-    invariant found.has(donor) or waiting.has(donor)
+    invariant every id in waiting { @leads_to(id, head) }
+    invariant every id in found { @leads_to(id, head) }
+    invariant found.has(head) or waiting.has(head)
     invariant every id: Text {
       if @link(id) is some(link) and found.has(link.into) { found.has(id) or waiting.has(id) }
     }
@@ -256,20 +260,23 @@ pub fn Identities.members(self, donor: Str) -> Set<Text> {
     waiting.append(@absorbed(next).keys())
   }
 
-  prove every id: Text { found.has(id) or @end_of(id) != donor } by { @reaches_all(found, id) }
+  prove every id: Text { found.has(id) or not @leads_to(id, head) } by {
+    @reaches_all(found, id, head)
+  }
+
   found
 }
 
-// A set that holds whatever links into it holds every identity whose donor it holds.
-proof fn Identities.reaches_all(self, found: Set<Text>, id: Text) {
+// A set that holds whatever links into it holds every identity that leads to one that it holds.
+proof fn Identities.reaches_all(self, found: Set<Text>, id: Text, stop: Text) {
   require every other: Text {
     if @link(other) is some(link) and found.has(link.into) { found.has(other) }
   }
 
   decreases @hops_left(id)
-  claim if found.has(@end_of(id)) { found.has(id) }
+  claim if found.has(stop) and @leads_to(id, stop) { found.has(id) }
 
-  if @link(id) is some(link) { @reaches_all(found, link.into) }
+  if @link(id) is some(link) { @reaches_all(found, link.into, stop) }
 }
 
 // Identities on one route have the same donor, and the route never turns back.
@@ -301,6 +308,34 @@ pub proof fn links_kept(before: Identities, after: Identities, id: Text) {
   claim after.end_of(id) == before.end_of(id)
 
   if before.link(id) is some(link) { links_kept(before, after, link.into) }
+}
+
+// They lead through the same stops, too.
+pub proof fn routes_kept(before: Identities, after: Identities, id: Text, stop: Text) {
+  require every other: Text { after.link(other) == before.link(other) }
+  decreases before.hops_left(id)
+  claim after.leads_to(id, stop) == before.leads_to(id, stop)
+
+  if before.link(id) is some(link) { routes_kept(before, after, link.into, stop) }
+}
+
+// One more link joins the routes that end at `from` to the one that starts at `to`.
+pub proof fn routes_joined(
+  apart: Identities,
+  joined: Identities,
+  from: Text,
+  to: Text,
+  id: Text,
+  stop: Text,
+) {
+  require apart.link(from) is none
+  require joined.link(from) is some(added) and added.into == to
+  require every other: Text { other == from or joined.link(other) == apart.link(other) }
+  decreases joined.hops_left(id)
+  claim joined.leads_to(id, stop)
+    == (apart.leads_to(id, stop) or (apart.leads_to(id, from) and apart.leads_to(to, stop)))
+
+  if joined.link(id) is some(link) { routes_joined(apart, joined, from, to, link.into, stop) }
 }
 
 proof fn link_added(before: Identities, after: Identities, from: Text, to: Text, id: Text) {
