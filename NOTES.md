@@ -1,11 +1,13 @@
 # Notes
 
 ## Open questions about the spec
-The ticket for `remove` doesn't say what happens in these cases. Are the answers right?
-- **The donor still has pledges.** Removing it would break rule 1, so it's refused, with
-  `ID still has pledges`. Move or withdraw them first, which the same session can do.
-- **Others are merged into the donor.** They go with it, and `undo` still brings each one back. But
-  a removal is refused if its session hadn't seen one of those merges.
+- **Should a merge or a removal be refused if its session's own earlier change comes out differently
+  at commit?** Today only another session's change to a detail stops it. Say `b` (Bob) took the name
+  Ada from `x`, and then Zed from `a`. A session undoes `a`, sees Ada, and merges another Ada into
+  `b`. Meanwhile `x` is undone, which changes none of `b`'s details. At commit, the session's own
+  undo brings back Bob, and the merge goes through. Only the reply's lines show that. A merge also
+  goes on after its session's edit of the survivor was refused because another merge kept that
+  detail.
 
 ## Rules that must always hold
 1. Every pledge that isn't withdrawn belongs to exactly one live donor, at its present amount, in
@@ -73,7 +75,9 @@ Merging
 
 Removing
 - A removal is final. It's refused unless its id is live, and the donor has no pledges but withdrawn
-  ones, counting those under identities that are merged into it.
+  ones, counting those under identities that are merged into it. The reason for that is
+  `ID still has pledges`. The same session can move or withdraw them first.
+- Duplicates go with their removed survivor, and `undo` still brings each one back.
 - A session that sees ID as removed can't edit it, enter a new pledge under it, move one to it,
   merge it either way or remove it again. The reason is `ID was removed`. A repeat is accepted.
 - `show` prints just `ID was removed`, which isn't a failure, and ID's history ends with that line.

@@ -66,6 +66,9 @@ script of pledges that all have references is safe to run twice.
 If a donor is removed while another session is open, that session's pledges to the donor, edits of
 it and moves to it are refused alone. The reply counts them and lists them, and the rest is saved.
 
+A merge or a removal refuses its whole commit if another session has meanwhile changed a detail of a
+donor that it names, as in `b's name was changed in version 2`. Look again before you repeat it.
+
 [NOTES.md](NOTES.md) has the finer rules. Older stores open as they are, but an older release can't
 read a journal that has a reference, a correction or a removal. It says that the journal is damaged,
 or that commits are missing. Nothing is lost then: use this release, and not the steps below.
@@ -129,8 +132,9 @@ A snapshot is the store at one version, or as one session sees it. These gaps ap
 Pledges and totals
 - In every snapshot, each pledge that isn't withdrawn belongs to exactly one live donor.
 - A commit keeps every earlier pledge's name and first entry, and adds just its session's pledges
-  that aren't repeats, each with the identity, the amount and the reference that it was entered
-  with. No merge, undo, edit or removal adds, drops or alters one, and no move changes the total.
+  that aren't repeats or refused, each with the identity, the amount and the reference that it was
+  entered with. No merge, undo, edit or removal adds, drops or alters one, and no move changes the
+  total.
 - `list` has one row for each live donor. The total in that row, and the one that `show` prints,
   count just that donor's pledges, at their present amounts. The rows add up to `list`'s total,
   which is every pledge that isn't withdrawn. Writing a total as digits, and `show`'s lines for
@@ -149,6 +153,8 @@ Merges and undos
   removed.
 - A commit merges a duplicate only into the survivor that its session named, and never into a donor
   that the survivor has gone into since.
+- A merge is only saved if no other session has changed a detail of its duplicate or its survivor
+  since its own began.
 - An undo gives the duplicate all the pledges that are under it, or under an identity that's still
   merged into it. No other pledge changes hands. Which details it restores is only tested.
 - A merge leaves the survivor with the details that the table under "Scripts" gives. Until it's
@@ -158,6 +164,7 @@ Merges and undos
 
 Removals
 - A donor is only removed if it's live, and any pledges that it holds are withdrawn.
+- A removal is only saved if no other session has changed a detail of its donor since its own began.
 - A commit removes only donors that its session named, but their merged duplicates go with them.
   That it's refused if the session hadn't seen one of those merges is only tested, unless that merge
   chose one of the donor's details.
@@ -170,12 +177,12 @@ Sessions
   edit leaves is only tested.
 - A pledge is accepted on entry if the session sees its donor as live, and any reference as free.
 - If a session has only pledges and edits of details, and none was refused on entry, its commit
-  saves the pledges, whatever was merged or edited meanwhile. Only a removed donor, a taken
-  reference or trouble with the store can stop it. This is proved when none of its pledges has a
-  reference, and only tested when one has.
-- A commit saves all of its session's changes together, apart from repeats and refused edits and
-  corrections, and it changes nothing else. The reply's lines, and its count of refused edits, are
-  only tested.
+  saves each new pledge whose donor hasn't been removed, whatever was merged, edited or removed
+  meanwhile. Only a taken reference or trouble with the store can stop it. This is proved when none
+  of its pledges has a reference, and only tested when one has.
+- A commit saves all of its session's changes together, apart from repeats and refused pledges,
+  edits and corrections, and it changes nothing else. The reply's lines, and its counts of what was
+  refused, are only tested.
 
 The journal
 - Only a commit adds to the journal, and it keeps the journal locked from its check for clashes to
@@ -200,16 +207,16 @@ Histories
 ## What's only tested
 Besides what's named above:
 - Random interleaved sessions are compared with a plain model, through the engine and through the
-  whole command. That covers which commits, edits and corrections are refused, every detail and
-  name, `list` and `show` in sessions and at past versions, and every identity's history. Those with
-  removals only go through the whole command.
-- Parsing scripts, the reasons given for refusals, and exit codes.
+  whole command. That covers which commits, pledges, edits and corrections are refused, every detail
+  and name, `list` and `show` in sessions and at past versions, and every identity's history. Those
+  with removals only go through the whole command.
+- Parsing scripts and their line endings, the reasons given for refusals, and exit codes.
 - Surviving kills, power cuts and disk errors, and sharing a store between runs. These are
   simulated, and the sharing is also tried with real processes. NOTES.md's rules for the journal
   name the faults that can still lose a reported commit, or keep the store from opening. The long
   search of `stet test --for`, which combines faults, can reach the one about a failed sync.
 - A journal whose end is cut, zeroed or garbled, or whose file is gone, against every command.
-- That a forwarded merge in an older journal keeps its meaning.
+- That an older journal keeps its meaning, with merges and removals that would now be refused.
 - Speed, with a million pledges or references, 100,000 of each kind of change to one donor, 100,000
   removals, and chains of 20,000 merges that are undone.
 
