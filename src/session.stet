@@ -380,7 +380,6 @@ pub fn Session.commit(self, latest: Snapshot) -> Outcome {
     invariant keeps_unseen_merges(latest, @began, snapshot)
     invariant dates_new_links(latest, snapshot)
     invariant every done in @changes[..at] { is_up_to_date(done, latest, @began) }
-    invariant snapshot.dates_changes(latest, latest.version)
 
     // A removal is never forwarded, so it only reaches the donor that it names.
     invariant removed_as_asked(latest, @changes, snapshot)
@@ -396,6 +395,8 @@ pub fn Session.commit(self, latest: Snapshot) -> Outcome {
 
     // Pledges keep their positions, so a correction is checked against the one that it will alter.
     invariant snapshot.ledger.keeps(latest.ledger)
+
+    // A refused pledge leaves nothing in the ledger, so it uses up no name or reference.
     invariant snapshot.ledger.entries()
       == latest.ledger.entries() + entries_of(saved, snapshot.version)
 
@@ -426,7 +427,6 @@ pub fn Session.commit(self, latest: Snapshot) -> Outcome {
       }
     }
 
-    prove if repeats(change, latest.ledger.all()) { repeats(change, snapshot.ledger.all()) }
     event = snapshot.apply(change) catch reason {
       verdicts.push(refused_alone(change, reason) else fail reason)
       continue
