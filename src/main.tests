@@ -6,24 +6,9 @@ import server/scenarios {
   read_file, remove_file, run_command, start_command, write_file,
 }
 import ./appeals { Appeal }
-
-const two_donors = """
-  sam begin
-  sam add ada name=Ada email=ada@old.example
-  sam add ada2 name=Ada email=ada@new.example
-  sam pledge ada2 10
-  sam commit
-
-  """
-
-fn run_lines(lines: Str) -> CommandResult { run_command("-s db run", input: lines) }
-
-// Runs a test on a store whose version 1 has two records for Ada.
-fn with_store(scene: fn()) {
-  scenarios.run(main, autostart: false, files: [("setup", two_donors)], () => {
-    expect run_command("-s db run setup").exit_code == 0
-    scene()
-  })
+import ./scenes/setup {
+  journal_text, merge_commit, mixed_commit, pledge_commit, run_lines, two_donors, type_until,
+  with_journal, with_no_store, with_two_donors,
 }
 
 test "a merge forwards a late pledge and a harmless edit, and refuses the other edit"
@@ -56,7 +41,7 @@ test "a merge forwards a late pledge and a harmless edit, and refuses the other 
     wes: commit refused, nothing saved: ada's email was chosen when ada2 was merged into it, in version 2
 
     """
-  with_store(() => {
+  with_two_donors(() => {
     expect run_lines(lines) == CommandResult { exit_code: 1, stdout }
   })
 }
@@ -125,7 +110,7 @@ test "an edit that clashes with a merge is refused alone, and is in no history" 
     ada2 forwards to ada
 
     """
-  scenarios.run(main, autostart: false, () => {
+  with_no_store(() => {
     expect run_lines(one_clashing_edit) == CommandResult { exit_code: 1, stdout }
     expect run_command("-s db history ada2") == CommandResult { stdout: history }
   })
@@ -179,7 +164,7 @@ test "each edit is refused by itself, and a commit of nothing else makes no vers
     s: rolled back
 
     """
-  scenarios.run(main, autostart: false, () => {
+  with_no_store(() => {
     expect run_lines(lines) == CommandResult { exit_code: 1, stdout }
   })
 }
@@ -220,7 +205,7 @@ test "an add that clashes refuses the whole commit, and gives the reason" with s
     s: rolled back
 
     """
-  scenarios.run(main, autostart: false, () => {
+  with_no_store(() => {
     expect run_lines(lines) == CommandResult { exit_code: 1, stdout }
   })
 }
@@ -266,7 +251,7 @@ test "a merge is refused if an undo has turned its survivor into someone else" w
       c "Ada": 5.00 in 1 pledge
 
     """
-  scenarios.run(main, autostart: false, () => {
+  with_no_store(() => {
     expect run_lines(lines) == CommandResult { exit_code: 1, stdout }
   })
 }
@@ -321,7 +306,7 @@ test "an unseen edit of the survivor stops a merge, but a merge that kept detail
     v: commit refused, nothing saved: b's email was changed in version 4
 
     """
-  scenarios.run(main, autostart: false, () => {
+  with_no_store(() => {
     expect run_lines(lines) == CommandResult { exit_code: 1, stdout }
   })
 }
@@ -373,7 +358,7 @@ test "a merge is refused if its survivor has been merged away meanwhile" with sc
     s: rolled back
 
     """
-  scenarios.run(main, autostart: false, () => {
+  with_no_store(() => {
     expect run_lines(lines) == CommandResult { exit_code: 1, stdout }
   })
 }
@@ -393,7 +378,7 @@ test "a merge that an earlier release forwarded keeps its meaning" with scenario
       c "Cy": 40.00 in 1 pledge
 
     """
-  scenarios.run(main, autostart: false, files: [("db/donors.journal", older_journal)], () => {
+  with_journal(older_journal, () => {
     expect run_command("-s db list") == CommandResult { stdout }
     expect run_command("-s db history x").stdout.ends_with(
       "version 3, t: merged x into b, forwarded to c, keeping name \"Cy\"\nx forwards to c\n"
@@ -414,9 +399,7 @@ test "so do a late merge and a late removal that would now be refused" with scen
       b "Bob": 5.00 in 1 pledge
 
     """
-  scenarios.run(main, autostart: false, files: [("db/donors.journal", saved)], () => {
-    expect run_command("-s db list") == CommandResult { stdout }
-  })
+  with_journal(saved, () => { expect run_command("-s db list") == CommandResult { stdout } })
 }
 
 test "a refused change spoils its session, but a failed look doesn't" with scenarios {
@@ -432,7 +415,7 @@ test "a refused change spoils its session, but a failed look doesn't" with scena
     vic: nothing to commit
 
     """
-  with_store(() => {
+  with_two_donors(() => {
     expect run_lines("vic begin\nvic add ada\nvic pledge ada 5\nvic commit")
       == CommandResult { exit_code: 1, stdout: spoiled }
     expect run_lines("vic begin\nvic show bo\nvic commit")
@@ -443,7 +426,7 @@ test "a refused change spoils its session, but a failed look doesn't" with scena
 test "a session that's rolled back or left open saves nothing" with scenarios {
   pledging = "vic begin\nvic pledge ada 5\n"
   began = "vic: began at version 1\n"
-  with_store(() => {
+  with_two_donors(() => {
     expect run_lines(pledging + "vic rollback")
       == CommandResult { stdout: began + "vic: rolled back\n" }
     expect run_lines(pledging)
@@ -453,7 +436,7 @@ test "a session that's rolled back or left open saves nothing" with scenarios {
 }
 
 test "a mistake stops the script" with scenarios {
-  with_store(() => {
+  with_two_donors(() => {
     expect run_lines("vic begin\nvic pledge ada 5\nvic begin\nvic commit") == CommandResult {
       exit_code: 2,
       stdout: "vic: began at version 1\nvic: never committed, nothing saved\n",
@@ -479,7 +462,7 @@ test "a pledge that follows a comment and a bare carriage return stops the scrip
 
     """
   stderr = "donors: stopped at line 7: the line goes on after a carriage return\n"
-  scenarios.run(main, autostart: false, () => {
+  with_no_store(() => {
     expect run_lines(lines) == CommandResult { exit_code: 2, stdout, stderr }
   })
 }
@@ -508,7 +491,7 @@ test "however a script's lines end, it saves each pledge that a reader sees, or 
     if not is_after_return { line_number += 1 }
   }
 
-  with_store(() => {
+  with_two_donors(() => {
     ran = run_lines(lines + "\nvic commit")
     if stop is some(at) {
       expect ran.exit_code == 2
@@ -542,7 +525,7 @@ test "a refusal says what stood in the way" with scenarios {
     pat begin
     pat undo ada
     """
-  with_store(() => {
+  with_two_donors(() => {
     expect run_lines(lines).stdout.lines().filter(line => line.contains("refused")) == [
       "vic: commit refused, nothing saved: ada's phone was changed in version 3",
       "wes: commit refused, nothing saved: ada2 was separated, and merged again in version 3",
@@ -551,16 +534,11 @@ test "a refusal says what stood in the way" with scenarios {
   })
 }
 
-fn type_until(process: HostProcess, lines: Str, reply: Str) {
-  process.type_text(lines)
-  expect becomes_true(1s, () => process.stdout().ends_with(reply))
-}
-
 test "a session stays open in one run while another run merges its donor" with scenarios {
-  with_store(() => {
+  with_two_donors(() => {
     volunteer = start_command("-s db run")
     type_until(volunteer, "vic begin\nvic pledge ada2 5\n", "began at version 1\n")
-    expect run_lines("sam begin\nsam merge ada2 into ada\nsam commit").exit_code == 0
+    expect run_lines(merge_commit).exit_code == 0
     type_until(
       volunteer,
       "vic commit\n",
@@ -572,10 +550,10 @@ test "a session stays open in one run while another run merges its donor" with s
 }
 
 test "a run stops, and writes nothing, if its store is put back to an earlier one" with scenarios {
-  with_store(() => {
+  with_two_donors(() => {
     backup = journal_text()
     reported_backup = read_file("db/reported") else panic("a commit was reported")
-    expect run_lines(eventful).exit_code == 0
+    expect run_lines(mixed_commit).exit_code == 0
     volunteer = start_command("-s db run")
     type_until(volunteer, "vic begin\nvic pledge bo 5\n", "began at version 2\n")
     write_file("db/donors.journal", backup)
@@ -596,9 +574,9 @@ test "list and show read the latest version, or any earlier one" with scenarios 
       pledge ada2@1 of 10.00 under ada2, in version 1
 
     """
-  with_store(() => {
+  with_two_donors(() => {
     before = run_command("-s db list")
-    expect run_lines("sam begin\nsam merge ada2 into ada\nsam commit").exit_code == 0
+    expect run_lines(merge_commit).exit_code == 0
     expect run_command("-s db list --at 1") == before
     expect run_command("-s db list").stdout
       == "version 2: 1 donor, 10.00 in 1 pledge\n  ada \"Ada\": 10.00 in 1 pledge\n"
@@ -607,7 +585,7 @@ test "list and show read the latest version, or any earlier one" with scenarios 
 }
 
 test "what isn't there is reported" with scenarios {
-  with_store(() => {
+  with_two_donors(() => {
     expect run_command("-s db show ada --at 0")
       == CommandResult { exit_code: 1, stderr: "donors: there is no donor ada\n" }
     expect run_command("-s db list --at 2")
@@ -620,7 +598,7 @@ test "what isn't there is reported" with scenarios {
 }
 
 test "a script with no sessions still makes a missing store" with scenarios {
-  scenarios.run(main, autostart: false, () => {
+  with_no_store(() => {
     expect run_lines("# Nothing yet.") == CommandResult {}
     expect run_command("-s db list")
       == CommandResult { stdout: "version 0: 0 donors, 0.00 in 0 pledges\n" }
@@ -661,7 +639,7 @@ test "a history follows an identity through merges and undos, and leaves out the
     version 3, vic: pledged 25.00 under ada2, forwarded to king
 
     """
-  with_store(() => {
+  with_two_donors(() => {
     expect run_lines(lines).exit_code == 0
     expect run_command("-s db history ada2")
       == CommandResult { stdout: merged + "ada2 forwards to ada, and then to king\n" }
@@ -802,7 +780,7 @@ test "pledges are named, corrected and repeated, across merges and undos" with s
     ada is a live donor
 
     """
-  scenarios.run(main, autostart: false, () => {
+  with_no_store(() => {
     expect run_lines(correcting) == CommandResult { stdout: correcting_reply }
     expect run_command("-s db show bo --at 3") == CommandResult { stdout: earlier }
     expect run_lines(repeating) == CommandResult { stdout: repeating_reply }
@@ -900,7 +878,7 @@ test "a correction that clashes is refused alone, and a taken reference refuses 
     t: commit refused, nothing saved: the reference r4 is taken
 
     """
-  scenarios.run(main, autostart: false, () => {
+  with_no_store(() => {
     expect run_lines(clashing) == CommandResult { exit_code: 1, stdout: clashing_reply }
     expect run_lines(mistaken) == CommandResult { exit_code: 1, stdout: mistaken_reply }
   })
@@ -945,7 +923,7 @@ test "an older store's pledges have names, and can be moved" with scenarios {
     s: rolled back
 
     """
-  scenarios.run(main, autostart: false, files: [("db/donors.journal", older_journal)], () => {
+  with_journal(older_journal, () => {
     expect run_lines(mistaken) == CommandResult {
       exit_code: 2,
       stdout: mistaken_reply,
@@ -960,9 +938,9 @@ const one_card = "vic begin\nvic pledge ada2 5 ref c1\nvic commit"
 
 test "a script that's run again writes nothing, even if its donor has been merged" with scenarios {
   stdout = "vic: began at version 3\nvic: nothing to commit\n  already had pledge c1\n"
-  with_store(() => {
+  with_two_donors(() => {
     expect run_lines(one_card).stdout.ends_with("version 2\n  pledged 5.00 under ada2, ref c1\n")
-    expect run_lines(Rival.merging.lines).exit_code == 0
+    expect run_lines(merge_commit).exit_code == 0
     before = journal_text()
     expect run_lines(one_card) == CommandResult { stdout }
     expect journal_text() == before
@@ -970,7 +948,7 @@ test "a script that's run again writes nothing, even if its donor has been merge
 }
 
 test "whatever fails, a reference that three runs enter at once is counted once" with scenarios {
-  with_store(() => {
+  with_two_donors(() => {
     results = simulate(() => tasks.map_index(3, _ => run_lines(one_card)))
     expect results.count(result => result.stdout.contains("committed version")) <= 1
     power_loss()
@@ -987,7 +965,7 @@ test "whatever fails, a reference that three runs enter at once is counted once"
 
 test "of three runs that correct one pledge at once, none overwrites what it hadn't seen"
     with scenarios {
-  with_store(() => {
+  with_two_donors(() => {
     replies = simulate(
       only: [],
       () => tasks.map_index(
@@ -1093,7 +1071,7 @@ test "a removed donor leaves the list, keeps its past, and takes no more changes
     vic: commit refused, nothing saved: one of this session's changes was refused
 
     """
-  scenarios.run(main, autostart: false, () => {
+  with_no_store(() => {
     expect run_lines(removing) == CommandResult { stdout: removing_reply }
     expect run_command("-s db history trial") == CommandResult { stdout: history }
     expect run_command("-s db show trial")
@@ -1140,9 +1118,7 @@ test "a donor can be removed once its pledge is moved, and a repeat is still acc
       already had pledge C7
 
     """
-  scenarios.run(main, autostart: false, () => {
-    expect run_lines(lines) == CommandResult { stdout }
-  })
+  with_no_store(() => { expect run_lines(lines) == CommandResult { stdout } })
 }
 
 test "a donor who has pledges isn't removed" with scenarios {
@@ -1152,7 +1128,7 @@ test "a donor who has pledges isn't removed" with scenarios {
     sam: commit refused, nothing saved: one of this session's changes was refused
 
     """
-  with_store(() => {
+  with_two_donors(() => {
     expect run_lines("sam begin\nsam remove ada2\nsam commit")
       == CommandResult { exit_code: 1, stdout }
   })
@@ -1179,7 +1155,7 @@ test "a removal of two ids stops the script" with scenarios {
 
     """
   stderr = "donors: stopped at line 7: expected SESSION remove ID\n"
-  scenarios.run(main, autostart: false, () => {
+  with_no_store(() => {
     expect run_lines(lines) == CommandResult { exit_code: 2, stdout, stderr }
   })
 }
@@ -1200,7 +1176,7 @@ test "a duplicate goes with its removed survivor, until the merge is undone" wit
     a forwards to b, who was removed
 
     """
-  scenarios.run(main, autostart: false, () => {
+  with_no_store(() => {
     expect run_lines(lines).exit_code == 0
     expect run_command("-s db show a")
       == CommandResult { stdout: "version 1: a is merged into b, who was removed\n" }
@@ -1246,7 +1222,7 @@ test "a second removal is refused whole, and a late edit alone" with scenarios {
       set ada's phone to "555-0101"
 
     """
-  scenarios.run(main, autostart: false, () => {
+  with_no_store(() => {
     expect run_lines(lines) == CommandResult { exit_code: 1, stdout }
   })
 }
@@ -1312,7 +1288,7 @@ test "a pledge to a removed donor is refused alone, and uses up no name or refer
       b "": 111.00 in 3 pledges
 
     """
-  scenarios.run(main, autostart: false, () => {
+  with_no_store(() => {
     expect run_lines(lines) == CommandResult { exit_code: 1, stdout }
   })
 }
@@ -1349,7 +1325,7 @@ test "its session's corrections of it are refused edits, and it's in no history"
       pledged 20.00 under b
 
     """
-  scenarios.run(main, autostart: false, () => {
+  with_no_store(() => {
     expect run_lines(lines) == CommandResult { exit_code: 1, stdout }
     expect run_command("-s db history a")
       == CommandResult { stdout: "version 1, s: added a\nversion 2, s: removed a\na was removed\n" }
@@ -1390,7 +1366,7 @@ test "a removal is refused if its donor has been filled in meanwhile" with scena
       removed a
 
     """
-  scenarios.run(main, autostart: false, () => {
+  with_no_store(() => {
     expect run_lines(lines) == CommandResult { exit_code: 1, stdout }
   })
 }
@@ -1412,7 +1388,7 @@ test "a removal that's refused at commit says what it hadn't seen" with scenario
     wes commit
     sam commit
     """
-  with_store(() => {
+  with_two_donors(() => {
     expect run_lines(lines).stdout.lines().filter(line => line.contains("refused")) == [
       "vic: commit refused, nothing saved: ada2 was merged into ada in version 2",
       "sam: commit refused, nothing saved: ada still has pledges",
@@ -1422,7 +1398,7 @@ test "a removal that's refused at commit says what it hadn't seen" with scenario
 
 test "of a removal and a pledge that race for one donor, just one is saved" with scenarios {
   scripts = ["sam begin\nsam remove ada\nsam commit", "vic begin\nvic pledge ada 5\nvic commit"]
-  with_store(() => {
+  with_two_donors(() => {
     codes = simulate(only: [], () => tasks.map_index(2, at => run_lines(scripts[at]).exit_code))
     expect codes.sorted() == [0, 1]
     total = if codes[0] == 0 {
@@ -1449,7 +1425,7 @@ fn without_reasons(output: Str) -> Text {
 }
 
 fn expect_as_modeled(appeal: Appeal) {
-  scenarios.run(main, autostart: false, () => {
+  with_no_store(() => {
     ran = run_lines(appeal.script)
     expect without_reasons(ran.stdout) == appeal.output
     expect ran.exit_code == if appeal.has_refusal { 1 } else { 0 }
@@ -1485,13 +1461,13 @@ test "and for batches of pledges whose donors are being removed" (seed: u64) wit
 
 // Scripts that may run at the same time.
 table Rival | lines: Str {
-  merging   | "sam begin\nsam merge ada2 into ada\nsam commit"
+  merging   | merge_commit
   reversing | "pat begin\npat merge ada into ada2\npat commit"
-  pledging  | "vic begin\nvic pledge ada2 5\nvic commit"
+  pledging  | pledge_commit
 }
 
 test "a reader sees all of a commit or none of it" (rival: Rival) with scenarios {
-  with_store(() => {
+  with_two_donors(() => {
     write_file("rival", rival.lines)
     check_concurrent("-s db run rival", "-s db history ada2")
     check_concurrent("-s db history ada2", "-s db run rival")
@@ -1508,7 +1484,7 @@ fn race_rivals() -> List<Bool> {
 
 test "of three runs at once, the pledge and just one of two opposite merges are saved"
     with scenarios {
-  with_store(() => {
+  with_two_donors(() => {
     [merged, reversed, pledged] =
       simulate(only: [], race_rivals) else panic("there are three rivals")
     expect merged != reversed
@@ -1526,7 +1502,7 @@ test "of three runs at once, the pledge and just one of two opposite merges are 
 }
 
 test "whatever fails while they run, all that was reported outlasts a power cut" with scenarios {
-  with_store(() => {
+  with_two_donors(() => {
     [merged, reversed, pledged] = simulate(race_rivals) else panic("there are three rivals")
     power_loss()
 
@@ -1539,37 +1515,28 @@ test "whatever fails while they run, all that was reported outlasts a power cut"
   })
 }
 
-// The `add` makes a second run harmless if the first was saved.
-const eventful = """
-  sam begin
-  sam add bo
-  sam pledge ada2 5
-  sam merge ada2 into ada take email
-  sam commit
-  """
-
 // A kill or a power cut may leave this a version behind the journal.
 const may_lag: List<Text> = ["db/reported"]
 
 test "whatever fails, a commit is saved whole or not at all" with scenarios {
   reads: List<Text> = ["-s db list", "-s db show ada2"]
-  with_store(() => {
-    check_all_or_nothing("-s db run", input: eventful, reads: reads, ignored_files: may_lag)
+  with_two_donors(() => {
+    check_all_or_nothing("-s db run", input: mixed_commit, reads: reads, ignored_files: may_lag)
   })
 }
 
 test "the same holds for a commit that spans several of the disk's blocks" with scenarios {
-  long = eventful.replace("sam commit", "sam set ada address={"x".repeat(9000)}\nsam commit")
+  long = mixed_commit.replace("sam commit", "sam set ada address={"x".repeat(9000)}\nsam commit")
   reads: List<Text> = ["-s db list", "-s db show ada"]
-  with_store(() => {
+  with_two_donors(() => {
     check_all_or_nothing("-s db run", input: long, reads: reads, ignored_files: may_lag)
   })
 }
 
 test "the same holds for a commit that follows a torn one" with scenarios {
-  with_store(() => {
+  with_two_donors(() => {
     write_file("db/donors.journal", journal_text() + "1234abcd\t\{\"vers")
-    check_all_or_nothing("-s db run", input: eventful, reads: ["-s db list"], ignored_files: [
+    check_all_or_nothing("-s db run", input: mixed_commit, reads: ["-s db list"], ignored_files: [
       "db/discarded",
       "db/reported",
     ])
@@ -1579,9 +1546,9 @@ test "the same holds for a commit that follows a torn one" with scenarios {
 test "whatever became of a run, all that a command shows afterward outlasts a power cut"
     with scenarios {
   look = "-s db " + each("list", "show ada2", "history ada2", "run look")
-  with_store(() => {
+  with_two_donors(() => {
     write_file("look", "pat begin\npat list")
-    _ = simulate(() => run_lines(eventful))
+    _ = simulate(() => run_lines(mixed_commit))
     shown = run_command(look)
     expect shown.exit_code == 0
     power_loss()
@@ -1590,7 +1557,7 @@ test "whatever became of a run, all that a command shows afterward outlasts a po
 }
 
 test "the same holds for a store's first commit" with scenarios {
-  scenarios.run(main, autostart: false, () => {
+  with_no_store(() => {
     _ = simulate(() => run_lines(two_donors))
     shown = run_command("-s db show ada2")
     power_loss()
@@ -1598,13 +1565,9 @@ test "the same holds for a store's first commit" with scenarios {
   })
 }
 
-fn journal_text() -> Text {
-  read_file("db/donors.journal") else panic("the store has a journal")
-}
-
 test "a damaged journal is refused, and left alone" with scenarios {
-  with_store(() => {
-    expect run_lines(eventful).exit_code == 0
+  with_two_donors(() => {
+    expect run_lines(mixed_commit).exit_code == 0
     damaged = journal_text().replace("10.00", "90.00")
     write_file("db/donors.journal", damaged)
     expect run_command("-s db " + each("list", "history ada", "run setup"))
@@ -1614,7 +1577,7 @@ test "a damaged journal is refused, and left alone" with scenarios {
 }
 
 test "a script with no sessions fails on a damaged journal too" with scenarios {
-  with_store(() => {
+  with_two_donors(() => {
     write_file("db/donors.journal", "bad\n" + journal_text())
     expect run_lines("")
       == CommandResult { exit_code: 3, stderr: "donors: the journal is damaged at line 1\n" }
@@ -1632,7 +1595,7 @@ fn missing(reached: Int, reported: Int) -> CommandResult {
 fn first_lines(text: Str, count: Size) -> Text { text.lines()[..count].join("\n") + "\n" }
 
 test "a store that has lost its last line is refused" with scenarios {
-  scenarios.run(main, autostart: false, () => {
+  with_no_store(() => {
     expect run_lines(one_clashing_edit).exit_code == 1
     write_file("db/donors.journal", first_lines(journal_text(), 2))
     expect run_command("-s db list") == missing(2, 3)
@@ -1640,7 +1603,7 @@ test "a store that has lost its last line is refused" with scenarios {
 }
 
 test "so is one whose last block is zeroed" with scenarios {
-  with_store(() => {
+  with_two_donors(() => {
     expect run_lines("vic begin\nvic pledge ada 1\nvic commit\n".repeat(200)).exit_code == 0
     left = journal_text().first_bytes(journal_text().size - 4096) + "\u{0}".repeat(4096)
     write_file("db/donors.journal", left)
@@ -1684,8 +1647,8 @@ test "however a journal's end is lost, every command says so and changes nothing
 ) with scenarios {
   var rng = random.new(seed)
   reported = 1 + rng.below(4)
-  with_store(() => {
-    for _ in 1..reported { expect run_lines(Rival.pledging.lines).exit_code == 0 }
+  with_two_donors(() => {
+    for _ in 1..reported { expect run_lines(pledge_commit).exit_code == 0 }
 
     // Garbling just the last byte, a newline, would be no loss.
     reached = lose(loss, 2 + rng.below(journal_text().size - 1))
@@ -1701,11 +1664,11 @@ test "however a journal's end is lost, every command says so and changes nothing
 test "a run that's already open stops at a loss too, whichever run reported the commit"
     with scenarios {
   (loss, next_line) = (each(Loss.all), each("vic commit\n", "wes begin\n"))
-  with_store(() => {
+  with_two_donors(() => {
     volunteer = start_command("-s db run")
     type_until(volunteer, "vic begin\nvic pledge ada 5\n", "began at version 1\n")
     first_size = journal_text().size
-    expect run_lines(eventful).exit_code == 0
+    expect run_lines(mixed_commit).exit_code == 0
     if each(false, true) { type_until(volunteer, "pat begin\n", "began at version 2\n") }
 
     reached = lose(loss, journal_text().size - first_size)
@@ -1718,9 +1681,9 @@ test "a run that's already open stops at a loss too, whichever run reported the 
 }
 
 test "whatever else fails but the power, the loss of a reported commit is noticed" with scenarios {
-  with_store(() => {
+  with_two_donors(() => {
     backup = journal_text()
-    ran = simulate(except: [:power_loss], () => run_lines(eventful))
+    ran = simulate(except: [:power_loss], () => run_lines(mixed_commit))
     write_file("db/donors.journal", backup)
     if ran.stdout.contains("committed version") {
       expect run_command("-s db list") == missing(1, 2)
@@ -1730,7 +1693,7 @@ test "whatever else fails but the power, the loss of a reported commit is notice
 
 test "no fault or race makes a new store seem to have lost a commit" with scenarios {
   scripts = [two_donors, "pat begin\npat add bo\npat commit\npat begin\npat add cy\npat commit"]
-  scenarios.run(main, autostart: false, () => {
+  with_no_store(() => {
     results = simulate(() => tasks.map_index(3, at => {
       if scripts.get(at) is some(lines) { run_lines(lines) } else { run_command("-s db list") }
     }))
@@ -1742,13 +1705,13 @@ test "no fault or race makes a new store seem to have lost a commit" with scenar
 
 test "removing the file `reported` accepts a loss, and the next commit is protected again"
     with scenarios {
-  with_store(() => {
+  with_two_donors(() => {
     backup = journal_text()
-    expect run_lines(eventful).exit_code == 0
+    expect run_lines(mixed_commit).exit_code == 0
     _ = lose(each(Loss.cut, :zeroed), 10)
     remove_file("db/reported")
     expect run_command("-s db list").stdout.starts_with("version 1: ")
-    expect run_lines(eventful).exit_code == 0 and read_file("db/discarded") is not none
+    expect run_lines(mixed_commit).exit_code == 0 and read_file("db/discarded") is not none
 
     write_file("db/donors.journal", backup)
     expect run_command("-s db list") == missing(1, 2)
@@ -1756,7 +1719,7 @@ test "removing the file `reported` accepts a loss, and the next commit is protec
 }
 
 test "a torn `reported` brings a warning, until the next commit mends it" with scenarios {
-  with_store(() => {
+  with_two_donors(() => {
     listed = run_command("-s db list")
     write_file("db/reported", each("\u{0}".repeat(4096), "00000000\t9\n", "9"))
     expect run_command("-s db list") == CommandResult {
@@ -1764,7 +1727,7 @@ test "a torn `reported` brings a warning, until the next commit mends it" with s
       stderr: "donors: the file `reported` is damaged, so a loss can't be noticed until the next commit\n",
     }
 
-    expect run_lines(eventful).exit_code == 0
+    expect run_lines(mixed_commit).exit_code == 0
     _ = lose(:cut, 1)
     expect run_command("-s db list") == missing(1, 2)
   })
