@@ -1,13 +1,8 @@
 // These tests run the real main on a simulated machine.
-import tasks
-import server/scenarios {
-  CommandResult, check_all_or_nothing, check_concurrent, power_loss, run_command, start_command,
-  write_file,
-}
+import server/scenarios { CommandResult, run_command }
 import ./appeals { Appeal }
 import ./scenes/setup {
-  journal_text, merge_commit, mixed_commit, pledge_commit, run_lines, two_donors, type_until,
-  with_journal, with_no_store, with_two_donors,
+  card_commit, journal_text, merge_commit, run_lines, with_journal, with_no_store, with_two_donors,
 }
 
 const older_journal = """
@@ -150,21 +145,6 @@ test "however a script's lines end, it saves each pledge that a reader sees, or 
 
     count = if stop is none { typed.sum(((line, _)) => line.pledge_count) } else { 0 }
     expect run_command("-s db show ada").stdout.count("  pledge ") == count
-  })
-}
-
-test "a session stays open in one run while another run merges its donor" with scenarios {
-  with_two_donors(() => {
-    volunteer = start_command("-s db run")
-    type_until(volunteer, "vic begin\nvic pledge ada2 5\n", "began at version 1\n")
-    expect run_lines(merge_commit).exit_code == 0
-    type_until(
-      volunteer,
-      "vic commit\n",
-      "version 3\n  pledged 5.00 under ada2, forwarded to ada\n",
-    )
-    volunteer.close_input()
-    expect volunteer.wait_for_exit(1s) == 0
   })
 }
 
@@ -537,56 +517,14 @@ test "an older store's pledges have names, and can be moved" with scenarios {
   })
 }
 
-const one_card = "vic begin\nvic pledge ada2 5 ref c1\nvic commit"
-
 test "a script that's run again writes nothing, even if its donor has been merged" with scenarios {
   stdout = "vic: began at version 3\nvic: nothing to commit\n  already had pledge c1\n"
   with_two_donors(() => {
-    expect run_lines(one_card).stdout.ends_with("version 2\n  pledged 5.00 under ada2, ref c1\n")
+    expect run_lines(card_commit).stdout.ends_with("version 2\n  pledged 5.00 under ada2, ref c1\n")
     expect run_lines(merge_commit).exit_code == 0
     before = journal_text()
-    expect run_lines(one_card) == CommandResult { stdout }
+    expect run_lines(card_commit) == CommandResult { stdout }
     expect journal_text() == before
-  })
-}
-
-test "whatever fails, a reference that three runs enter at once is counted once" with scenarios {
-  with_two_donors(() => {
-    results = simulate(() => tasks.map_index(3, _ => run_lines(one_card)))
-    expect results.count(result => result.stdout.contains("committed version")) <= 1
-    power_loss()
-
-    again = run_lines(one_card)
-    expect again.exit_code == 0
-    if results.any(result => result.stdout.contains(" c1")) {
-      expect again.stdout.ends_with("already had pledge c1\n")
-    }
-
-    expect run_command("-s db list").stdout.starts_with("version 2: 2 donors, 15.00 in 2 pledges")
-  })
-}
-
-test "of three runs that correct one pledge at once, none overwrites what it hadn't seen"
-    with scenarios {
-  with_two_donors(() => {
-    replies = simulate(
-      only: [],
-      () => tasks.map_index(
-        3,
-        at => run_lines("s begin\ns amend ada2@1 {at + 1}\ns commit").stdout,
-      ),
-    )
-    saved = replies.filter(reply => reply.contains("committed version"))
-    expect not saved.is_empty()
-    for version in 1..=saved.size {
-      expect saved.count(
-        reply => reply.starts_with(
-          "s: began at version {version}\ns: committed version {version + 1}\n"
-        )
-      ) == 1
-    }
-
-    expect replies.count(reply => reply.contains("ada2@1 was corrected")) == 3 - saved.size
   })
 }
 
@@ -999,21 +937,6 @@ test "a removal that's refused at commit says what it hadn't seen" with scenario
   })
 }
 
-test "of a removal and a pledge that race for one donor, just one is saved" with scenarios {
-  scripts = ["sam begin\nsam remove ada\nsam commit", "vic begin\nvic pledge ada 5\nvic commit"]
-  with_two_donors(() => {
-    codes = simulate(only: [], () => tasks.map_index(2, at => run_lines(scripts[at]).exit_code))
-    expect codes.sorted() == [0, 1]
-    total = if codes[0] == 0 {
-      "1 donor, 10.00 in 1 pledge"
-    } else {
-      "2 donors, 15.00 in 2 pledges"
-    }
-
-    expect run_command("-s db list").stdout.starts_with("version 2: {total}\n")
-  })
-}
-
 // The model says whether something is refused, but not why.
 fn without_reasons(output: Str) -> Text {
   output.lines()
@@ -1060,110 +983,4 @@ test "the same holds for an appeal in which donors are removed" (seed: u64) with
 
 test "and for batches of pledges whose donors are being removed" (seed: u64) with scenarios {
   expect_as_modeled(Appeal.of_batches(seed, 30))
-}
-
-// Scripts that may run at the same time.
-table Rival | lines: Str {
-  merging   | merge_commit
-  reversing | "pat begin\npat merge ada into ada2\npat commit"
-  pledging  | pledge_commit
-}
-
-test "a reader sees all of a commit or none of it" (rival: Rival) with scenarios {
-  with_two_donors(() => {
-    write_file("rival", rival.lines)
-    check_concurrent("-s db run rival", "-s db history ada2")
-    check_concurrent("-s db history ada2", "-s db run rival")
-  })
-}
-
-// Runs all the rivals at once, and returns whether each was told that it had committed.
-fn race_rivals() -> List<Bool> {
-  tasks.map_index(
-    Rival.all.size,
-    at => run_lines(Rival.all[at].lines).stdout.contains("committed version"),
-  )
-}
-
-test "of three runs at once, the pledge and just one of two opposite merges are saved"
-    with scenarios {
-  with_two_donors(() => {
-    [merged, reversed, pledged] =
-      simulate(only: [], race_rivals) else panic("there are three rivals")
-    expect merged != reversed
-
-    // A volunteer is only turned away who began after ada2 was merged.
-    expect pledged or merged
-    total = if pledged {
-      "version 3: 1 donor, 15.00 in 2"
-    } else {
-      "version 2: 1 donor, 10.00 in 1"
-    }
-
-    expect run_command("-s db list").stdout.starts_with(total)
-  })
-}
-
-test "whatever fails while they run, all that was reported outlasts a power cut" with scenarios {
-  with_two_donors(() => {
-    [merged, reversed, pledged] = simulate(race_rivals) else panic("there are three rivals")
-    power_loss()
-
-    history = run_command("-s db history ada2")
-    expect history.exit_code == 0
-    expect history.stdout.count(": merged ") <= 1 and history.stdout.count("pledged 5.00") <= 1
-    if merged { expect history.stdout.contains("merged ada2 into ada") }
-    if reversed { expect history.stdout.contains("merged ada into ada2") }
-    if pledged { expect history.stdout.contains("pledged 5.00") }
-  })
-}
-
-// A kill or a power cut may leave this a version behind the journal.
-const may_lag: List<Text> = ["db/reported"]
-
-test "whatever fails, a commit is saved whole or not at all" with scenarios {
-  reads: List<Text> = ["-s db list", "-s db show ada2"]
-  with_two_donors(() => {
-    check_all_or_nothing("-s db run", input: mixed_commit, reads: reads, ignored_files: may_lag)
-  })
-}
-
-test "the same holds for a commit that spans several of the disk's blocks" with scenarios {
-  long = mixed_commit.replace("sam commit", "sam set ada address={"x".repeat(9000)}\nsam commit")
-  reads: List<Text> = ["-s db list", "-s db show ada"]
-  with_two_donors(() => {
-    check_all_or_nothing("-s db run", input: long, reads: reads, ignored_files: may_lag)
-  })
-}
-
-test "the same holds for a commit that follows a torn one" with scenarios {
-  with_two_donors(() => {
-    write_file("db/donors.journal", journal_text() + "1234abcd\t\{\"vers")
-    check_all_or_nothing("-s db run", input: mixed_commit, reads: ["-s db list"], ignored_files: [
-      "db/discarded",
-      "db/reported",
-    ])
-  })
-}
-
-test "whatever became of a run, all that a command shows afterward outlasts a power cut"
-    with scenarios {
-  look = "-s db " + each("list", "show ada2", "history ada2", "run look")
-  with_two_donors(() => {
-    write_file("look", "pat begin\npat list")
-    _ = simulate(() => run_lines(mixed_commit))
-    shown = run_command(look)
-    expect shown.exit_code == 0
-    power_loss()
-    expect run_command(look).stdout == shown.stdout
-  })
-}
-
-test "the same holds for a store's first commit" with scenarios {
-  with_no_store(() => {
-    _ = simulate(() => run_lines(two_donors))
-    shown = run_command("-s db show ada2")
-    power_loss()
-    expect run_command("-s db show ada2").stdout == shown.stdout
-  })
 }

@@ -14,6 +14,7 @@ pub const two_donors = """
 // Each of these scripts makes one commit, on the store that `two_donors` leaves.
 pub const merge_commit = "sam begin\nsam merge ada2 into ada\nsam commit"
 pub const pledge_commit = "vic begin\nvic pledge ada2 5\nvic commit"
+pub const card_commit = "vic begin\nvic pledge ada2 5 ref c1\nvic commit"
 
 // The `add` makes a second run of this one harmless, if the first was saved.
 pub const mixed_commit = """
