@@ -315,14 +315,14 @@ test "random appeals have late pledges, late edits, clashes, undos and correctio
   }
 }
 
-test "those with removals have removed donors, and duplicates that went with them" {
+test "random appeals with removals have removed donors, and duplicates that went with them" {
   output = [1, 2, 3].map(seed => Appeal.random(u64(seed), 800, has_removals: true).output).join("")
   for words in ["  removed ", ", who was removed", "refused to set", "refused to move"] {
     expect output.contains(words)
   }
 }
 
-test "batches have pledges that are refused alone, and corrections of those" {
+test "random batches have pledges that are refused alone, and corrections of those" {
   output = [1, 2, 3].map(seed => Appeal.of_batches(u64(seed), 30).output).join("")
   for words in [
     "refused to pledge 5.00",

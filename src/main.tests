@@ -21,7 +21,7 @@ test "list and show read the latest version, or any earlier one" with scenarios 
   })
 }
 
-test "what isn't there is reported" with scenarios {
+test "a donor, a version or a store that isn't there is reported" with scenarios {
   with_two_donors(() => {
     expect run_command("-s db show ada --at 0")
       == CommandResult { exit_code: 1, stderr: "donors: there is no donor ada\n" }

@@ -24,7 +24,7 @@ expect command("ann merge a into b") == :stage([merge("a", "b")])
 expect command("ann merge a into b take email keep name")
   == :stage([:merge(Merge { duplicate: "a", survivor: "b", taken: [:email], kept: [:name] })])
 
-test "each mistake is explained" {
+test "each mistake in a line is explained" {
   expect mistake([0xff]) == "the line isn't UTF-8"
   expect mistake("ann add a name=O'Neil") == "a quote or an escape isn't finished"
   expect mistake(each("begin", "ann frob")).starts_with("expected a session's name")
@@ -57,4 +57,6 @@ test "only white space may follow a carriage return, even in a comment or in quo
 expect mistake(concat(["# a note\r", [0xff]])).contains("carriage return")
 expect command(`ann set a email=$'a\rb'`) == :stage([email("a", "a\rb")])
 
-test "no line makes it panic" (verb: Verb, rest: Text) { _ = mistake("ann {verb.name} {rest}") }
+test "no line makes the parser panic" (verb: Verb, rest: Text) {
+  _ = mistake("ann {verb.name} {rest}")
+}

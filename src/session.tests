@@ -39,7 +39,7 @@ test "a late edit of a chosen detail is refused, under either identity" {
   expect race([first], [email(each("a", "b"), "late")]) fails Refusal.chosen("b", :email, "a", 2)
 }
 
-test "a late edit of any other detail is forwarded" {
+test "a late edit of a detail that the merge didn't choose is forwarded" {
   expect race([merge("a", "b")], [phone(each("a", "b"), "1")]).detail("b", :phone) == "1"
 }
 
@@ -113,12 +113,12 @@ test "a late merge is refused however its survivor's detail was changed" {
   expect race([first], [:add("x"), merge("x", "b")], merged) fails Refusal.changed("b", :email, 3)
 }
 
-test "the session's own edit doesn't hide that change" {
+test "a session's own edit doesn't hide an unseen change to its merge's survivor" {
   late = [phone("b", "2"), merge("a", "b")]
   expect race([phone("b", "1")], late) fails Refusal.changed("b", :phone, 2)
 }
 
-test "the reason gives the survivor's first such detail, unless the merge has another clash" {
+test "a refused merge names its survivor's first changed detail, unless it has another clash" {
   edited = committed(start(), [phone("b", "1"), email("b", "1")])
   latest = committed(committed(edited, [email("b", "2")]), [phone("b", "2")])
   expect staged(start(), [merge("a", "b")]).commit(latest) fails Refusal.changed("b", :email, 3)
@@ -204,7 +204,7 @@ test "a pledge has no number until it's committed, since another session may tak
     == ["r 2.00", "a@2 6.00", "a@3 5.00"]
 }
 
-test "a name has just one spelling" {
+test "a pledge's name has just one spelling" {
   name = each("a@01", "a@+1", "a@0", "a@-1", "a@", "@1", "a", "b@1", "R", "a@99999999999999999999")
   expect staged(pledged(), [withdraw(name)]) fails Refusal.no_pledge(name)
 }
@@ -233,7 +233,7 @@ test "a donor can't be removed while it holds a pledge, under any of its identit
   expect staged(pledged(), chain) fails Refusal.has_pledges("c")
 }
 
-test "it can be once they're withdrawn, moved or separated" {
+test "a donor can be removed once its pledges are withdrawn, moved or separated" {
   emptied = committed(pledged(), [withdraw("a@1"), move("r", "b"), :remove("a")])
   expect emptied.identities.live_donors() == ["b", "c"]
 
@@ -246,14 +246,14 @@ test "a late merge that would reach a removed donor refuses the whole commit" {
   expect race([:remove("a")], [:pledge("c", 1), late]) fails Refusal.removed("a")
 }
 
-test "a late pledge that would is refused alone, each time that it was entered" {
+test "a late pledge to a removed donor is refused alone, each time that it was entered" {
   late = each(Change.pledge("a", 5), :pledge_ref("a", 5, "r"))
   outcome =
     staged(start(), [late, :pledge("c", 1), late]).commit(committed(start(), [:remove("a")]))
   expect outcome.saved == [Change.pledge("c", 1)] and outcome.refused_count() == 2
 }
 
-test "if that leaves nothing to save, the first reason refuses the commit" {
+test "if refused pledges and edits leave nothing to save, the first reason refuses the commit" {
   expect race([merge("a", "b"), :remove("b")], [:pledge("a", 5)]) fails Refusal.removed("b")
 
   card = Change.pledge_ref("c", 5, "r")
@@ -307,7 +307,7 @@ test "a late removal is refused if an edit or an undo has changed one of its don
   expect race([:undo("a")], [:remove("b")], merged) fails Refusal.changed("b", :email, 3)
 }
 
-test "any other reason to refuse it comes first" {
+test "a changed detail is the last of the reasons to refuse a late removal" {
   (edited, late) = (phone("b", "1"), [Change.remove("b")])
   expect race([edited, :pledge("b", 1)], late) fails Refusal.has_pledges("b")
   expect race([edited, :remove("b")], late) fails Refusal.removed("b")

@@ -64,7 +64,7 @@ test "an undo takes back the duplicate's details, however far they went" {
   expect emails_after([chain[0], chain[1], :undo("b")]) == "A,A,C"
 }
 
-test "that includes a value that has since been overwritten on its way" {
+test "an undo takes back a value that has since been overwritten on its way" {
   chain = [merge_taking_email("a", "b"), merge_taking_email("b", "c"), email("b", "new")]
   expect emails_after(copy chain[..] + [Change.undo("a"), :undo("b")]) == "A,new,C"
 }

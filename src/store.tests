@@ -71,7 +71,7 @@ test "a saved commit that makes no sense is damage" {
   expect saved() fails Trouble.damaged(1)
 }
 
-test "such a commit is damage to a reader of an earlier version too" {
+test "a saved commit that makes no sense is damage, even to a reader of an earlier version" {
   var store = Store.open("store")
   store.save([:add("a")])
   commit = Commit { version: 2, session: "ann", changes: [:pledge("nobody", 5)] }
