@@ -381,3 +381,149 @@ test "a refusal says what stood in the way" with scenarios {
     ]
   })
 }
+
+test "an unseen chain of merges forwards a pledge, and refuses a merge that would close it"
+    with scenarios {
+  lines = """
+    s begin
+    s add a email=e
+    s add b
+    s add c
+    s commit
+    u begin
+    u merge c into a
+    v begin
+    v pledge a 5
+    s begin
+    s merge a into b keep email
+    s merge b into c
+    s commit
+    u commit
+    v commit
+    """
+  stdout = """
+    s: began at version 0
+    s: committed version 1
+      added a
+      set a's email to "e"
+      added b
+      added c
+    u: began at version 1
+    v: began at version 1
+    s: began at version 1
+    s: committed version 2
+      merged a into b, keeping email ""
+      merged b into c, keeping email ""
+    u: commit refused, nothing saved: c and a are already one donor
+    v: committed version 3
+      pledged 5.00 under a, forwarded to c
+
+    """
+  history = """
+    version 1, s: added a
+    version 1, s: set a's email to "e"
+    version 2, s: merged a into b, keeping email ""
+    version 2, s: merged b into c, keeping email ""
+    version 3, v: pledged 5.00 under a, forwarded to c
+    a forwards to b, and then to c
+
+    """
+  with_no_store(() => {
+    expect run_lines(lines) == CommandResult { exit_code: 1, stdout }
+    expect run_command("-s db history a") == CommandResult { stdout: history }
+  })
+}
+
+test "an undo is refused if it would change a chosen detail, or its merge was made again"
+    with scenarios {
+  lines = """
+    s begin
+    s add a email=A
+    s add b
+    s add c email=C
+    s merge a into b
+    s commit
+    v begin
+    v undo a
+    s begin
+    s merge b into c take email
+    s commit
+    u begin
+    u undo a
+    v commit
+    s begin
+    s undo a
+    s merge a into c
+    s commit
+    u commit
+    """
+  stdout = """
+    s: began at version 0
+    s: committed version 1
+      added a
+      set a's email to "A"
+      added b
+      added c
+      set c's email to "C"
+      merged a into b, taking email "A"
+    v: began at version 1
+    s: began at version 1
+    s: committed version 2
+      merged b into c, taking email "A"
+    u: began at version 2
+    v: commit refused, nothing saved: c's email was chosen when b was merged into it, in version 2
+    s: began at version 2
+    s: committed version 3
+      separated a from b, returning b's email to "", returning c's email to "C"
+      merged a into c, keeping email "C"
+    u: commit refused, nothing saved: a was separated, and merged again in version 3
+
+    """
+  with_no_store(() => {
+    expect run_lines(lines) == CommandResult { exit_code: 1, stdout }
+  })
+}
+
+test "a merge goes through though its session's own undo comes out differently at commit"
+    with scenarios {
+  lines = """
+    s begin
+    s add b name=Bob
+    s add x name=Ada
+    s add a name=Zed
+    s add c name=Ada
+    s merge x into b take name
+    s merge a into b take name
+    s commit
+    v begin
+    v undo a
+    v merge c into b
+    s begin
+    s undo x
+    s commit
+    v commit
+    """
+  stdout = """
+    s: began at version 0
+    s: committed version 1
+      added b
+      set b's name to "Bob"
+      added x
+      set x's name to "Ada"
+      added a
+      set a's name to "Zed"
+      added c
+      set c's name to "Ada"
+      merged x into b, taking name "Ada"
+      merged a into b, taking name "Zed"
+    v: began at version 1
+    s: began at version 1
+    s: committed version 2
+      separated x from b
+    v: committed version 3
+      separated a from b, returning b's name to "Bob"
+      merged c into b, keeping name "Bob"
+
+    """
+  with_no_store(() => { expect run_lines(lines) == CommandResult { stdout } })
+}

@@ -411,3 +411,121 @@ test "a removal that's refused at commit says what it hadn't seen" with scenario
     ]
   })
 }
+
+test "a removal that clashes in several ways gives the first of its reasons" with scenarios {
+  lines = """
+    s begin
+    s add a name=Ada
+    s add b
+    s add c
+    s add d phone=1
+    s commit
+    t begin
+    t remove b
+    u begin
+    u remove c
+    v begin
+    v remove d
+    w begin
+    w remove a
+    s begin
+    s merge a into b
+    s set c name=Cy
+    s pledge c 5
+    s set d phone=1
+    s commit
+    t commit
+    u commit
+    v commit
+    w commit
+    s begin
+    s remove b
+    s show a
+    s commit
+    """
+  stdout = """
+    s: began at version 0
+    s: committed version 1
+      added a
+      set a's name to "Ada"
+      added b
+      added c
+      added d
+      set d's phone to "1"
+    t: began at version 1
+    u: began at version 1
+    v: began at version 1
+    w: began at version 1
+    s: began at version 1
+    s: committed version 2
+      merged a into b, taking name "Ada"
+      set c's name to "Cy"
+      pledged 5.00 under c
+      set d's phone to "1"
+    t: commit refused, nothing saved: a was merged into b in version 2
+    u: commit refused, nothing saved: c still has pledges
+    v: commit refused, nothing saved: d's phone was changed in version 2
+    w: commit refused, nothing saved: a is merged into b
+    s: began at version 2
+    s: a is merged into b, who was removed
+    s: committed version 3
+      removed b
+
+    """
+  with_no_store(() => {
+    expect run_lines(lines) == CommandResult { exit_code: 1, stdout }
+  })
+}
+
+test "a taken reference refuses a whole commit, but a removed donor only its own changes"
+    with scenarios {
+  lines = """
+    s begin
+    s add a
+    s add b
+    s pledge b 1 ref K
+    s commit
+    u begin
+    u pledge b 2
+    u pledge a 3 ref T
+    v begin
+    v pledge a 5 ref R
+    v pledge a 5 ref R
+    v move K to a
+    v pledge b 4
+    s begin
+    s remove a
+    s pledge b 3 ref T
+    s commit
+    u commit
+    v commit
+    s begin
+    s list
+    """
+  stdout = """
+    s: began at version 0
+    s: committed version 1
+      added a
+      added b
+      pledged 1.00 under b, ref K
+    u: began at version 1
+    v: began at version 1
+    s: began at version 1
+    s: committed version 2
+      removed a
+      pledged 3.00 under b, ref T
+    u: commit refused, nothing saved: the reference T is taken
+    v: committed version 3, with 2 pledges and 1 edit refused
+      refused to pledge 5.00 under a, ref R: a was removed
+      refused to pledge 5.00 under a, ref R: a was removed
+      refused to move pledge K: a was removed
+      pledged 4.00 under b
+    s: began at version 3
+    s: 1 donor, 8.00 in 3 pledges
+      b "": 8.00 in 3 pledges
+
+    """
+  with_no_store(() => {
+    expect run_lines(lines) == CommandResult { exit_code: 1, stdout }
+  })
+}

@@ -113,3 +113,30 @@ test "however a script's lines end, it saves each pledge that a reader sees, or 
     expect run_command("-s db show ada").stdout.count("  pledge ") == count
   })
 }
+
+test "references are compared exactly, and double quotes keep a detail whole" with scenarios {
+  lines = """
+    s begin
+    s add a name="Pat O'Brien" address="Flat #4"
+    s pledge a 5 ref 007
+    s pledge a 5 ref 7
+    s pledge a 5.00 ref 007
+    s commit
+    """
+  stdout = """
+    s: began at version 0
+    s: committed version 1
+      added a
+      set a's name to "Pat O'Brien"
+      set a's address to "Flat #4"
+      pledged 5.00 under a, ref 007
+      pledged 5.00 under a, ref 7
+      already had pledge 007
+
+    """
+  with_no_store(() => {
+    expect run_lines(lines) == CommandResult { stdout }
+    expect run_command("-s db list --at 2")
+      == CommandResult { exit_code: 1, stderr: "donors: the latest version is 1\n" }
+  })
+}
