@@ -1,7 +1,7 @@
 // Makes up appeals at random, and works out from the model what should come of them.
 import random
 import ./changes { Change, Edit, Field, Merge }
-import ./examples { amend, move, withdraw }
+import ./shorthand { amend, move, withdraw }
 import ./model { Model, decimal }
 import ./money { Amount, Money }
 

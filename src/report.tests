@@ -1,15 +1,22 @@
 import ./changes { Change, Edit }
-import ./examples { email, merge_taking_email }
+import ./shorthand { email, merge_taking_email }
 
-// Makes each change in a version of its own, and describes the last one.
-fn after(changes: [Change]) -> (Snapshot, Text) {
-  var snapshot = Snapshot.new(), last = ""
+// Makes each change in a version of its own.
+fn snapshot_of(changes: [Change]) -> Snapshot {
+  var snapshot = Snapshot.new()
   for change in changes {
     snapshot = snapshot.next()
-    last = event(snapshot.apply(change))
+    _ = snapshot.apply(change)
   }
 
-  (snapshot, last)
+  snapshot
+}
+
+// Returns the words for the last of these changes.
+fn last_event(changes: [Change]) -> Text {
+  last = changes.size - 1
+  var snapshot = snapshot_of(changes[..last]).next()
+  event(snapshot.apply(changes[last]))
 }
 
 fn merged() -> List<Change> {
@@ -25,8 +32,9 @@ fn merged() -> List<Change> {
 }
 
 test "a donor is shown with all that was merged into it" {
-  (snapshot, last) = after(merged() + [Change.pledge("a", 2)])
-  expect last == "pledged 2.00 under a, forwarded to b"
+  changes = merged() + [Change.pledge("a", 2)]
+  snapshot = snapshot_of(changes)
+  expect last_event(changes) == "pledged 2.00 under a, forwarded to b"
   expect donor(snapshot, "a", 7) == """
     a is merged into b, who has 3.05 in 2 pledges
       name "Bo"
@@ -45,5 +53,5 @@ test "a donor is shown with all that was merged into it" {
 }
 
 expect donors(Snapshot.new()) == "0 donors, 0.00 in 0 pledges\n"
-expect after(merged()).1 == `merged a into b, keeping name "Bo", taking email "A"`
-expect after(merged() + [Change.undo("a")]).1 == `separated a from b, returning b's email to ""`
+expect last_event(merged()) == `merged a into b, keeping name "Bo", taking email "A"`
+expect last_event(merged() + [Change.undo("a")]) == `separated a from b, returning b's email to ""`

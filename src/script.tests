@@ -1,4 +1,4 @@
-import ./examples { amend, email, merge, move, phone, withdraw }
+import ./shorthand { amend, email, merge, move, phone, withdraw }
 
 fn command(line: Str) -> Command? { parse(line)?.command }
 

@@ -1,5 +1,5 @@
 import ./changes { Merge }
-import ./examples { amend, email, merge, merge_taking_email, move, phone, withdraw }
+import ./shorthand { amend, email, merge, merge_taking_email, move, phone, withdraw }
 
 fn staged(latest: Snapshot, changes: [Change]) -> Session {
   var session = Session.begin("test", latest)

@@ -1,7 +1,7 @@
-import ./examples { email, merge, merge_taking_email }
+import ./shorthand { email, merge, merge_taking_email }
 
 // Makes donors a, b and c, who have pledged 1, 2 and 4, and then makes the changes.
-fn after(changes: [Change]) -> Snapshot {
+fn three_donors_with(changes: [Change]) -> Snapshot {
   var snapshot = Snapshot.new()
   for id in ["a", "b", "c"] { _ = snapshot.apply(:add(id)) }
   _ = snapshot.apply(:pledge("a", 1))
@@ -20,31 +20,32 @@ fn Snapshot.totals(self) -> Text {
     .join(" ")
 }
 
-expect after([merge("a", "b")]).totals() == "b=3 c=4"
-expect after([merge("a", "b"), merge("b", "c"), :undo("b")]).totals() == "b=3 c=4"
-expect after([merge("a", "b"), merge("b", "c"), :undo("a")]).totals() == "a=1 c=6"
+expect three_donors_with([merge("a", "b")]).totals() == "b=3 c=4"
+expect three_donors_with([merge("a", "b"), merge("b", "c"), :undo("b")]).totals() == "b=3 c=4"
+expect three_donors_with([merge("a", "b"), merge("b", "c"), :undo("a")]).totals() == "a=1 c=6"
 
 test "an undo returns forwarded pledges, and leaves those entered under the survivor" {
-  snapshot = after([merge("a", "b"), :pledge("a", 10), :pledge("b", 20), :undo("a")])
+  snapshot = three_donors_with([merge("a", "b"), :pledge("a", 10), :pledge("b", 20), :undo("a")])
   expect snapshot.totals() == "a=11 b=22 c=4"
 }
 
 test "a merge in an older journal follows its survivor" {
-  var snapshot = after([merge("b", "c")])
+  var snapshot = three_donors_with([merge("b", "c")])
   expect snapshot.apply(merge("a", "b")) is :merged(Merged { owner: "c", .. })
 }
 
-expect after([:add("a")]) fails Refusal.taken("a")
-expect after([:pledge("x", 1)]) fails Refusal.unknown("x")
-expect after([:undo("x")]) fails Refusal.unknown("x")
-expect after([:undo("a")]) fails Refusal.not_merged("a")
-expect after([merge("a", "a")]) fails Refusal.same_donor("a", "a")
-expect after([merge("a", "b"), merge("b", "a")]) fails Refusal.same_donor("b", "a")
-expect after([merge("a", "b"), merge("a", "c")]) fails Refusal.retired("a", "b")
+expect three_donors_with([:add("a")]) fails Refusal.taken("a")
+expect three_donors_with([:pledge("x", 1)]) fails Refusal.unknown("x")
+expect three_donors_with([:undo("x")]) fails Refusal.unknown("x")
+expect three_donors_with([:undo("a")]) fails Refusal.not_merged("a")
+expect three_donors_with([merge("a", "a")]) fails Refusal.same_donor("a", "a")
+expect three_donors_with([merge("a", "b"), merge("b", "a")]) fails Refusal.same_donor("b", "a")
+expect three_donors_with([merge("a", "b"), merge("a", "c")]) fails Refusal.retired("a", "b")
 
 // Gives a, b and c the emails A, B and C, makes the changes, and returns their emails.
 fn emails_after(changes: [Change]) -> Text {
-  snapshot = after(copy [email("a", "A"), email("b", "B"), email("c", "C")][..] + changes)
+  snapshot =
+    three_donors_with(copy [email("a", "A"), email("b", "B"), email("c", "C")][..] + changes)
   ["a", "b", "c"].map(id => snapshot.detail(id, :email)).join(",")
 }
 
@@ -81,9 +82,11 @@ test "after an undo, an edit is with the identity that it was entered under" {
 }
 
 test "a merge chooses only what it had to settle" {
-  expect not after([email("a", "x"), email("b", "x"), merge("a", "b")]).was_chosen("a", :email)
-  expect after([email("b", "x"), merge("a", "b")]).was_chosen("a", :email)
+  expect not three_donors_with([email("a", "x"), email("b", "x"), merge("a", "b")])
+    .was_chosen("a", :email)
+  expect three_donors_with([email("b", "x"), merge("a", "b")]).was_chosen("a", :email)
 
-  inherited = after([email("a", "x"), email("c", "x"), merge("a", "b"), merge("b", "c")])
+  inherited =
+    three_donors_with([email("a", "x"), email("c", "x"), merge("a", "b"), merge("b", "c")])
   expect inherited.was_chosen("b", :email) and not inherited.was_chosen("b", :phone)
 }

@@ -3,7 +3,7 @@ import random
 import system { FakeDisk }
 import ./appeals { committed_in, random_change, staged_in }
 import ./changes { Change, Field, Refusal }
-import ./examples { email, merge }
+import ./shorthand { email, merge }
 import ./history
 import ./journal { Trouble }
 import ./model { Model }
