@@ -1,7 +1,7 @@
 // Makes up appeals at random, and works out from the model what should come of them.
 import random
 import ./changes { Change, Edit, Field, Merge }
-import ./shorthand { amend, move, withdraw }
+import ./shorthand { amend, move, phone, withdraw }
 import ./model { Model, decimal }
 import ./money { Amount, Money }
 
@@ -23,36 +23,71 @@ fn random_name(edit rng: random.Rng, view: Model) -> Text {
   rng.choice(if rng.below(4) == 0 { names[..] } else { names.last_items(1) }) else "r0"
 }
 
-// A removal is for good, so an appeal that has them keeps adding donors, and works on the newest.
-fn random_with_removals(edit rng: random.Rng, view: Model) -> Change {
-  newest = view.ids.last_items(3)
-  id = newest[rng.below(newest.size)]
-  match rng.below(12) {
-    0 => :add("n{view.ids.size}")
-    1 | 2 => :remove(id)
-    3 => move(rng.choice(view.names()) else "r0", id)
-    4 | 5 => :merge(Merge { duplicate: id, survivor: newest[rng.below(newest.size)] })
-    else => random_change(edit rng, view, newest)
+// A steady appeal works on the same few donors throughout. A removal is for good, so an appeal with
+// turnover keeps adding donors, and works on the newest.
+pub type Mix = steady | turnover
+
+// How often each kind of change is drawn, in each mix.
+table Draw      | steady: Size | turnover: Size {
+  add_known     | 1            | 3
+  add_new       | 0            | 8
+  remove        | 0            | 16
+  pledge        | 2            | 6
+  card          | 2            | 6
+  set           | 2            | 6
+  set_agreed    | 1            | 3
+  merge         | 1            | 19
+  merge_taking  | 1            | 3
+  merge_keeping | 1            | 3
+  undo          | 2            | 6
+  amend         | 1            | 3
+  withdraw      | 1            | 3
+  move          | 1            | 3
+  move_any      | 0            | 8
+}
+
+fn Mix.weight(self, draw: Draw) -> Size {
+  match self {
+    :steady => draw.steady
+    :turnover => draw.turnover
   }
 }
 
-pub fn random_change(edit rng: random.Rng, view: Model, among: [Text] = ids) -> Change {
+fn Mix.draw(self, edit rng: random.Rng) -> Draw {
+  var left = rng.below(Draw.all.sum(draw => @weight(draw)))
+  for draw in Draw.all {
+    if left < @weight(draw) { return draw }
+    left -= @weight(draw)
+  }
+
+  panic("the number is below the sum of the weights")
+}
+
+pub fn Mix.random_change(self, edit rng: random.Rng, view: Model) -> Change {
+  among = match self {
+    :steady => ids[..]
+    :turnover => view.ids.last_items(3)
+  }
+
   id = among[rng.below(among.size)]
   survivor = among[rng.below(among.size)]
   field = Field.all[rng.below(2)]
-  match rng.below(16) {
-    0 => :add(id)
-    1 | 2 => :pledge(id, Amount(Money.units(1 + rng.below(999))))
-    3 | 4 => :set(Edit { id, field, value: ["", "x", "y"][rng.below(3)] })
-    5 => :merge(Merge { duplicate: id, survivor })
-    6 => :merge(Merge { duplicate: id, survivor, taken: [field] })
-    7 => :merge(Merge { duplicate: id, survivor, kept: [field] })
-    8 | 9 => :undo(id)
-    10 => :set(Edit { id, field: :phone, value: "x" })  // Records agree, so it can be forwarded.
-    11 => amend(random_name(edit rng, view), Amount(Money.units(100 + rng.below(3))))
-    12 => move(random_name(edit rng, view), id)
-    13 => withdraw(random_name(edit rng, view))
-    else => random_card(edit rng, view)
+  match @draw(edit rng) {
+    :add_known => :add(id)
+    :add_new => :add("n{view.ids.size}")
+    :remove => :remove(id)
+    :pledge => :pledge(id, Amount(Money.units(1 + rng.below(999))))
+    :card => random_card(edit rng, view)
+    :set => :set(Edit { id, field, value: ["", "x", "y"][rng.below(3)] })
+    :set_agreed => phone(id, "x")  // Records agree, so it can be forwarded.
+    :merge => :merge(Merge { duplicate: id, survivor })
+    :merge_taking => :merge(Merge { duplicate: id, survivor, taken: [field] })
+    :merge_keeping => :merge(Merge { duplicate: id, survivor, kept: [field] })
+    :undo => :undo(id)
+    :amend => amend(random_name(edit rng, view), Amount(Money.units(100 + rng.below(3))))
+    :withdraw => withdraw(random_name(edit rng, view))
+    :move => move(random_name(edit rng, view), id)
+    :move_any => move(rng.choice(view.names()) else "r0", id)
   }
 }
 
@@ -138,7 +173,7 @@ data Sitting {
 }
 
 // Adds some donors, and then interleaves four short sessions, which all commit in the end.
-pub fn Appeal.random(seed: u64, step_count: Int, has_removals: Bool = false) -> Appeal {
+pub fn Appeal.random(seed: u64, step_count: Int, mix: Mix) -> Appeal {
   var rng = random.new(seed), appeal = Appeal {}, open = Map<Text, Sitting>()
   var setup = appeal.begin("setup")
   for id in ids[1..] { appeal.stage(edit setup, :add(id)) }
@@ -153,12 +188,7 @@ pub fn Appeal.random(seed: u64, step_count: Int, has_removals: Bool = false) -> 
     }
 
     // Most changes that would be refused give way to a look, so that most sessions can commit.
-    change = if has_removals {
-      random_with_removals(edit rng, sitting.view)
-    } else {
-      random_change(edit rng, sitting.view)
-    }
-
+    change = mix.random_change(edit rng, sitting.view)
     if staged_in(sitting.view, change) is not none or rng.below(20) == 0 {
       appeal.stage(edit sitting, change)
     } else if rng.below(4) == 0 {
@@ -186,10 +216,10 @@ pub fn Appeal.of_batches(seed: u64, round_count: Int) -> Appeal {
     for _ in 0..=rng.below(8) {
       id = donors[rng.below(3)]
       card = "r{round}-{rng.below(2)}"
-      appeal.stage_if_valid(edit volunteer, random_entry(edit rng, donors[rng.below(3)], card))
+      appeal.stage_if_valid(edit volunteer, volunteer_change(edit rng, donors[rng.below(3)], card))
       appeal.stage_if_valid(edit staff, match rng.below(4) {
         0 => :merge(Merge { duplicate: id, survivor: donors[rng.below(3)] })
-        1 => random_entry(edit rng, id, card)
+        1 => volunteer_change(edit rng, id, card)
         else => :remove(id)
       })
     }
@@ -202,7 +232,7 @@ pub fn Appeal.of_batches(seed: u64, round_count: Int) -> Appeal {
   appeal
 }
 
-fn random_entry(edit rng: random.Rng, id: Str, card: Str) -> Change {
+fn volunteer_change(edit rng: random.Rng, id: Str, card: Str) -> Change {
   match rng.below(8) {
     0 => :pledge(id, 7)
     1 => :set(Edit { id, field: Field.all[rng.below(4)], value: "x" })
@@ -291,7 +321,7 @@ fn command_for(change: Change) -> Text {
 
 // A comparison with the model would still pass if its appeals never reached the hard cases.
 test "random appeals have late pledges, late edits, clashes, undos and corrections" {
-  output = [1, 2, 3].map(seed => Appeal.random(u64(seed), 800).output).join("")
+  output = [1, 2, 3].map(seed => Appeal.random(u64(seed), 800, :steady).output).join("")
   forwarded = output.lines().filter(line => line.contains("forwarded to"))
   for verb in ["pledged", "set", "moved"] {
     expect forwarded.any(line => line.starts_with("  {verb} "))
@@ -315,8 +345,8 @@ test "random appeals have late pledges, late edits, clashes, undos and correctio
   }
 }
 
-test "random appeals with removals have removed donors, and duplicates that went with them" {
-  output = [1, 2, 3].map(seed => Appeal.random(u64(seed), 800, has_removals: true).output).join("")
+test "random appeals with turnover have removed donors, and duplicates that went with them" {
+  output = [1, 2, 3].map(seed => Appeal.random(u64(seed), 800, :turnover).output).join("")
   for words in ["  removed ", ", who was removed", "refused to set", "refused to move"] {
     expect output.contains(words)
   }

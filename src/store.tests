@@ -1,7 +1,7 @@
 import io
 import random
 import system { FakeDisk }
-import ./appeals { committed_in, random_change, staged_in }
+import ./appeals { Mix, committed_in, staged_in }
 import ./changes { Change, Field, Refusal }
 import ./shorthand { email, merge }
 import ./history
@@ -112,7 +112,7 @@ fn play(seed: u64, step_count: Int) -> List<Model> {
     var (session, base, view) = open.swap_remove(who) else panic("it has begun")
     expect_same(session.view, view)
     if session.changes.is_empty() or rng.below(2) == 0 {
-      change = random_change(edit rng, view)
+      change = Mix.steady.random_change(edit rng, view)
       if staged_in(view, change) is some(next) {
         session.stage(change)
         view = next

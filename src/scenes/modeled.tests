@@ -40,11 +40,11 @@ fn expect_as_modeled(appeal: Appeal) {
 
 test "all that a random appeal prints matches the model, then and afterward" (seed: u64)
     with scenarios {
-  expect_as_modeled(Appeal.random(seed, 800))
+  expect_as_modeled(Appeal.random(seed, 800, :steady))
 }
 
 test "a random appeal in which donors are removed matches the model" (seed: u64) with scenarios {
-  expect_as_modeled(Appeal.random(seed, 800, has_removals: true))
+  expect_as_modeled(Appeal.random(seed, 800, :turnover))
 }
 
 test "random batches of pledges whose donors are being removed match the model" (seed: u64)
