@@ -109,17 +109,24 @@ pub fn staged_in(take view: Model, change: Change) -> Model? {
 
 // The version that a commit makes, and its reply's line for each change, apart from any reason.
 // With only repeats, `next` is the version that was there before.
-pub data Committed { next: Model, lines: List<Text> = [], refused_count: Int = 0 }
+pub data Committed {
+  next: Model,
+  lines: List<Text> = [],
+  refused_pledges: Int = 0,
+  refused_edits: Int = 0,
+}
+
+pub fn Committed.refused_count(self) -> Int { @refused_pledges + @refused_edits }
 
 // How the reply's first line ends.
 fn Committed.ending(self) -> Text {
-  pledges = @lines.count(line => line.starts_with("refused to pledge"))
-  edits = @refused_count - pledges
-  match (pledges, edits) {
+  pledges = @refused_pledges.with_noun("pledge")
+  edits = @refused_edits.with_noun("edit")
+  match (@refused_pledges, @refused_edits) {
     (0, 0) => "\n"
-    (_, 0) => ", with {pledges.with_noun("pledge")} refused\n"
-    (0, _) => ", with {edits.with_noun("edit")} refused\n"
-    else => ", with {pledges.with_noun("pledge")} and {edits.with_noun("edit")} refused\n"
+    (_, 0) => ", with {pledges} refused\n"
+    (0, _) => ", with {edits} refused\n"
+    else => ", with {pledges} and {edits} refused\n"
   }
 }
 
@@ -143,7 +150,12 @@ pub fn committed_in(latest: Model, session: Str, began: Int, changes: [Change]) 
         else => return none
       })
 
-      done.refused_count += 1
+      if change is :set(_) | :correct(_) {
+        done.refused_edits += 1
+      } else {
+        done.refused_pledges += 1
+      }
+
       continue
     }
 
@@ -153,7 +165,7 @@ pub fn committed_in(latest: Model, session: Str, began: Int, changes: [Change]) 
 
   done.next.name_pledges()
   if done.next.events.size > latest.events.size { return done }
-  if done.refused_count > 0 { none } else { Committed { ..done, next: latest } }
+  if done.refused_count() > 0 { none } else { Committed { ..done, next: latest } }
 }
 
 // A script, what it should print apart from the reasons for refusals, and each version's model.
@@ -292,7 +304,7 @@ fn Appeal.commit(edit self, sitting: Sitting) {
     )
     @output.add(done.ending())
     for line in done.lines { @output.add("  {line}\n") }
-    if done.refused_count > 0 { @has_refusal = true }
+    if done.refused_count() > 0 { @has_refusal = true }
     if is_new { @versions.push(done.next) }
   } else {
     @has_refusal = true

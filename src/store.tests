@@ -126,7 +126,7 @@ fn play(seed: u64, step_count: Int) -> List<Model> {
     } else if committed_in(latest, session.name, session.began, session.changes) is some(done) {
       outcome = run.commit(session)
       expect_same(outcome.snapshot, done.next)
-      expect outcome.refused_count() == done.refused_count
+      expect outcome.refused_count() == done.refused_count()
 
       // Whatever the rules above say, an edit only ever replaces the value that its author saw.
       if outcome.saved is [:set(wanted), ..] {
