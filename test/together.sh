@@ -1,8 +1,18 @@
 #!/bin/sh
 # Four real runs enter pledges while a fifth keeps merging and separating their donors.
 set -eu
+. "$(dirname "$0")/helpers.sh"
 
-printf 'sam begin\nsam add a\nsam add b\nsam add c\nsam commit\n' | "$PROGRAM" --store db run > out
+wait_until() {
+  tries=0
+  until "$@"; do
+    tries=$((tries + 1))
+    [ "$tries" -lt 600 ] || fail "gave up waiting for: $*"
+    sleep 0.1
+  done
+}
+
+printf 'sam begin\nsam add a\nsam add b\nsam add c\nsam commit\n' | donors run
 
 awk 'BEGIN {
   for (i = 0; i < 50; i++) {
@@ -18,15 +28,6 @@ volunteer() {
   awk 'BEGIN { for (i = 0; i < 100; i++) print "v" i " commit" }'
 }
 
-wait_until() {
-  tries=0
-  until "$@"; do
-    tries=$((tries + 1))
-    [ "$tries" -lt 600 ] || { echo "gave up waiting for: $*" >&2; exit 1; }
-    sleep 0.1
-  done
-}
-
 runs=
 for n in 1 2 3 4; do
   volunteer | "$PROGRAM" --store db run > "out$n" &
@@ -35,10 +36,10 @@ done
 for n in 1 2 3 4; do wait_until grep -qs 'v99: began' "out$n"; done
 
 touch go
-"$PROGRAM" --store db run staff > out
+donors run staff
 for run in $runs; do wait "$run"; done
 
-"$PROGRAM" --store db list > out
+donors list
 diff - out <<'END'
 version 551: 3 donors, 1,200.00 in 800 pledges
   a "": 400.00 in 400 pledges
