@@ -1,5 +1,5 @@
 // Puts snapshots, events and refusals into words.
-import ./changes { Action, Edit, Event, Field, Merged, Reference, Refusal, Version }
+import ./changes { Action, Change, Edit, Event, Field, Merged, Reference, Refusal, Version }
 import ./ledger { Pledge }
 import ./money { Amount }
 import ./session { Outcome }
@@ -114,20 +114,29 @@ pub fn commit(outcome: Outcome) -> Text {
     text.add(match verdict {
       :made(made) => "  {event(made)}\n"
       :repeated(reference) => "  {event(:repeated(reference))}\n"
-      :refused(wanted, reason) => "  refused to {setting(wanted)}: {refusal(reason)}\n"
-      :not_corrected(wanted, reason) =>
-        "  refused to {verb(wanted.action)} pledge {wanted.name}: {refusal(reason)}\n"
-      :not_pledged(id, amount, reference, reason) =>
-        "  refused to pledge {pledging(id, amount, reference)}: {refusal(reason)}\n"
+      :refused_alone(change, reason) => "  refused to {attempt(change.value)}: {refusal(reason)}\n"
     })
   }
 
   text
 }
 
+// What a change that was refused alone would have done.
+fn attempt(change: Change) -> Text {
+  match change {
+    :set(wanted) => setting(wanted)
+    :correct(wanted) => "{verb(wanted.action)} pledge {wanted.name}"
+    :pledge(id, amount) => "pledge {pledging(id, amount, none)}"
+    :pledge_ref(id, amount, reference) => "pledge {pledging(id, amount, reference)}"
+    :add(_) | :merge(_) | :undo(_) | :remove(_) => panic("such a change is never refused alone")
+  }
+}
+
 // A correction counts as an edit.
 fn refused_counts(outcome: Outcome) -> Text {
-  pledges = outcome.verdicts.count(verdict => verdict is :not_pledged(_, _, _, _))
+  pledges = outcome.verdicts.count(
+    verdict => verdict is :refused_alone(:pledge(_, _) | :pledge_ref(_, _, _), _)
+  )
   edits = outcome.refused_count() - pledges
   var counts = List<Text>()
   if pledges > 0 { counts.push(pledges.with_noun("pledge", "pledges")) }

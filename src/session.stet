@@ -2,7 +2,6 @@
 // again on the latest snapshot, which forwards its pledges and edits through any merges made since
 // it began.
 import ./changes { Change, Correction, Edit, Event, Field, Merge, Reference, Refusal, Version }
-import ./money { Amount }
 import ./snapshot { Snapshot, entries_of, lists, repeats, takes }
 
 pub type Session {
@@ -55,20 +54,12 @@ pub spec fn pledges_only_to_removed(changes: [Change], latest: Snapshot) -> Bool
   }
 }
 
-// What came of one change at its commit. Only a pledge, an edit or a correction is refused alone.
-pub type Verdict =
-  | made(Event)
-  | repeated(Reference)
-  | refused(Edit, Refusal)
-  | not_corrected(Correction, Refusal)
-  | not_pledged(id: Text, Amount, Reference?, Refusal)
+// What came of one change at its commit. A refused change is kept behind a pointer, so that the
+// other verdicts of a large commit stay small.
+pub type Verdict = made(Event) | repeated(Reference) | refused_alone(Frozen<Change>, Refusal)
 
 pub fn Verdict.reason(self) -> Refusal? {
-  if self is :refused(_, reason) | :not_corrected(_, reason) | :not_pledged(_, _, _, reason) {
-    reason
-  } else {
-    none
-  }
+  if self is :refused_alone(_, reason) { reason } else { none }
 }
 
 // The version that a commit would make, the changes that make it, and a verdict on each change that
@@ -93,12 +84,9 @@ spec fn is_verdict_on(verdict: Verdict, change: Change, next: Snapshot) -> Bool 
     :made(event) => event is not :repeated(_)
     :repeated(reference) =>
       change is :pledge_ref(_, _, card) and card == reference and repeats(change, next.ledger.all())
-    :refused(wanted, _) => change == :set(wanted)
-    :not_corrected(wanted, _) => change == :correct(wanted)
-    :not_pledged(id, amount, none, reason) =>
-      change == :pledge(id, amount) and reason is :removed(_)
-    :not_pledged(id, amount, some(reference), reason) =>
-      change == :pledge_ref(id, amount, reference) and reason is :removed(_)
+    :refused_alone(refused, reason) => refused.value == change
+      and (change is :set(_) | :correct(_)
+        or (change is :pledge(_, _) | :pledge_ref(_, _, _) and reason is :removed(_)))
   }
 }
 
@@ -415,20 +403,21 @@ pub fn Session.commit(self, latest: Snapshot) -> Outcome {
 
     if change is :set(wanted) {
       check_edit(latest, snapshot, wanted, @began) catch reason {
-        verdicts.push(:refused(wanted, reason))
+        verdicts.push(:refused_alone(Frozen.of(change), reason))
         continue
       }
     }
 
     if change is :correct(wanted) and snapshot.ledger.find(wanted.name) is some(position) {
       if unseen_correction(latest, position, @began) is some(version) {
-        verdicts.push(:not_corrected(wanted, :corrected(wanted.name, version)))
+        verdicts.push(:refused_alone(Frozen.of(change), :corrected(wanted.name, version)))
         continue
       }
     }
 
     event = snapshot.apply(change) catch reason {
-      verdicts.push(refused_alone(change, reason) else fail reason)
+      if not is_refused_alone(change, reason) { fail reason }
+      verdicts.push(:refused_alone(Frozen.of(change), reason))
       continue
     }
 
@@ -454,14 +443,12 @@ pub fn Session.commit(self, latest: Snapshot) -> Outcome {
   Outcome { snapshot, saved, verdicts }
 }
 
-// Returns the verdict on a change that can no longer be made, or none if that stops its commit.
-fn refused_alone(change: Change, reason: Refusal) -> Verdict? {
-  match (change, reason) {
-    (:pledge(id, amount), :removed(_)) => :not_pledged(id, amount, none, reason)
-    (:pledge_ref(id, amount, reference), :removed(_)) => :not_pledged(id, amount, reference, reason)
-    (:correct(wanted), _) => :not_corrected(wanted, reason)
-    else => none
-  }
+// Whether the rest of a commit goes on without a change that's refused for this reason.
+table is_refused_alone(change: Change, reason: Refusal) -> Bool {
+  :set(_) or :correct(_)                         | _           => true
+  :pledge(_, _) or :pledge_ref(_, _, _)          | :removed(_) => true
+  :pledge(_, _) or :pledge_ref(_, _, _)          | _           => false
+  :add(_) or :merge(_) or :undo(_) or :remove(_) | _           => false
 }
 
 // The harm, in words that don't depend on what a merge records: staff settle a detail by merging,

@@ -53,8 +53,8 @@ fn Store.catch_up(edit self) {
   @journal.end_turn(turn)
 }
 
-// Saves a session's changes as the next version, apart from repeats and any edits that clash, or
-// fails with a Refusal and saves nothing.
+// Saves a session's changes as the next version, apart from repeats and the pledges, edits and
+// corrections that are refused alone. Or else it fails with a Refusal, and saves nothing.
 pub fn Store.commit(edit self, session: Session) -> Outcome {
   // What's written is what the check let through. `redo` makes the same version from it.
   claim before Journal.append(_, _, commit) {

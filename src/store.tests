@@ -58,7 +58,7 @@ test "a refused edit isn't saved, even at the stops before its clash, and blocks
   late = store.staged([:pledge("a", 5), email("a", "late")])
   store.save([merge("a", "b")])
   next = store.staged([email("b", "next")])
-  expect store.commit(late).verdicts[1] is :refused(_, :chosen("b", :email, "a", 2))
+  expect store.commit(late).verdicts[1] is :refused_alone(_, :chosen("b", :email, "a", 2))
   expect saved().pledges_under("a").size == 1
   expect saved().detail("a", :email) == "A" and saved().detail("b", :email) == "A"
   expect store.commit(next).snapshot.detail("b", :email) == "next"
