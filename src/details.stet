@@ -2,36 +2,44 @@
 // under, so that it can go back with that identity when a merge is undone.
 import ./changes { Field, Version }
 
-// A blank detail has an empty `value`.
-pub data Entry { value: Text, source: Text }
+// `source` is the identity that the value was entered under. A blank detail has an empty `value`.
+pub data SourcedValue { value: Text, source: Text }
 
-// The last entry is the one in use. Those before it come back if its source is separated.
-type Detail { entries: List<Entry> = [], changed: Version = 0 }
+// The last value is the one in use. Those before it come back if its source is separated.
+type Detail { values: List<SourcedValue> = [], changed: Version = 0 }
 
-// `lenders` are the merged identities from which a value has reached this record. One stays listed
-// if its value is overwritten here, since that may have been passed on.
-pub type Details { by_field: Map<Field, Detail>, pub readonly lenders: Frozen<Set<Text>> }
+// `sources` has the source of each value that has reached this record from another. One stays
+// listed if its value is overwritten here, since that may have been passed on.
+pub type Details { by_field: Map<Field, Detail>, pub readonly sources: Frozen<Set<Text>> }
 
-pub fn Details.new() -> Details { Details { by_field: Map(), lenders: Frozen.of(Set<Text>()) } }
+pub fn Details.new() -> Details { Details { by_field: Map(), sources: Frozen.of(Set<Text>()) } }
 
-pub fn Details.entry(self, field: Field) -> Entry? { (try @by_field.get(field)).entries.last() }
+pub fn Details.in_use(self, field: Field) -> SourcedValue? {
+  (try @by_field.get(field)).values.last()
+}
 
-pub fn Details.value(self, field: Field) -> Text { @entry(field)?.value else "" }
+pub fn Details.value(self, field: Field) -> Text { @in_use(field)?.value else "" }
 
 // Returns the last version in which the detail was written, or changed by an undo.
 pub fn Details.changed(self, field: Field) -> Version { @by_field.get(field)?.changed else 0 }
 
 // `holder` is the identity whose details these are.
-pub fn Details.write(edit self, holder: Str, field: Field, take entry: Entry, version: Version) {
-  if entry.source != holder {
-    _ = @lenders.edit_value(lenders => lenders.add(entry.source))
+pub fn Details.write(
+  edit self,
+  holder: Str,
+  field: Field,
+  take sourced: SourcedValue,
+  version: Version,
+) {
+  if sourced.source != holder {
+    _ = @sources.edit_value(lenders => lenders.add(sourced.source))
   }
 
   edit detail = @by_field.get_or_insert(field, Detail {})
 
-  // No undo can take away the holder's own entry, so nothing before it could come back.
-  if entry.source == holder { detail.entries.clear() }
-  detail.entries.push(entry)
+  // No undo can take away the holder's own value, so nothing before it could come back.
+  if sourced.source == holder { detail.values.clear() }
+  detail.values.push(sourced)
   detail.changed = version
 }
 
@@ -46,23 +54,23 @@ pub fn Details.give_back(edit self, sources: Set<Text>, version: Version) -> Lis
   }
 
   claim every field: Field {
-    if @entry(field) is some(entry) { not sources.has(entry.source) }
+    if @in_use(field) is some(sourced) { not sources.has(sourced.source) }
   }
 
   for source in sources {
-    _ = @lenders.edit_value(lenders => lenders.swap_remove(source))
+    _ = @sources.edit_value(lenders => lenders.swap_remove(source))
   }
 
   var changed = List<Field>()
   for at, field in Field.all {
     invariant every done in Field.all[..at] {
-      if @entry(done) is some(entry) { not sources.has(entry.source) }
+      if @in_use(done) is some(sourced) { not sources.has(sourced.source) }
     }
 
     edit detail = @by_field.get(field) else continue
-    before: Text = detail.entries.last()?.value else ""
-    detail.entries.retain(entry => not sources.has(entry.source))
-    if (detail.entries.last()?.value else "") != before {
+    before: Text = detail.values.last()?.value else ""
+    detail.values.retain(sourced => not sources.has(sourced.source))
+    if (detail.values.last()?.value else "") != before {
       detail.changed = version
       changed.push(field)
     }

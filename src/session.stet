@@ -2,7 +2,7 @@
 // again on the latest snapshot, which forwards its pledges and edits through any merges made since
 // it began.
 import ./changes { Change, Correction, Edit, Event, Field, Merge, Reference, Refusal, Version }
-import ./snapshot { Snapshot, entries_of, lists, repeats, takes }
+import ./snapshot { Snapshot, entries_of, restores_detail, repeats, takes_from_duplicate }
 
 pub type Session {
   pub readonly name: Text,
@@ -506,13 +506,13 @@ pub proof fn late_commit_keeps_correction(
 fn check_clash(change: Change, event: Event, latest: Snapshot, began: Version) {
   claim if event is :pledged(_, _, _, _) | :edited(_, _) { succeeds }
   claim every id: Text, field: Field {
-    if succeeds and event is :separated(_, _, restored) and lists(restored, id, field) {
+    if succeeds and event is :separated(_, _, restored) and restores_detail(restored, id, field) {
       not chosen_since(latest, began, id, field)
     }
   }
 
   claim every field: Field {
-    if succeeds and event is :merged(merged) and takes(merged.choices, field) {
+    if succeeds and event is :merged(merged) and takes_from_duplicate(merged.choices, field) {
       not chosen_since(latest, began, merged.owner, field)
     }
   }

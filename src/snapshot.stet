@@ -6,7 +6,7 @@
 import ./changes {
   Change, Choice, Correction, Edit, Event, Field, Merge, Merged, Reference, Refusal, Version,
 }
-import ./details { Details, Entry }
+import ./details { Details, SourcedValue }
 import ./identities { Identities }
 import ./ledger { Entered, Ledger, Pledge, counted_under }
 import ./money { Amount }
@@ -138,8 +138,10 @@ pub spec fn Snapshot.may_write(self, event: Event, id: Text, field: Field) -> Bo
     :added(_) | :pledged(_, _, _, _) | :repeated(_) | :removed(_) => false
     :amended(_, _, _, _) | :withdrew(_, _, _) | :moved(_, _, _, _, _) => false
     :edited(wanted, _) => wanted.field == field and @identities.leads_to(wanted.id, id)
-    :merged(merged) => @identities.leads_to(merged.survivor, id) and takes(merged.choices, field)
-    :separated(_, from, restored) => lists(restored, id, field) and @identities.leads_to(from, id)
+    :merged(merged) =>
+      @identities.leads_to(merged.survivor, id) and takes_from_duplicate(merged.choices, field)
+    :separated(_, from, restored) =>
+      restores_detail(restored, id, field) and @identities.leads_to(from, id)
   }
 }
 
@@ -462,19 +464,19 @@ fn Snapshot.set(edit self, wanted: Edit) -> Event {
   claim @dates_changes(old self, @version - 1)
 
   owner = @live_owner(wanted.id)
-  entry = Entry { value: wanted.value, source: wanted.id }
-  for stop in @identities.route(wanted.id) { @write_detail(stop, wanted.field, entry) }
+  sourced = SourcedValue { value: wanted.value, source: wanted.id }
+  for stop in @identities.route(wanted.id) { @write_detail(stop, wanted.field, sourced) }
   :edited(wanted, owner)
 }
 
-fn Snapshot.write_detail(edit self, id: Str, field: Field, entry: Entry) {
-  claim @detail(id, field) == entry.value
+fn Snapshot.write_detail(edit self, id: Str, field: Field, sourced: SourcedValue) {
+  claim @detail(id, field) == sourced.value
   claim @dates_changes(old self, @version - 1)
   claim every other: Text, which: Field {
     (other == id and which == field) or @detail(other, which) == (old self).detail(other, which)
   }
 
-  @details.update(id, Details.new(), details => details.write(id, field, entry, @version))
+  @details.update(id, Details.new(), details => details.write(id, field, sourced, @version))
 }
 
 fn Snapshot.pledge(edit self, id: Str, amount: Amount, reference: Reference?) -> Event {
@@ -542,7 +544,7 @@ fn Snapshot.choices(self, merge: Merge, owner: Str) -> List<Choice> {
 
   claim every field: Field {
     @merged_detail(merge, field)
-      == @detail(if takes(result, field) { merge.duplicate } else { owner }, field)
+      == @detail(if takes_from_duplicate(result, field) { merge.duplicate } else { owner }, field)
   }
 
   choices = Field.all.filter_map(field => @choice(merge, owner, field))
@@ -554,21 +556,25 @@ fn Snapshot.take_details(edit self, duplicate: Str, owner: Str, choices: [Choice
   proved require duplicate != owner
   claim @dates_changes(old self, @version - 1)
   claim every field: Field {
-    if takes(choices, field) { @detail(owner, field) == (old self).detail(duplicate, field) }
+    if takes_from_duplicate(choices, field) {
+      @detail(owner, field) == (old self).detail(duplicate, field)
+    }
   }
 
   claim every id: Text, field: Field {
-    (id == owner and takes(choices, field)) or @detail(id, field) == (old self).detail(id, field)
+    (id == owner and takes_from_duplicate(choices, field))
+      or @detail(id, field) == (old self).detail(id, field)
   }
 
   for choice in choices {
     if not choice.is_taken { continue }
-    entry = @details.get(duplicate)?.entry(choice.field) else Entry { value: "", source: duplicate }
-    @write_detail(owner, choice.field, entry)
+    sourced = @details.get(duplicate)?.in_use(choice.field)
+      else SourcedValue { value: "", source: duplicate }
+    @write_detail(owner, choice.field, sourced)
   }
 }
 
-pub spec fn takes(choices: [Choice], field: Field) -> Bool {
+pub spec fn takes_from_duplicate(choices: [Choice], field: Field) -> Bool {
   any choice in choices { choice.is_taken and choice.field == field }
 }
 
@@ -612,7 +618,7 @@ fn Snapshot.undo(edit self, duplicate: Str) -> Event {
 
   var leaving = Set<Text>()
   leaving.add(duplicate)
-  if @details.get(duplicate) is some(details) { leaving.add_all(details.lenders.value) }
+  if @details.get(duplicate) is some(details) { leaving.add_all(details.sources.value) }
 
   // A value only travels one link at a time, so it's nowhere beyond a record that it never reached.
   var stop = copy link.into, restored = List<Edit>()
@@ -621,7 +627,7 @@ fn Snapshot.undo(edit self, duplicate: Str) -> Event {
       if @identities.leads_to(stop, id) { @identities.leads_to(link.into, id) }
     }
 
-    leaving.retain(source => @has_borrowed(stop, source))
+    leaving.retain(source => @has_source(stop, source))
     if leaving.is_empty() { break }
     restored.append(@give_back(stop, leaving))
     onward = @identities.link(stop) else break
@@ -631,8 +637,8 @@ fn Snapshot.undo(edit self, duplicate: Str) -> Event {
   :separated(duplicate, link.into, restored)
 }
 
-fn Snapshot.has_borrowed(self, holder: Str, source: Str) -> Bool {
-  @details.get(holder) is some(details) and details.lenders.has(source)
+fn Snapshot.has_source(self, holder: Str, source: Str) -> Bool {
+  @details.get(holder) is some(details) and details.sources.has(source)
 }
 
 // Drops the details of `holder` that came from `leaving`, and returns what took their places.
@@ -640,7 +646,7 @@ fn Snapshot.give_back(edit self, holder: Str, leaving: Set<Text>) -> List<Edit> 
   claim every restored in result { restored.id == holder }
   claim @dates_changes(old self, @version - 1)
   claim every id: Text, field: Field {
-    lists(result, id, field) or @detail(id, field) == (old self).detail(id, field)
+    restores_detail(result, id, field) or @detail(id, field) == (old self).detail(id, field)
   }
 
   var fields = List<Field>()
@@ -648,6 +654,6 @@ fn Snapshot.give_back(edit self, holder: Str, leaving: Set<Text>) -> List<Edit> 
   fields.map(field => Edit { id: holder, field, value: @detail(holder, field) })
 }
 
-pub spec fn lists(edits: [Edit], id: Text, field: Field) -> Bool {
+pub spec fn restores_detail(edits: [Edit], id: Text, field: Field) -> Bool {
   any listed in edits { listed.id == id and listed.field == field }
 }
