@@ -32,7 +32,7 @@ pub fn Details.write(
   version: Version,
 ) {
   if sourced.source != holder {
-    _ = @sources.edit_value(lenders => lenders.add(sourced.source))
+    _ = @sources.edit_value(sources => sources.add(sourced.source))
   }
 
   edit detail = @by_field.get_or_insert(field, Detail {})
@@ -44,7 +44,7 @@ pub fn Details.write(
 }
 
 // Drops what was entered under any of these identities, and returns the fields that this changed.
-pub fn Details.give_back(edit self, sources: Set<Text>, version: Version) -> List<Field> {
+pub fn Details.give_back(edit self, leaving: Set<Text>, version: Version) -> List<Field> {
   claim every field: Field {
     result.has(field) or @value(field) == (old self).value(field)
   }
@@ -54,22 +54,22 @@ pub fn Details.give_back(edit self, sources: Set<Text>, version: Version) -> Lis
   }
 
   claim every field: Field {
-    if @in_use(field) is some(sourced) { not sources.has(sourced.source) }
+    if @in_use(field) is some(sourced) { not leaving.has(sourced.source) }
   }
 
-  for source in sources {
-    _ = @sources.edit_value(lenders => lenders.swap_remove(source))
+  for source in leaving {
+    _ = @sources.edit_value(sources => sources.swap_remove(source))
   }
 
   var changed = List<Field>()
   for at, field in Field.all {
     invariant every done in Field.all[..at] {
-      if @in_use(done) is some(sourced) { not sources.has(sourced.source) }
+      if @in_use(done) is some(sourced) { not leaving.has(sourced.source) }
     }
 
     edit detail = @by_field.get(field) else continue
     before: Text = detail.values.last()?.value else ""
-    detail.values.retain(sourced => not sources.has(sourced.source))
+    detail.values.retain(sourced => not leaving.has(sourced.source))
     if (detail.values.last()?.value else "") != before {
       detail.changed = version
       changed.push(field)
