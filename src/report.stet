@@ -2,7 +2,7 @@
 import ./changes { Action, Change, Edit, Event, Field, Merged, Reference, Refusal, Version }
 import ./ledger { Pledge }
 import ./money { Amount }
-import ./session { Outcome }
+import ./outcome { Outcome }
 import ./snapshot { Snapshot }
 import ./totals { Listing, Row }
 

@@ -1,8 +1,9 @@
 // Runs a script's statements against a store, and keeps its open sessions.
 import ./changes { Refusal }
+import ./commit_terms { is_pledge_batch }
 import ./report
 import ./script { Command, Mistake, Statement }
-import ./session { Session, is_pledge_batch }
+import ./session { Session }
 import ./store { Store }
 
 pub unique type Runner {

@@ -1,8 +1,16 @@
 // A transaction. It works on its own snapshot and takes no locks. To commit, it makes its changes
 // again on the latest snapshot, which forwards its pledges and edits through any merges made since
 // it began.
-import ./changes { Change, Correction, Edit, Event, Field, Merge, Reference, Refusal, Version }
-import ./snapshot { Snapshot, entries_of, restores_detail, repeats, takes_from_duplicate }
+part commit_proofs
+
+import ./changes { Change, Edit, Event, Field, Merge, Refusal, Version }
+import ./commit_terms {
+  chosen_since, corrected_as_asked, dates_new_links, is_entry_for, is_for_live_donor, is_new_pledge,
+  is_pledge_batch, is_up_to_date, is_verdict_on, keeps_unseen_corrections, keeps_unseen_merges,
+  links_as_asked, made_of, merged_since, only_entries, pledges_only_to_removed, removed_as_asked,
+}
+import ./outcome { Outcome, Verdict }
+import ./snapshot { Snapshot, entries_of, repeats, restores_detail, takes_from_duplicate }
 
 pub type Session {
   pub readonly name: Text,
@@ -23,72 +31,6 @@ pub type Session {
   }
 
   claim every method { identical(@start, old @start) }
-
-spec fn only_entries(changes: [Change]) -> Bool {
-  every change in changes { change is :pledge(_, _) | :set(_) }
-}
-
-// Whether this is a pledge or an edit, for an identity that `snapshot` has.
-spec fn is_entry_for(change: Change, snapshot: Snapshot) -> Bool {
-  (change is :pledge(id, _) and snapshot.identities.has(id))
-    or (change is :set(wanted) and snapshot.identities.has(wanted.id))
-}
-
-// Whether these changes are pledges, with any edits among them, and nothing else.
-pub spec fn is_pledge_batch(changes: [Change]) -> Bool {
-  only_entries(changes)
-    and (changes.is_empty() or any change in changes { change is :pledge(_, _) })
-}
-
-// Whether this is a pledge whose donor hasn't been removed, as `latest` has it.
-spec fn is_for_live_donor(change: Change, latest: Snapshot) -> Bool {
-  change is :pledge(id, _) | :pledge_ref(id, _, _) and latest.identities.has_live_donor(id)
-}
-
-// Whether these changes have new pledges, and the donor of every one has been removed.
-pub spec fn pledges_only_to_removed(changes: [Change], latest: Snapshot) -> Bool {
-  (any change in changes { is_new_pledge(change, latest) }) and every change in changes {
-    if is_new_pledge(change, latest) and change is :pledge(id, _) | :pledge_ref(id, _, _) {
-      latest.identities.is_removed(latest.identities.end_of(id))
-    }
-  }
-}
-
-// What came of one change at its commit. A refused change is kept behind a pointer, so that the
-// other verdicts of a large commit stay small.
-pub type Verdict = made(Event) | repeated(Reference) | refused_alone(Frozen<Change>, Refusal)
-
-pub fn Verdict.reason(self) -> Refusal? {
-  if self is :refused_alone(_, reason) { reason } else { none }
-}
-
-// The version that a commit would make, the changes that make it, and a verdict on each change that
-// was entered. If nothing is saved, no version is made.
-pub data Outcome { snapshot: Snapshot, saved: List<Change>, verdicts: List<Verdict> }
-
-pub fn Outcome.refused_count(self) -> Int {
-  @verdicts.count(verdict => verdict.reason() is not none)
-}
-
-// The changes whose verdict, at the same position, is that they were made.
-pub spec fn made_of(changes: [Change], verdicts: [Verdict]) -> [Change] {
-  change = changes.last() else return []
-  verdict = verdicts.last() else return []
-  earlier = made_of(changes[..changes.size - 1], verdicts[..verdicts.size - 1])
-  if verdict is :made(_) { earlier + [change] } else { earlier }
-}
-
-// Whether this verdict can be about that change, in a commit that leads to `next`.
-spec fn is_verdict_on(verdict: Verdict, change: Change, next: Snapshot) -> Bool {
-  match verdict {
-    :made(event) => event is not :repeated(_)
-    :repeated(reference) =>
-      change is :pledge_ref(_, _, card) and card == reference and repeats(change, next.ledger.all())
-    :refused_alone(refused, reason) => refused.value == change
-      and (change is :set(_) | :correct(_)
-        or (change is :pledge(_, _) | :pledge_ref(_, _, _) and reason is :removed(_)))
-  }
-}
 
 pub fn Session.begin(name: Str, latest: Snapshot) -> Session {
   claim identical(result.start, latest.next())
@@ -145,111 +87,6 @@ fn apply_as_seen(edit view: Snapshot, change: Change) {
   }
 
   _ = view.apply(change)
-}
-
-// Whether a merge that was committed after `began`, and still stands, chose this detail of `id`.
-spec fn chosen_since(latest: Snapshot, began: Version, id: Text, field: Field) -> Bool {
-  any duplicate: Text {
-    latest.identities.link(duplicate) is some(link)
-      and link.into == id
-      and link.version > began
-      and link.chosen.has(field)
-  }
-}
-
-spec fn is_new_pledge(change: Change, latest: Snapshot) -> Bool {
-  change is :pledge(_, _) | :pledge_ref(_, _, _) and not repeats(change, latest.ledger.all())
-}
-
-// Whether `id` is merged, by a merge that was committed after `began`.
-spec fn merged_since(latest: Snapshot, began: Version, id: Text) -> Bool {
-  latest.identities.link(id) is some(link) and link.version > began
-}
-
-// Whether `next` has each merge that `latest` got after `began`, and still has each live donor for
-// whom one of those chose a detail.
-spec fn keeps_unseen_merges(latest: Snapshot, began: Version, next: Snapshot) -> Bool {
-  (every id: Text {
-    if merged_since(latest, began, id) { next.identities.link(id) == latest.identities.link(id) }
-  })
-    and every id: Text, field: Field {
-      if chosen_since(latest, began, id, field) and latest.identities.link(id) is none {
-        next.identities.link(id) is none
-          and next.identities.is_removed(id) == latest.identities.is_removed(id)
-      }
-    }
-}
-
-// Whether this change rests on who `id` is, so that it would be wrong if that were someone else.
-spec fn rests_on(change: Change, id: Text) -> Bool {
-  change == :remove(id)
-    or (change is :merge(merge) and (merge.duplicate == id or merge.survivor == id))
-}
-
-// Whether each donor on whom one of its changes rests still has the details that it began with.
-pub spec fn Session.knows_its_donors(self, latest: Snapshot) -> Bool {
-  every change in @changes {
-    every id: Text, field: Field {
-      if rests_on(change, id) { latest.detail(id, field) == @start.detail(id, field) }
-    }
-  }
-}
-
-// Whether no donor on whom this change rests has had a detail changed after `began`.
-spec fn is_up_to_date(change: Change, latest: Snapshot, began: Version) -> Bool {
-  every id: Text, field: Field {
-    if rests_on(change, id) { latest.detail_changed(id, field) <= began }
-  }
-}
-
-// Whether each link in `next` is as `latest` has it, or else has the version of `next`.
-spec fn dates_new_links(latest: Snapshot, next: Snapshot) -> Bool {
-  every id: Text {
-    if next.identities.link(id) is some(link) {
-      latest.identities.link(id) == link or link.version == next.version
-    }
-  }
-}
-
-// Whether each link in `next` is as `latest` has it, or else joins the very two identities that one
-// of these merges names.
-spec fn links_as_asked(latest: Snapshot, changes: [Change], next: Snapshot) -> Bool {
-  every id: Text {
-    if next.identities.link(id) is some(link) and latest.identities.link(id) != link {
-      any change in changes {
-        change is :merge(merge) and merge.duplicate == id and merge.survivor == link.into
-      }
-    }
-  }
-}
-
-// Whether each donor that's removed in `next` was removed already, or is named by one of these
-// removals.
-spec fn removed_as_asked(latest: Snapshot, changes: [Change], next: Snapshot) -> Bool {
-  every id: Text {
-    if next.identities.is_removed(id) and not latest.identities.is_removed(id) {
-      any change in changes { change is :remove(donor) and donor == id }
-    }
-  }
-}
-
-// Whether `next` has each pledge that was corrected after `began` just as `latest` has it.
-spec fn keeps_unseen_corrections(latest: Snapshot, began: Version, next: Snapshot) -> Bool {
-  every at, pledge in latest.ledger.all() {
-    if pledge.is_corrected_after(began) { next.ledger.all().get(at) == pledge }
-  }
-}
-
-// Whether each pledge of `latest` is the same in `next`, or else is named by one of these
-// corrections, and dated by the version of `next`.
-spec fn corrected_as_asked(latest: Snapshot, changes: [Change], next: Snapshot) -> Bool {
-  every at, pledge in latest.ledger.all() {
-    next.ledger.all().get(at) is some(now)
-      and (now == pledge
-        or (now.corrected?.version == next.version and any change in changes {
-          change is :correct(wanted) and wanted.name == pledge.name()
-        }))
-  }
 }
 
 // Works out the version that follows `latest`, leaving out each repeat, each edit or correction
@@ -449,56 +286,6 @@ table is_refused_alone(change: Change, reason: Refusal) -> Bool {
   :pledge(_, _) or :pledge_ref(_, _, _)          | :removed(_) => true
   :pledge(_, _) or :pledge_ref(_, _, _)          | _           => false
   :add(_) or :merge(_) or :undo(_) or :remove(_) | _           => false
-}
-
-// The harm, in words that don't depend on what a merge records: staff settle a detail by merging,
-// and then someone who began before that commits anything at all. The settled value is still there.
-pub proof fn late_commit_keeps_choice(
-  before: Snapshot,
-  staff: Session,
-  late: Session,
-  merge: Merge,
-  field: Field,
-) {
-  require staff.changes == [Change.merge(merge)], late.began <= before.version
-
-  spec survivor = before.identities.end_of(merge.survivor)
-
-  require merge.taken.has(field)
-    or merge.kept.has(field)
-    or before.detail(merge.duplicate, field) != before.detail(survivor, field)
-
-  claim if staff.commit(before) returns merged and late.commit(merged.snapshot) returns later {
-    later.snapshot.identities.end_of(merge.duplicate) == survivor
-      and later.snapshot.detail(survivor, field) == before.merged_detail(merge, field)
-  }
-
-  if staff.commit(before) returns merged and late.commit(merged.snapshot) returns later {
-    // Without this step, the proof needs the longer search.
-    prove merged.saved == [Change.merge(merge)]
-    prove identical(before.next().after_all([]), some(before.next()))
-    prove identical(before.next().after(:merge(merge)), some(merged.snapshot))
-    prove merged.snapshot.shows_merge(before.next(), merge)
-    prove chosen_since(merged.snapshot, late.began, survivor, field)
-    prove merged_since(merged.snapshot, late.began, merge.duplicate)
-    prove later.snapshot.identities.end_of(survivor) == survivor
-  }
-}
-
-// The same for corrections: one session's commit alters a pledge, and then someone who began before
-// that commits anything at all. The pledge is as the first one left it.
-pub proof fn late_commit_keeps_correction(
-  before: Snapshot,
-  first: Session,
-  late: Session,
-  at: Size,
-) {
-  require late.began <= before.version, at < before.ledger.all().size
-  claim if first.commit(before) returns corrected
-      and late.commit(corrected.snapshot) returns later {
-    corrected.snapshot.ledger.all()[at] == before.ledger.all()[at]
-      or later.snapshot.ledger.all()[at] == corrected.snapshot.ledger.all()[at]
-  }
 }
 
 // Fails if a merge or an undo that has just been made clashes with what was committed after

@@ -1,8 +1,10 @@
 // The engine: the latest snapshot in memory, kept in step with the journal on disk.
 import ./changes { Event, Refusal, Version }
+import ./commit_terms { donors_unchanged, is_pledge_batch, pledges_only_to_removed }
 import ./journal { Journal, Turn }
+import ./outcome { Outcome }
 import ./records { Commit }
-import ./session { Outcome, Session, is_pledge_batch, pledges_only_to_removed }
+import ./session { Session }
 import ./snapshot { Snapshot }
 
 pub unique type Store { journal: Journal, latest: Snapshot }
@@ -70,7 +72,9 @@ pub fn Store.commit(edit self, session: Session) -> Outcome {
   // Nobody is merged or removed whose details aren't those that the session began with.
   claim before Journal.append(_, _, _) {
     last Session.commit(_, latest) returned _
-      and if (old self).follows(session) { session.knows_its_donors(latest) }
+      and if (old self).follows(session) {
+        donors_unchanged(session.changes, session.start, latest)
+      }
   }
 
   // No other run can get in between the check and the write.

@@ -3,12 +3,12 @@ import random
 import system { FakeDisk }
 import ./appeals { Mix, committed_in, staged_in }
 import ./changes { Change, Field, Refusal }
-import ./shorthand { email, merge }
 import ./history
 import ./journal { Trouble }
 import ./model { Model }
+import ./outcome { Verdict }
 import ./records
-import ./session { Verdict }
+import ./shorthand { email, merge }
 
 with Fs, Disk, FileInfo, FileControl = FakeDisk.new()
 
