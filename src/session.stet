@@ -1,16 +1,17 @@
 // A transaction. It works on its own snapshot and takes no locks. To commit, it makes its changes
 // again on the latest snapshot, which forwards its pledges and edits through any merges made since
-// it began.
+// it began. What can stop a change there is in clashes.stet.
 part commit_proofs
 
-import ./changes { Change, Edit, Event, Field, Merge, Refusal, Version }
+import ./changes { Change, Field, Merge, Refusal, Version }
+import ./clashes
 import ./commit_terms {
   chosen_since, corrected_as_asked, dates_new_links, is_entry_for, is_for_live_donor, is_new_pledge,
   is_pledge_batch, is_up_to_date, is_verdict_on, keeps_unseen_corrections, keeps_unseen_merges,
   links_as_asked, made_of, merged_since, only_entries, pledges_only_to_removed, removed_as_asked,
 }
 import ./outcome { Outcome, Verdict }
-import ./snapshot { Snapshot, entries_of, repeats, restores_detail, takes_from_duplicate }
+import ./snapshot { Snapshot, entries_of, repeats }
 
 pub type Session {
   pub readonly name: Text,
@@ -89,9 +90,9 @@ fn apply_as_seen(edit view: Snapshot, change: Change) {
   _ = view.apply(change)
 }
 
-// Works out the version that follows `latest`, leaving out each repeat, each edit or correction
-// that clashes, and each pledge whose donor has been removed. Any other clash refuses the whole
-// session, and so do those if nothing is left.
+// Works out the version that follows `latest`, leaving out each repeat and each change that's
+// refused alone. It fails if a clash refuses the whole commit, or if refusals leave nothing to
+// save.
 pub fn Session.commit(self, latest: Snapshot) -> Outcome {
   // No commit overwrites a detail that was chosen in a merge which its session hadn't seen.
   claim every id: Text, field: Field {
@@ -238,39 +239,9 @@ pub fn Session.commit(self, latest: Snapshot) -> Outcome {
         and identical(snapshot.ledger, latest.ledger)
     }
 
-    if change is :set(wanted) {
-      check_edit(latest, snapshot, wanted, @began) catch reason {
-        verdicts.push(:refused_alone(Frozen.of(change), reason))
-        continue
-      }
-    }
-
-    if change is :correct(wanted) and snapshot.ledger.find(wanted.name) is some(position) {
-      if unseen_correction(latest, position, @began) is some(version) {
-        verdicts.push(:refused_alone(Frozen.of(change), :corrected(wanted.name, version)))
-        continue
-      }
-    }
-
-    event = snapshot.apply(change) catch reason {
-      if not is_refused_alone(change, reason) { fail reason }
-      verdicts.push(:refused_alone(Frozen.of(change), reason))
-      continue
-    }
-
-    if event is :repeated(reference) {
-      verdicts.push(:repeated(reference))
-      continue
-    }
-
-    check_clash(change, event, latest, @began)
-    if event is :removed(id) {
-      check_members_seen(latest, snapshot, id, @began)
-      check_same_donor(latest, id, @began)
-    }
-
-    saved.push(change)
-    verdicts.push(:made(event))
+    verdict = clashes.try_change(edit snapshot, change, latest, @began)
+    if verdict is :made(_) { saved.push(change) }
+    verdicts.push(verdict)
   }
 
   if saved.is_empty() and verdicts.filter_map(verdict => verdict.reason()) is [reason, ..] {
@@ -278,157 +249,4 @@ pub fn Session.commit(self, latest: Snapshot) -> Outcome {
   }
 
   Outcome { snapshot, saved, verdicts }
-}
-
-// Whether the rest of a commit goes on without a change that's refused for this reason.
-table is_refused_alone(change: Change, reason: Refusal) -> Bool {
-  :set(_) or :correct(_)                         | _           => true
-  :pledge(_, _) or :pledge_ref(_, _, _)          | :removed(_) => true
-  :pledge(_, _) or :pledge_ref(_, _, _)          | _           => false
-  :add(_) or :merge(_) or :undo(_) or :remove(_) | _           => false
-}
-
-// Fails if a merge or an undo that has just been made clashes with what was committed after
-// `began`. That's judged from `latest`, so that the session's own changes can't hide a clash.
-fn check_clash(change: Change, event: Event, latest: Snapshot, began: Version) {
-  claim if event is :pledged(_, _, _, _) | :edited(_, _) { succeeds }
-  claim every id: Text, field: Field {
-    if succeeds and event is :separated(_, _, restored) and restores_detail(restored, id, field) {
-      not chosen_since(latest, began, id, field)
-    }
-  }
-
-  claim every field: Field {
-    if succeeds and event is :merged(merged) and takes_from_duplicate(merged.choices, field) {
-      not chosen_since(latest, began, merged.owner, field)
-    }
-  }
-
-  claim every field: Field {
-    if succeeds and event is :merged(merged) {
-      merged.owner == merged.survivor and not chosen_since(latest, began, merged.duplicate, field)
-    }
-  }
-
-  claim every field: Field {
-    if succeeds and event is :merged(merged) {
-      latest.detail_changed(merged.duplicate, field) <= began
-        and latest.detail_changed(merged.survivor, field) <= began
-    }
-  }
-
-  claim if succeeds and event is :separated(duplicate, _, _) {
-    not merged_since(latest, began, duplicate)
-  }
-
-  match event {
-    :added(_) | :edited(_, _) | :pledged(_, _, _, _) | :repeated(_) | :removed(_) => {}
-    :amended(_, _, _, _) | :withdrew(_, _, _) | :moved(_, _, _, _, _) => {}
-    :merged(merged) => {
-      // Nobody has said that the duplicate is the donor that its survivor went into.
-      if merged.owner != merged.survivor { fail Refusal.retired(merged.survivor, merged.owner) }
-
-      // The duplicate's details may be dropped, so the session has to have seen them all.
-      for field in Field.all { check_as_seen(latest, merged.duplicate, field, began) }
-
-      // Without this step, the claim about the duplicate needs the longer search.
-      prove every field: Field { not chosen_since(latest, began, merged.duplicate, field) }
-
-      for choice in merged.choices {
-        if choice.is_taken or is_named_kept(change, choice.field) {
-          check_as_seen(latest, merged.owner, choice.field, began)
-        }
-      }
-
-      // Likewise for the survivor.
-      prove every choice in merged.choices {
-        if choice.is_taken { not chosen_since(latest, began, merged.owner, choice.field) }
-      }
-
-      check_same_donor(latest, merged.survivor, began)
-    }
-    :separated(duplicate, _, restored) => {
-      if latest.identities.link(duplicate) is some(link) and link.version > began {
-        fail Refusal.merged_again(duplicate, link.version)
-      }
-
-      for detail in restored { check_not_chosen(latest, detail.id, detail.field, began) }
-    }
-  }
-}
-
-// Returns the version of a pledge's latest correction, if that was committed after `began`. A
-// pledge that the session is entering itself lies past the end of `latest`.
-fn unseen_correction(latest: Snapshot, position: Size, began: Version) -> Version? {
-  if position >= latest.ledger.size() { return none }
-  pledge = latest.ledger.at(position)
-  if pledge.is_corrected_after(began) { pledge.version() } else { none }
-}
-
-// Fails if an edit that's about to be made to `next` clashes with what was committed after `began`.
-fn check_edit(latest: Snapshot, next: Snapshot, wanted: Edit, began: Version) {
-  claim if succeeds { next.identities.has_live_donor(wanted.id) }
-  claim every stop: Text {
-    if succeeds and next.identities.leads_to(wanted.id, stop) {
-      not chosen_since(latest, began, stop, wanted.field)
-    }
-  }
-
-  _ = next.live_owner(wanted.id)
-  for stop in next.identities.route(wanted.id) { check_as_seen(latest, stop, wanted.field, began) }
-}
-
-// A removal takes with it all who are merged into the donor, so its session has to have seen those
-// merges. Otherwise it could take someone whom it knew as a donor in their own right.
-fn check_members_seen(latest: Snapshot, next: Snapshot, donor: Str, began: Version) {
-  claim every id: Text {
-    if succeeds and next.identities.end_of(id) == donor { not merged_since(latest, began, id) }
-  }
-
-  for id in next.identities.members(donor) {
-    if latest.identities.link(id) is some(link) and link.version > began {
-      fail Refusal.merged_meanwhile(id, link.into, link.version)
-    }
-  }
-}
-
-fn is_named_kept(change: Change, field: Field) -> Bool {
-  change is :merge(merge) and merge.kept.has(field)
-}
-
-// Fails if a detail has been chosen or changed after `began`.
-fn check_as_seen(latest: Snapshot, id: Str, field: Field, began: Version) {
-  check_not_chosen(latest, id, field, began)
-  check_unchanged(latest, id, field, began)
-}
-
-// Details say who a donor is, so one that has had any changed may not be whom the session meant.
-fn check_same_donor(latest: Snapshot, id: Str, began: Version) {
-  claim succeeds == every field: Field { latest.detail_changed(id, field) <= began }
-
-  for field in Field.all { check_unchanged(latest, id, field, began) }
-}
-
-fn check_unchanged(latest: Snapshot, id: Str, field: Field, began: Version) {
-  changed = latest.detail_changed(id, field)
-  if changed > began { fail Refusal.changed(id, field, changed) }
-}
-
-fn check_not_chosen(latest: Snapshot, id: Str, field: Field, began: Version) {
-  claim fails == chosen_since(latest, began, id, field)
-
-  if latest.identities.last_merge(id) <= began { return }
-  for duplicate in latest.identities.absorbed(id) {
-    link = latest.identities.link(duplicate) else panic("an absorbed identity has a link")
-    if link.version > began and link.chosen.has(field) {
-      fail Refusal.chosen(id, field, duplicate, link.version)
-    }
-  }
-
-  prove every duplicate: Text {
-    if latest.identities.absorbed(id).has(duplicate)
-        and latest.identities.link(duplicate) is some(link) {
-      link.version <= began or not link.chosen.has(field)
-    }
-  }
 }
