@@ -9,8 +9,9 @@ import ./outcome { Verdict }
 import ./snapshot { Snapshot, restores_detail, takes_from_duplicate }
 
 // Makes a change in `next`, unless it's a repeat or is refused alone. Fails if it refuses the whole
-// commit, and `next` must then be dropped.
-pub fn try_change(
+// commit, and `next` must then be dropped. This and `apply_checked` are inline so that the proofs
+// of `Session.commit` can see into them.
+pub inline fn try_change(
   edit next: Snapshot,
   change: Change,
   latest: Snapshot,
@@ -37,7 +38,12 @@ table is_refused_alone(change: Change, reason: Refusal) -> Bool {
 //
 // A change that can be refused alone is checked first, so that it leaves no trace. The others are
 // checked once they're made, by what they turned out to do.
-fn apply_checked(edit next: Snapshot, change: Change, latest: Snapshot, began: Version) -> Event {
+inline fn apply_checked(
+  edit next: Snapshot,
+  change: Change,
+  latest: Snapshot,
+  began: Version,
+) -> Event {
   match change {
     // Its id is taken.
     :add(_) => next.apply(change)
@@ -164,6 +170,10 @@ fn check_undo(latest: Snapshot, duplicate: Str, restored: [Edit], began: Version
 fn check_removal(latest: Snapshot, next: Snapshot, donor: Str, began: Version) {
   claim every id: Text {
     if succeeds and next.identities.end_of(id) == donor { not merged_since(latest, began, id) }
+  }
+
+  claim every field: Field {
+    if succeeds { latest.detail_changed(donor, field) <= began }
   }
 
   // A removal takes with it all who are merged into the donor, so its session has to have seen

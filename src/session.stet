@@ -204,7 +204,9 @@ pub fn Session.commit(self, latest: Snapshot) -> Outcome {
     }
 
     invariant keeps_unseen_merges(latest, @began, snapshot)
+    invariant snapshot.version == latest.version + 1
     invariant dates_new_links(latest, snapshot)
+    invariant links_as_asked(latest, @changes, snapshot)
     invariant every done in @changes[..at] { is_up_to_date(done, latest, @began) }
 
     // A removal is never forwarded, so it only reaches the donor that it names.
@@ -220,7 +222,7 @@ pub fn Session.commit(self, latest: Snapshot) -> Outcome {
     }
 
     // Pledges keep their positions, so a correction is checked against the one that it will alter.
-    invariant snapshot.ledger.keeps(latest.ledger)
+    invariant snapshot.keeps(latest)
 
     // A refused pledge leaves nothing in the ledger, so it uses up no name or reference.
     invariant snapshot.ledger.entries()
@@ -240,6 +242,21 @@ pub fn Session.commit(self, latest: Snapshot) -> Outcome {
     }
 
     verdict = clashes.try_change(edit snapshot, change, latest, @began)
+    prove is_up_to_date(change, latest, @began)
+    prove if change is :merge(merge) {
+      snapshot.identities.link(merge.duplicate) is some(link)
+        and link.into == merge.survivor
+        and link.version == snapshot.version
+    }
+
+    prove every id: Text {
+      if change is :remove(donor)
+          and snapshot.identities.link(id) is some(link)
+          and link.into == donor {
+        not merged_since(latest, @began, id)
+      }
+    }
+
     if verdict is :made(_) { saved.push(change) }
     verdicts.push(verdict)
   }

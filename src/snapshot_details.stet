@@ -105,6 +105,12 @@ fn Snapshot.take_details(edit self, duplicate: Str, owner: Str, choices: [Choice
 // Takes back each value that reached `from`, or a record beyond it, through a duplicate that has
 // just been separated from it. Returns the values that took their places.
 fn Snapshot.return_details(edit self, duplicate: Str, from: Str) -> List<Edit> {
+  claim @dates_changes(old self, @version - 1)
+  claim every id: Text, field: Field {
+    (restores_detail(result, id, field) and @identities.leads_to(from, id))
+      or @detail(id, field) == (old self).detail(id, field)
+  }
+
   // The duplicate's whole family leaves with it, but its sources can stand for them. A value only
   // gets out of the family by way of the duplicate's record, since a merge takes it from there and
   // a forwarded edit is written at each stop. That record then lists its source for as long as the
