@@ -1,6 +1,6 @@
-// The terms in which claims about commits are written. None of this runs, and it shares nothing
-// with the checks in clashes.stet, so that one slip can't change both.
-import ./changes { Change, Field, Version }
+// The terms in which claims about commits are written. None of this runs, and it calls none of
+// the checks in clashes.stet, so that one slip can't change both.
+import ./changes { Change, Field, Refusal, Version }
 import ./outcome { Verdict }
 import ./snapshot { Snapshot, repeats }
 
@@ -126,24 +126,17 @@ pub spec fn is_verdict_on(verdict: Verdict, change: Change, next: Snapshot) -> B
   }
 }
 
-pub spec fn is_new_pledge(change: Change, latest: Snapshot) -> Bool {
-  change is :pledge(_, _) | :pledge_ref(_, _, _) and not repeats(change, latest.ledger.all())
+// A batch has only pledges, with or without references, and edits of details.
+pub spec fn is_batch(changes: [Change]) -> Bool {
+  every change in changes { change is :pledge(_, _) | :pledge_ref(_, _, _) | :set(_) }
 }
 
-pub spec fn only_entries(changes: [Change]) -> Bool {
-  every change in changes { change is :pledge(_, _) | :set(_) }
-}
-
-// Whether this is a pledge or an edit, for an identity that `snapshot` has.
-pub spec fn is_entry_for(change: Change, snapshot: Snapshot) -> Bool {
-  (change is :pledge(id, _) and snapshot.identities.has(id))
-    or (change is :set(wanted) and snapshot.identities.has(wanted.id))
-}
-
-// Whether these changes are pledges, with any edits among them, and nothing else.
-pub spec fn is_pledge_batch(changes: [Change]) -> Bool {
-  only_entries(changes)
-    and (changes.is_empty() or any change in changes { change is :pledge(_, _) })
+// Whether `snapshot` has the identity of each pledge and edit among these changes.
+pub spec fn has_ids_of(snapshot: Snapshot, changes: [Change]) -> Bool {
+  every change in changes {
+    (if change is :pledge(id, _) | :pledge_ref(id, _, _) { snapshot.identities.has(id) })
+      and if change is :set(wanted) { snapshot.identities.has(wanted.id) }
+  }
 }
 
 // Whether this is a pledge whose donor hasn't been removed, as `latest` has it.
@@ -151,11 +144,14 @@ pub spec fn is_for_live_donor(change: Change, latest: Snapshot) -> Bool {
   change is :pledge(id, _) | :pledge_ref(id, _, _) and latest.identities.has_live_donor(id)
 }
 
-// Whether these changes have new pledges, and the donor of every one has been removed.
-pub spec fn pledges_only_to_removed(changes: [Change], latest: Snapshot) -> Bool {
-  (any change in changes { is_new_pledge(change, latest) }) and every change in changes {
-    if is_new_pledge(change, latest) and change is :pledge(id, _) | :pledge_ref(id, _, _) {
-      latest.identities.is_removed(latest.identities.end_of(id))
-    }
-  }
+pub spec fn is_pledge_to_save(change: Change, latest: Snapshot) -> Bool {
+  is_for_live_donor(change, latest) and not repeats(change, latest.ledger.all())
+}
+
+// The two grounds for refusing a whole batch: one of its references is taken, or it has changes but
+// no pledge to save.
+pub spec fn may_refuse_batch(changes: [Change], latest: Snapshot, reason: Refusal) -> Bool {
+  (reason is :reference_taken(_) and any change in changes { change is :pledge_ref(_, _, _) })
+    or (not changes.is_empty()
+      and every change in changes { not is_pledge_to_save(change, latest) })
 }

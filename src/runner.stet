@@ -1,6 +1,6 @@
 // Runs a script's statements against a store, and keeps its open sessions.
 import ./changes { Refusal }
-import ./commit_terms { is_pledge_batch }
+import ./commit_terms { is_batch }
 import ./report
 import ./script { Command, Mistake, Statement }
 import ./session { Session }
@@ -83,12 +83,12 @@ fn Runner.commit(edit self, name: Str) -> Text {
     }
   }
 
-  // A batch of pledges that were accepted as they were entered is never refused now, even beside
-  // edits, unless all of their donors have been removed.
+  // A batch that was accepted as it was entered is never refused now, unless one of its references
+  // has been taken or it has no pledge to save.
   claim if (old @sessions).get(name) is some(session)
       and not session.is_spoiled
-      and is_pledge_batch(session.changes) {
-    if fails Refusal(_) { @store.removed_every_donor_of(session) }
+      and is_batch(session.changes) {
+    if fails Refusal(reason) { @store.may_refuse(session, reason) }
   }
 
   session = @end(name)

@@ -6,9 +6,9 @@ part commit_proofs
 import ./changes { Change, Field, Merge, Refusal, Version }
 import ./clashes
 import ./commit_terms {
-  chosen_since, corrected_as_asked, dates_new_links, is_entry_for, is_for_live_donor, is_new_pledge,
-  is_pledge_batch, is_up_to_date, is_verdict_on, keeps_unseen_corrections, keeps_unseen_merges,
-  links_as_asked, made_of, merged_since, only_entries, pledges_only_to_removed, removed_as_asked,
+  chosen_since, corrected_as_asked, dates_new_links, has_ids_of, is_batch, is_for_live_donor,
+  is_pledge_to_save, is_up_to_date, is_verdict_on, keeps_unseen_corrections, keeps_unseen_merges,
+  links_as_asked, made_of, may_refuse_batch, merged_since, removed_as_asked,
 }
 import ./outcome { Outcome, Verdict }
 import ./snapshot { Snapshot, entries_of, repeats }
@@ -25,10 +25,10 @@ pub type Session {
   claim @start.version == @began + 1
   claim identical(@start.after_all(@changes), some(@view))
 
-  // If it has only entered pledges and edits, they're for identities that existed when it began.
-  claim if only_entries(@changes) {
+  // A batch is for identities that existed when its session began.
+  claim if is_batch(@changes) {
     (every id: Text { @view.identities.has(id) == @start.identities.has(id) })
-      and every change in @changes { is_entry_for(change, @start) }
+      and has_ids_of(@start, @changes)
   }
 
   claim every method { identical(@start, old @start) }
@@ -124,34 +124,17 @@ pub fn Session.commit(self, latest: Snapshot) -> Outcome {
   // Nobody is removed whom the session didn't name.
   claim if succeeds { removed_as_asked(latest, @changes, result.snapshot) }
 
-  // A batch of pledges can always commit, whatever has been merged, undone, edited or removed,
-  // unless none of them has a donor left.
+  // A batch that has a pledge to save can always commit, whatever has been merged, undone, edited
+  // or removed, unless one of its references is taken. Its identities only have to exist, as they
+  // do in every version that follows the one that it saw.
   claim if not @is_spoiled
-      and not pledges_only_to_removed(@changes, latest)
-      and is_pledge_batch(@changes)
-      and every change in @changes { is_entry_for(change, latest) } {
-    succeeds
+      and is_batch(@changes)
+      and (has_ids_of(latest, @changes) or latest.keeps(@start)) {
+    succeeds or (fails Refusal(reason) and may_refuse_batch(@changes, latest, reason))
   }
 
-  // If some have references, and not all are repeats, only a taken reference can stop it too.
-  claim if not @is_spoiled
-      and not pledges_only_to_removed(@changes, latest)
-      and (every change in @changes {
-        is_entry_for(change, latest)
-          or (change is :pledge_ref(id, _, _) and latest.identities.has(id))
-      })
-      and any change in @changes { is_new_pledge(change, latest) } {
-    succeeds or fails Refusal.reference_taken(_)
-  }
-
-  // Those identities exist in every version that follows the one that it saw.
-  claim if not @is_spoiled and is_pledge_batch(@changes) and latest.keeps(@start) {
-    succeeds or pledges_only_to_removed(@changes, latest)
-  }
-
-  // No removal costs a session of pledges and edits its pledges to other donors.
-  claim if succeeds
-      and every change in @changes { change is :pledge(_, _) | :pledge_ref(_, _, _) | :set(_) } {
+  // No removal costs a batch its pledges to other donors.
+  claim if succeeds and is_batch(@changes) {
     every at, change in @changes {
       if is_for_live_donor(change, latest) {
         result.verdicts.get(at) is some(:made(_) | :repeated(_))
@@ -213,9 +196,7 @@ pub fn Session.commit(self, latest: Snapshot) -> Outcome {
     invariant removed_as_asked(latest, @changes, snapshot)
 
     // Pledges and edits leave every identity with the donor that it had.
-    invariant if every done in @changes[..at] {
-      done is :pledge(_, _) | :pledge_ref(_, _, _) | :set(_)
-    } {
+    invariant if is_batch(@changes[..at]) {
       identical(snapshot.identities, latest.identities) and every n, done in @changes[..at] {
         if is_for_live_donor(done, latest) { verdicts.get(n) is some(:made(_) | :repeated(_)) }
       }
@@ -235,9 +216,7 @@ pub fn Session.commit(self, latest: Snapshot) -> Outcome {
     invariant verdicts.size == at and saved == made_of(@changes[..at], verdicts)
     invariant if saved.is_empty() {
       (every verdict in verdicts { verdict is not :made(_) })
-        and every done in @changes[..at] {
-          not (is_new_pledge(done, latest) and is_for_live_donor(done, latest))
-        }
+        and every done in @changes[..at] { not is_pledge_to_save(done, latest) }
         and identical(snapshot.ledger, latest.ledger)
     }
 

@@ -21,7 +21,9 @@ pub type Snapshot {
   pub readonly ledger: Ledger,
   details: SharedMap<Details>,
 }
-  claim every pledge in @ledger.all() { @identities.has(pledge.under()) }
+  claim every pledge in @ledger.all() {
+    @identities.has(pledge.under()) and @identities.has(pledge.entered.id)
+  }
 
   // No pledge that's still counted is left with a removed donor.
   claim every pledge in @ledger.all() {

@@ -1,6 +1,6 @@
 // The engine: the latest snapshot in memory, kept in step with the journal on disk.
 import ./changes { Event, Refusal, Version }
-import ./commit_terms { donors_unchanged, is_pledge_batch, pledges_only_to_removed }
+import ./commit_terms { donors_unchanged, is_batch, may_refuse_batch }
 import ./journal { Journal, Turn }
 import ./outcome { Outcome }
 import ./records { Commit }
@@ -19,9 +19,9 @@ pub spec fn Store.follows(self, session: Session) -> Bool {
   @latest.keeps(session.start) and @latest.dates_changes(session.start, session.began)
 }
 
-// Whether this session has new pledges, and each is for a donor who has been removed.
-pub spec fn Store.removed_every_donor_of(self, session: Session) -> Bool {
-  pledges_only_to_removed(session.changes, @latest)
+// Whether the latest version gives grounds to refuse this session's batch, for that reason.
+pub spec fn Store.may_refuse(self, session: Session, reason: Refusal) -> Bool {
+  may_refuse_batch(session.changes, @latest, reason)
 }
 
 // Opens the store in this folder, and makes it if it's missing.
@@ -93,12 +93,10 @@ pub fn Store.commit(edit self, session: Session) -> Outcome {
     Journal.append returned _ and identical(@latest, result.snapshot)
   }
 
-  // A batch of pledges is never refused, whatever was committed after it began, unless that removed
-  // all of their donors.
-  claim if (old self).follows(session)
-      and not session.is_spoiled
-      and is_pledge_batch(session.changes) {
-    if fails Refusal(_) { @removed_every_donor_of(session) }
+  // A batch is never refused, whatever was committed after it began, unless that took one of its
+  // references or it has no pledge to save.
+  claim if (old self).follows(session) and not session.is_spoiled and is_batch(session.changes) {
+    if fails Refusal(reason) { @may_refuse(session, reason) }
   }
 
   var turn = @take_turn()
