@@ -221,6 +221,8 @@ pub fn Session.commit(self, latest: Snapshot) -> Outcome {
     }
 
     verdict = clashes.try_change(edit snapshot, change, latest, @began)
+
+    // These steps say what the checks on a merge or a removal have made sure of.
     prove is_up_to_date(change, latest, @began)
     prove if change is :merge(merge) {
       snapshot.identities.link(merge.duplicate) is some(link)
