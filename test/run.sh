@@ -3,8 +3,21 @@
 set -eu
 . "$(dirname "$0")/helpers.sh"
 
-# The README's example.
-donors_exits 1 run "$(dirname "$0")/../examples/appeal.txt"
+project=$(dirname "$0")/..
+
+# The README's commands print just what it shows.
+sed -n '/^```console$/,/^```$/p' "$project/README.md" | grep -v '^```' > shown
+mkdir tmp
+cp -r "$project/examples" .
+sed -n 's/^\$ //p' shown | while read -r program arguments; do
+  echo "\$ $program $arguments"
+  if [ "$program" = tmp/main ]; then program=$PROGRAM; fi
+  "$program" $arguments || true
+done > printed
+diff shown printed
+
+# The same example, with its exit codes.
+donors_exits 1 run examples/appeal.txt
 expect_text out 'pledged 25.00 under ada2, forwarded to ada'
 expect_text out "wes: commit refused, nothing saved: ada's email was chosen"
 donors history ada2
